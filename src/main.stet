@@ -1,0 +1,45 @@
+// fair-hands --listen HOST:PORT --teacher NAME
+//
+// A classroom relay that gives the floor to the child who reacted first. TOKENS lists the class, as
+// NAME:TOKEN pairs with commas between them. README.md describes the protocol.
+
+import cli
+import net
+import tasks
+import server/config
+import server/listener
+import ./protocol { Name }
+import ./relay { Shared }
+import ./talk
+
+data Options is cli.Cli {
+  listen: net.Address,  // where the class connects
+  teacher: Name,        // which name in TOKENS is the teacher's
+}
+
+fn read_class(teacher: Name) -> config.Tokens {
+  tokens = config.tokens_from_env("TOKENS")
+  if not tokens.names().all(name => protocol.is_name(name)) {
+    fail config.exit_error(2, "each name in TOKENS has to be one word")
+  }
+
+  if not tokens.has(teacher) { fail config.exit_error(2, "the teacher isn't in TOKENS") }
+  tokens
+}
+
+// The exit code is 2 for a bad setting, and 1 for any other failure.
+fn main() {
+  options = cli.read<Options>("fair-hands")
+  tokens = read_class(options.teacher)
+  with Shared = relay.new(options.teacher) {
+    has_listened = listener.serve(
+      options.listen.host,
+      options.listen.port,
+      talk.options,
+      port => Console.line("listening on {options.listen.line_with_port(port)}"),
+      connection => talk.handle_connection(edit connection, tokens),
+      talk.send_goodbye,
+    )
+    if not has_listened { tasks.quit(1) }
+  }
+}

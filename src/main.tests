@@ -1,0 +1,69 @@
+// These tests run the real main on a simulated network and clock.
+import server/scenarios { checkpoint, send_sigterm, start, write_bytes }
+
+fn token(name: Str) -> Text { "{name}-0123456789abcdef" }
+
+fn with_server(scenario: fn()) {
+  class = ["kim", "ann", "bob", "cat"].map(name => "{name}:{token(name)}").join(",")
+  scenarios.run(
+    main,
+    settings: ["TOKENS={class}", "--listen", "127.0.0.1:8090", "--teacher", "kim"],
+    scenario,
+  )
+}
+
+// Sends text on the named connection, which stays open, and returns the lines that soon arrive.
+fn send(connection: Str, text: Str) -> List<Text> {
+  write_bytes(connection, text, 10ms).bytes().utf8_lossy().lines().map(line => copy line)
+}
+
+fn receive(connection: Str) -> List<Text> { send(connection, "") }
+
+fn sign_in(name: Str) -> List<Text> { send(name, "HELLO {token(name)}\n") }
+
+test "a token says who is connecting" with scenarios {
+  with_server(() => {
+    expect sign_in("kim") == ["WELCOME kim teacher"]
+    expect sign_in("ann") == ["WELCOME ann pupil"]
+  })
+}
+
+test "a stranger is turned away" with scenarios {
+  with_server(() => {
+    for (line, farewell) in [("HELLO kim", "bad_token"), ("ASK Why?", "bad_line")] {
+      reply = write_bytes(line, "{line}\n", 1s)
+      expect reply.bytes() == "BYE {farewell}\n"
+      expect reply.is_closed()
+    }
+
+    expect send("long", "HELLO {"a".repeat(1024)}\n") == ["BYE bad_line"]
+  })
+}
+
+test "a person's new connection replaces the old one" with scenarios {
+  with_server(() => {
+    _ = sign_in("ann")
+    expect send("ann again", "HELLO {token("ann")}\n") == ["WELCOME ann pupil"]
+    expect receive("ann") == ["BYE replaced"]
+    expect receive("ann again") == []
+  })
+}
+
+test "a shutdown says goodbye" with scenarios {
+  with_server(() => {
+    _ = sign_in("ann")
+    since = checkpoint()
+    send_sigterm()
+    expect since.exit_codes() == [0]
+    expect receive("ann") == ["BYE stopping"]
+  })
+}
+
+test "the relay won't start with a bad class list" with scenarios {
+  class = each("ann:{token("ann")}", "kim:{token("kim")},ann lee:{token("ann")}")
+  scenarios.run(main, autostart: false, settings: ["TOKENS={class}"], () => {
+    since = checkpoint()
+    _ = start(["--listen", "127.0.0.1:8090", "--teacher", "kim"])
+    expect since.exit_codes() == [2]
+  })
+}

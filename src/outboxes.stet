@@ -1,0 +1,65 @@
+// What each person who is connected has yet to be sent. Only a connection's own task writes to its
+// socket, so a slow link delays nobody else.
+import shared_state { Table, Tx, Visitor }
+import tasks
+import ./protocol { Name, Notice }
+
+// Anyone who falls further behind than this is disconnected.
+pub const max_outbox_size = 256 << 10
+
+const outbox_changed = tasks.Notify.new()
+
+// One connection of one person. A person's newest session replaces any older one, because a home
+// whose link has dropped is often back before the relay has noticed.
+pub data Session { name: Name, number: Int }
+
+// Lines to send. If `is_last` is set, the connection ends after them.
+pub data Output { text: Text = "", is_last: Bool = false }
+
+data Outbox { session_number: Int, output: Output = Output {} }
+
+pub type Outboxes { by_name: Table<Text, Outbox> = Table(), sessions_opened: Int = 0 }
+
+pub fn Outboxes.new() -> Outboxes { Outboxes {} }
+
+pub fn Outboxes.visit_tables(edit self, edit visitor: Visitor) { @by_name.visit(edit visitor) }
+
+// What a person's connection waits on.
+pub fn changed(name: Str) -> tasks.Notify { outbox_changed.derive_from_text(name) }
+
+pub fn Outboxes.open(edit self, edit tx: Tx, name: Name) -> Session {
+  @sessions_opened += 1
+  @by_name.put(name, Outbox { session_number: @sessions_opened })
+  tx.wake_all(changed(name))
+  Session { name, number: @sessions_opened }
+}
+
+pub fn Outboxes.is_current(self, session: Session) -> Bool {
+  @by_name.get(session.name)?.session_number == session.number
+}
+
+pub fn Outboxes.close(edit self, name: Name) { @by_name.remove(name) }
+
+// Does nothing if the person isn't connected.
+pub fn Outboxes.post(edit self, edit tx: Tx, name: Str, notice: Notice) {
+  edit outbox = @by_name.get_to_edit(name) else return
+  edit output = outbox.output
+  if output.is_last { return }
+
+  line = notice.line()
+  output.is_last = output.text.size + line.size > max_outbox_size
+  output.text.add(if output.is_last { Notice.bye(:too_far_behind).line() } else { line })
+  tx.wake_all(changed(name))
+}
+
+pub fn Outboxes.has_output(self, session: Session) -> Bool {
+  not @is_current(session) or not @by_name.at(session.name).output.text.is_empty()
+}
+
+pub fn Outboxes.take_output(edit self, session: Session) -> Output {
+  if not @is_current(session) {
+    return Output { text: Notice.bye(:replaced).line(), is_last: true }
+  }
+
+  replace(edit @by_name.at_to_edit(session.name).output, Output {})
+}

@@ -1,0 +1,67 @@
+// Handles one connection: it signs the person in, and then passes lines each way.
+import net
+import tasks
+import server/auth_throttle
+import server/config
+import server/listener
+import ./outboxes { Session }
+import ./protocol { Farewell, Notice, max_line_size }
+import ./relay
+
+pub const options: listener.Options = listener.Options {
+  shutdown_timeout: 4s,
+  files_per_connection: 0,
+  memory_per_connection: 2 * outboxes.max_outbox_size,  // One outbox fills while the last is sent.
+  limits: tasks.Limits { cpu: :per_slice(10s), memory: 16 << 20 },
+}
+
+// However the connection ends, even in a panic, its Seat is dropped and the person leaves.
+unique type Seat { session: Session } cleanup relay.leave(session)
+
+pub fn handle_connection(edit connection: listener.Connection, tokens: config.Tokens) {
+  connection.mark_idle()
+  line = connection.read_line(max_line_size)
+  token = protocol.parse_hello(line) else return dismiss(edit connection, :bad_line)
+  match auth_throttle.verify_token_text(connection.socket, token, tokens) {
+    :valid(name) => {
+      seat = Seat { session: relay.join(name) }
+      converse(edit connection, seat.session)
+    }
+    :invalid => dismiss(edit connection, :bad_token)
+    :try_later => dismiss(edit connection, :try_later)
+  }
+}
+
+fn converse(edit connection: listener.Connection, session: Session) {
+  loop {
+    output = relay.take_output(session)
+    connection.send(output.text)
+    if output.is_last { return }
+
+    connection.mark_idle()
+    _ = connection.read_line_or(
+      max_line_size,
+      outboxes.changed(session.name),
+      () => relay.has_output(session),
+    ) else continue
+
+    return dismiss(edit connection, :bad_line)
+  }
+}
+
+fn dismiss(edit connection: listener.Connection, farewell: Farewell) {
+  connection.send(Notice.bye(farewell).line())
+}
+
+// The listener calls this whenever a connection ends, unless handle_connection returned normally.
+pub fn send_goodbye(socket: net.Conn, reason: listener.EndReason) {
+  farewell: Farewell = match reason {
+    :full => :try_later
+    :idle => :silent
+    :draining => :stopping
+    :too_long => :bad_line
+    :stopped(_) | :closed | :aborted => return
+  }
+
+  _ = Net.write(socket, Notice.bye(farewell).line())
+}

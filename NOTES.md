@@ -12,4 +12,4 @@
 3. No pupil hears an answer before the hands are ranked.
 4. Only one pupil holds the floor at a time, and no other pupil is heard.
 5. The class waits only while a hand that was quick enough could still be on its way, and never past the waiting limit.
-6. A wrong clock at home neither helps nor hurts me.
+6. A clock at home that is set wrong neither helps nor hurts me.

@@ -1,0 +1,110 @@
+// What the relay knows about one home's delay and clock.
+//
+// A home stamps each ping some time after it was sent, and before the reply arrives. So each round
+// trip puts bounds on the clock's error, which hold however lopsided or jittery the link is.
+
+const max_samples = 8
+
+// How far a clock may stray outside its bounds, through rounding and drift, without having jumped.
+const clock_slack = 20ms
+
+// How long a clock that has jumped has to run steadily before it's believed again.
+const probation = 10s
+
+// A reading of the home's clock, and the relay's time when it arrived.
+pub data Stamp { home: Moment, arrived: Moment }
+
+// The home's clock is ahead of the relay's by at least `low` and at most `high`.
+data Bounds { low: Duration, high: Duration }
+
+pub data Estimate {
+  delay: Duration,        // One way, taken as half of the median round trip.
+  clock_error: Duration,  // Positive if the home's clock is ahead.
+}
+
+pub type Link {
+  samples: List<Bounds> = [],
+  latest_reading: Moment? = none,
+  jumped_at: Moment? = none,
+}
+
+pub fn Link.new() -> Link {
+  claim every error: Duration { result.is_steady(error) }
+
+  Link {}
+}
+
+// Everything so far fits a clock that has always been ahead by `error`.
+pub spec fn Link.is_steady(self, error: Duration) -> Bool {
+  @jumped_at is none and every sample in @samples { sample.low <= error <= sample.high }
+}
+
+// A clock that is ahead by `error` could have made this stamp next.
+pub spec fn Link.could_stamp(self, stamp: Stamp, error: Duration) -> Bool {
+  stamp.home - stamp.arrived <= error and stamp.home >= (@latest_reading else stamp.home)
+}
+
+pub fn Link.record_stamp(edit self, stamp: Stamp) {
+  // No delay can make a steady clock look as if it had jumped.
+  claim every error: Duration {
+    if (old self).is_steady(error) and (old self).could_stamp(stamp, error) { @is_steady(error) }
+  }
+
+  ran_backward = @latest_reading is some(latest) and stamp.home < latest
+  ran_ahead = @samples.any(sample => stamp.home - stamp.arrived > sample.high + clock_slack)
+  if ran_backward or ran_ahead { @record_jump(stamp.arrived) }
+  @latest_reading = stamp.home
+}
+
+pub fn Link.record_round_trip(edit self, sent: Moment, stamp: Stamp) {
+  claim every error: Duration {
+    if (old self).is_steady(error) and (old self).could_stamp(stamp, error) {
+      if error <= stamp.home - sent { @is_steady(error) }
+    }
+  }
+
+  @record_stamp(stamp)
+  bounds = Bounds { low: stamp.home - stamp.arrived, high: stamp.home - sent }
+  fell_behind = @samples.any(sample => bounds.high + clock_slack < sample.low)
+  if fell_behind { @record_jump(stamp.arrived) }
+
+  if @samples.size >= max_samples { _ = @samples.remove(0) }
+  @samples.push(bounds)
+}
+
+fn Link.record_jump(edit self, now: Moment) {
+  @samples.clear()
+  @jumped_at = now
+}
+
+// The time that passed at home between two stamps that have been recorded. The home's own clock
+// measures it best, since its error cancels out and the link plays no part. If that clock has been
+// jumping, the gap between the stamps' arrivals is used instead.
+pub fn Link.elapsed(self, from: Stamp, to: Stamp) -> Duration {
+  claim every error: Duration {
+    if @is_steady(error) { result == to.home - from.home }
+  }
+
+  is_on_probation = @jumped_at is some(jumped_at) and from.arrived < jumped_at + probation
+  if is_on_probation { to.arrived - from.arrived } else { to.home - from.home }
+}
+
+fn Link.error_bounds(self) -> Bounds? {
+  Bounds {
+    low: (try @samples.max_by(sample => sample.low)).low,
+    high: (try @samples.min_by(sample => sample.high)).high,
+  }
+}
+
+// When to send a line so that, at the link's best recent speed, it gets there as the home's clock
+// reads `home`. This and `estimate` are none until a ping has been answered.
+pub fn Link.time_to_send(self, home: Moment) -> Moment? { home - (try @error_bounds()).high }
+
+pub fn Link.estimate(self) -> Estimate? {
+  bounds = try @error_bounds()
+  round_trips = @samples.map(sample => sample.high - sample.low).sorted()
+  Estimate {
+    delay: round_trips[round_trips.size / 2] / 2,
+    clock_error: bounds.low + (bounds.high - bounds.low) / 2,
+  }
+}

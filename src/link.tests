@@ -1,0 +1,77 @@
+fn at(time: Duration) -> Moment { Moment.epoch() + time }
+
+// The stamp that a clock with this error makes at `time`, on a line that takes `up` to arrive.
+fn stamp(time: Duration, up: Duration, error: Duration) -> Stamp {
+  Stamp { home: at(time + error), arrived: at(time + up) }
+}
+
+fn Link.ping(edit self, sent: Duration, down: Duration, up: Duration, error: Duration) {
+  @record_round_trip(at(sent), stamp(sent + down, up, error))
+}
+
+fn Link.time(edit self, from: Stamp, to: Stamp) -> Duration {
+  @record_stamp(from)
+  @record_stamp(to)
+  @elapsed(from, to)
+}
+
+expect Link().estimate() is none
+
+test "a stalled ping doesn't spoil the estimate" {
+  var link = Link()
+  link.ping(0s, 400ms, 400ms, -1h)
+  link.ping(1s, 400ms, 400ms, -1h)
+  link.ping(2s, 3s, 400ms, -1h)
+  expect link.estimate() == Estimate { delay: 400ms, clock_error: -1h }
+  expect link.time_to_send(at(10s - 1h)) == at(9600ms)
+}
+
+test "the estimate follows a link that slows down" {
+  var link = Link()
+  for second in 0..8 { link.ping(second * 1s, 20ms, 20ms, 5s) }
+  for second in 8..16 { link.ping(second * 1s, 700ms, 700ms, 5s) }
+  expect link.estimate() == Estimate { delay: 700ms, clock_error: 5s }
+  expect link.time_to_send(at(25s)) == at(19_300ms)
+}
+
+test "the estimate follows a drifting clock, which hasn't jumped" {
+  var link = Link()
+  for second in 0..=3600 { link.ping(second * 1s, 1ms, 1ms, second * 500us) }
+  expect link.jumped_at is none
+  expect link.estimate() is some(estimate) and (estimate.clock_error - 1800ms).abs() < 2ms
+}
+
+test "the clock's error is known to within half of the last round trip" (
+  trips: List<(u16, u16)>,
+  error_ms: i32,
+) {
+  var link = Link(), now = 0s
+  error = Int(error_ms) * 1ms
+  for (down_ms, up_ms) in trips {
+    (down, up) = (Int(down_ms) * 1ms, Int(up_ms) * 1ms)
+    link.ping(now, down, up, error)
+    now += down + up
+    expect link.estimate() is some(found) and (found.clock_error - error).abs() <= (down + up) / 2
+  }
+}
+
+test "a clock that is reset while the child thinks doesn't change the reaction" {
+  var link = Link()
+  link.ping(0s, 300ms, 300ms, 0s)
+  expect link.time(stamp(1s, 300ms, 0s), stamp(1500ms, 300ms, each(1h, -1h))) == 500ms
+}
+
+test "a stopped clock doesn't make for an instant reaction" {
+  var link = Link()
+  delay = each(10ms, 1500ms)
+  for second in 0..30 { link.ping(second * 1s, delay, delay, -(second * 1s + delay)) }
+  expect link.time(stamp(31s, delay, -31s), stamp(31_400ms, delay, -31_400ms)) == 400ms
+}
+
+test "a clock is believed again once it has run steadily" {
+  var link = Link()
+  link.ping(0s, 300ms, 300ms, 0s)
+  for second in 1..12 { link.ping(second * 1s, 300ms, 300ms, 1h) }
+  expect link.estimate() == Estimate { delay: 300ms, clock_error: 1h }
+  expect link.time(stamp(12s, 300ms, 1h), stamp(12_500ms, 2s, 1h)) == 500ms
+}

@@ -1,10 +1,11 @@
-// Puts raised hands in order. Nothing here knows about links, so a fast one can't help.
+// Puts raised hands in order. When a hand arrived plays no part, so a fast link can't help.
 import ./protocol { Name }
 
 pub data Hand {
   name: Name,
   reaction: Duration,  // From the question's appearing at home to the hand's going up.
   turns_spoken: Int,
+  arrived: Moment,
 }
 
 // Two reactions that differ by no more than `margin` are too close to call.

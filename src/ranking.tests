@@ -1,5 +1,5 @@
 fn hand(name: Name, reaction: Duration, turns_spoken: Int = 0) -> Hand {
-  Hand { name, reaction, turns_spoken }
+  Hand { name, reaction, turns_spoken, arrived: Moment.epoch() }
 }
 
 fn order(hands: [Hand]) -> Text { rank(copy hands, 50ms).map(each => "{each.name}").join(" ") }

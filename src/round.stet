@@ -1,0 +1,149 @@
+// The contest for the floor on one question.
+//
+// A guess at a link's delay would fail whenever the link stalled. So the floor is given early only
+// on evidence: every pupil has either raised a hand, or is known to have kept it down for too long
+// to win. Each turn is decided in this way, so second place is as fair as first.
+import ./protocol { Name }
+import ./ranking { Hand, is_clearly_quicker, is_unbeaten }
+
+pub type Span = Duration where it >= 0s
+
+pub data Rules {
+  margin: Span,         // Reactions that are this close are too close to call.
+  waiting_limit: Span,  // The longest that a hand is kept waiting for slower links.
+}
+
+// `deadline` is when the turn's waiting limit ran out, or would have.
+pub data Turn { hand: Hand, began: Moment, deadline: Moment }
+
+pub type Round {
+  pub readonly rules: Rules,
+
+  // The pupils who may still raise a hand, and how long each is known to have kept it down.
+  pub readonly thinking: Map<Text, Duration> = Map(),
+  pub readonly waiting: List<Hand> = [],
+  pub readonly turns: List<Turn> = [],
+  pub readonly floor: Name? = none,
+}
+  // **Fairness.** A hand that is waiting, though it was clearly quicker than one that has had the
+  // floor, missed that turn's waiting limit.
+  claim every turn in @turns {
+    every hand in @waiting {
+      if is_clearly_quicker(hand.reaction, turn.hand.reaction, @rules.margin) {
+        hand.arrived >= turn.deadline
+      }
+    }
+  }
+
+  // If a turn began early, any hand that is yet to come will be slower.
+  claim every turn in @turns {
+    turn.began >= turn.deadline
+      or every _, kept_down in @thinking { kept_down > turn.hand.reaction }
+  }
+
+  // Only the winner of the latest turn can hold the floor.
+  claim if @floor is some(holder) { @turns.last() is some(turn) and turn.hand.name == holder }
+
+  // A hand only stops waiting by being given the floor.
+  claim every method except [give_floor] {
+    @turns == old @turns and every hand in old @waiting { @waiting.has(hand) }
+  }
+
+  // The floor can't be taken from a pupil whose turn hasn't been ended.
+  claim every method except [end_turn] {
+    if old @floor is not none { @floor == old @floor }
+  }
+
+pub fn Round.new(rules: Rules) -> Round { Round { rules } }
+
+pub fn Round.is_ranked(self) -> Bool { not @turns.is_empty() }
+
+pub fn Round.has_raised(self, name: Str) -> Bool {
+  @waiting.any(hand => hand.name == name) or @turns.any(turn => turn.hand.name == name)
+}
+
+// Lets a pupil compete, unless the floor has already been given without waiting for them.
+pub fn Round.enter(edit self, name: Name) {
+  if @is_ranked() or @thinking.has(name) or @has_raised(name) { return }
+  @thinking[name] = 0s
+}
+
+// Records that a pupil's hand was still down this long after the question appeared.
+pub fn Round.record_hand_down(edit self, name: Str, elapsed: Duration) {
+  kept_down = @thinking.get(name) else return
+  @thinking[name] = max(kept_down, elapsed)
+}
+
+// Returns the reaction that counts. A home can't backdate a hand to when it said that it was down.
+pub fn Round.raise(edit self, hand: Hand) -> Duration {
+  require @thinking.has(hand.name)
+  require every turn in @turns { turn.began <= hand.arrived }
+
+  claim (old @thinking).get(hand.name) is some(kept_down)
+    and result == max(hand.reaction, kept_down)
+  claim @waiting == old @waiting + [Hand { ..hand, reaction: result }]
+
+  kept_down = @thinking.swap_remove(hand.name) else panic("the pupil is thinking")
+  reaction = max(hand.reaction, kept_down)
+  @waiting.push(Hand { ..hand, reaction })
+  reaction
+}
+
+// While there's a turn to decide: the slowest reaction that could win it, and when time is up.
+pub data Contest { cutoff: Duration, deadline: Moment }
+
+pub fn Round.contest(self) -> Contest? {
+  if @floor is not none { return none }
+  Contest {
+    cutoff: try ranking.cutoff(@waiting, @rules.margin),
+    deadline: (try @waiting.min_by(hand => hand.arrived)).arrived + @rules.waiting_limit,
+  }
+}
+
+pub spec fn Round.has_waited_the_limit(self, now: Moment) -> Bool {
+  any hand in @waiting { now >= hand.arrived + @rules.waiting_limit }
+}
+
+pub spec fn Round.nobody_else_could_win(self) -> Bool {
+  every _, kept_down in @thinking {
+    any hand in @waiting { is_clearly_quicker(hand.reaction, kept_down, @rules.margin) }
+  }
+}
+
+// Gives the floor to the first hand if it's time to, and returns that hand.
+pub fn Round.give_floor(edit self, now: Moment) -> Hand? {
+  // **Waiting.** The class waits exactly until nobody else could win, or the limit is reached.
+  spec is_wanted = old @floor is none and not (old @waiting).is_empty()
+  spec is_time = (old self).has_waited_the_limit(now) or (old self).nobody_else_could_win()
+  claim (result is not none) == (is_wanted and is_time)
+
+  claim if result is none { identical(self, old self) }
+  claim if result is some(winner) {
+    @floor == winner.name and is_permutation(@waiting + [winner], old @waiting)
+  }
+
+  // The winner is the pupil who has spoken least, of those whom nobody clearly beat.
+  claim if result is some(winner) {
+    is_unbeaten(winner, old @waiting, @rules.margin) and every hand in old @waiting {
+      if is_unbeaten(hand, old @waiting, @rules.margin) { winner.turns_spoken <= hand.turns_spoken }
+    }
+  }
+
+  // The turn's deadline allows the whole waiting limit, from the arrival of one of its hands.
+  claim if result is some(winner) {
+    @turns.last() is some(turn)
+      and @turns == old @turns + [turn]
+      and turn.hand == winner
+      and any hand in old @waiting { turn.deadline == hand.arrived + @rules.waiting_limit }
+  }
+
+  Contest { cutoff, deadline } = try @contest()
+  if now < deadline and @thinking.any((_, kept_down) => kept_down <= cutoff) { return none }
+
+  winner = @waiting.remove(try ranking.find_first(@waiting, @rules.margin))
+  @turns.push(Turn { hand: winner, began: now, deadline })
+  @floor = winner.name
+  winner
+}
+
+pub fn Round.end_turn(edit self) { @floor = none }

@@ -8,6 +8,7 @@ import net
 import tasks
 import server/config
 import server/listener
+import ./lesson { Lesson }
 import ./protocol { Name }
 import ./relay { Shared }
 import ./talk
@@ -17,21 +18,20 @@ data Options is cli.Cli {
   teacher: Name,        // which name in TOKENS is the teacher's
 }
 
-fn read_class(teacher: Name) -> config.Tokens {
-  tokens = config.tokens_from_env("TOKENS")
-  if not tokens.names().all(name => protocol.is_name(name)) {
-    fail config.exit_error(2, "each name in TOKENS has to be one word")
-  }
+fn new_lesson(options: Options, tokens: config.Tokens) -> Lesson {
+  if not tokens.has(options.teacher) { fail config.exit_error(2, "the teacher isn't in TOKENS") }
+  names = tokens.names().map(name => {
+    Name.of(name) else fail config.exit_error(2, "each name in TOKENS has to be one word")
+  })
 
-  if not tokens.has(teacher) { fail config.exit_error(2, "the teacher isn't in TOKENS") }
-  tokens
+  Lesson(options.teacher, names)
 }
 
 // The exit code is 2 for a bad setting, and 1 for any other failure.
 fn main() {
   options = cli.read<Options>("fair-hands")
-  tokens = read_class(options.teacher)
-  with Shared = relay.new(options.teacher) {
+  tokens = config.tokens_from_env("TOKENS")
+  with Shared = relay.new(new_lesson(options, tokens)) {
     has_listened = listener.serve(
       options.listen.host,
       options.listen.port,
@@ -39,6 +39,7 @@ fn main() {
       port => Console.line("listening on {options.listen.line_with_port(port)}"),
       connection => talk.handle_connection(edit connection, tokens),
       talk.send_goodbye,
+      background: relay.keep_time,
     )
     if not has_listened { tasks.quit(1) }
   }

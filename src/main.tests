@@ -1,5 +1,5 @@
 // These tests run the real main on a simulated network and clock.
-import server/scenarios { checkpoint, send_sigterm, start, write_bytes }
+import server/scenarios { checkpoint, close, move_clock, send_sigterm, start, wait, write_bytes }
 
 fn token(name: Str) -> Text { "{name}-0123456789abcdef" }
 
@@ -13,8 +13,17 @@ fn with_server(scenario: fn()) {
 }
 
 // Sends text on the named connection, which stays open, and returns the lines that soon arrive.
-fn send(connection: Str, text: Str) -> List<Text> {
+fn exchange(connection: Str, text: Str) -> List<Text> {
   write_bytes(connection, text, 10ms).bytes().utf8_lossy().lines().map(line => copy line)
+}
+
+// The same, without the pings.
+fn send(connection: Str, text: Str) -> List<Text> {
+  exchange(connection, text).filter(line => not line.starts_with("PING "))
+}
+
+fn ping_times(lines: [Text]) -> List<Int> {
+  lines.filter_map(line => (try line.strip_prefix("PING ")).to_int())
 }
 
 fn receive(connection: Str) -> List<Text> { send(connection, "") }
@@ -65,5 +74,31 @@ test "the relay won't start with a bad class list" with scenarios {
     since = checkpoint()
     _ = start(["--listen", "127.0.0.1:8090", "--teacher", "kim"])
     expect since.exit_codes() == [2]
+  })
+}
+
+test "pings keep steady time, even if the machine's date is changed" with scenarios {
+  with_server(() => {
+    [first] = ping_times(exchange("ann", "HELLO {token("ann")}\n")) else panic("no ping")
+    move_clock(-1h)
+    wait(2s)
+    expect ping_times(exchange("ann", "")) == [first + 1000, first + 2000]
+  })
+}
+
+test "the teacher is told who comes and goes, and a silent home is dropped" with scenarios {
+  with_server(() => {
+    for name in ["kim", "ann", "bob"] { _ = sign_in(name) }
+    close("bob")
+    wait(65s)
+    expect receive("ann") == ["BYE silent"]
+    expect receive("kim") == ["JOINED ann", "JOINED bob", "LEFT bob", "LEFT ann"]
+  })
+}
+
+test "a refused request keeps the connection, and a bad line closes it" with scenarios {
+  with_server(() => {
+    _ = sign_in("ann")
+    expect send("ann", "ROLL\nPONG 1\nROLL\n") == ["ERR not_allowed", "BYE bad_line"]
   })
 }

@@ -52,6 +52,10 @@ pub fn Outboxes.post(edit self, edit tx: Tx, name: Str, notice: Notice) {
   tx.wake_all(changed(name))
 }
 
+pub fn Outboxes.post_to_everyone(edit self, edit tx: Tx, notice: Notice) {
+  for name in @by_name.keys() { @post(edit tx, name, notice) }
+}
+
 pub fn Outboxes.has_output(self, session: Session) -> Bool {
   not @is_current(session) or not @by_name.at(session.name).output.text.is_empty()
 }

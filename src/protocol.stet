@@ -1,4 +1,5 @@
 // The lines that pass between the relay and the class.
+import ./link { Estimate }
 
 pub const max_line_size = 1024
 
@@ -15,16 +16,54 @@ fn is_printable(text: Str) -> Bool {
 // Returns the token from a connection's first line.
 pub fn parse_hello(line: [u8]) -> Str? { (try line.utf8()).strip_prefix("HELLO ") }
 
+pub type Request = roll | pong(sent: Moment, home: Moment)
+
+pub fn parse_request(line: [u8]) -> Request? {
+  text = try line.utf8()
+  if not is_printable(text) { return none }
+
+  match text.words().list() {
+    ["ROLL"] => :roll
+    ["PONG", sent, home] => :pong(try parse_time(sent), try parse_time(home))
+    else => none
+  }
+}
+
+fn parse_time(word: Str) -> Moment? { Moment.checked_from_ms(try word.to_int()) }
+
 pub type Role = teacher | pupil
+
+// Why a request changed nothing.
+pub type Refusal =
+  | not_allowed   // It's a request for the other role.
+  | no_such_ping  // The PONG is for a ping that hasn't been sent.
 
 // Why the relay is closing a connection.
 pub type Farewell = bad_line | bad_token | try_later | replaced | too_far_behind | silent | stopping
 
-pub type Notice = welcome(name: Name, role: Role) | bye(Farewell)
+pub type Notice =
+  | welcome(name: Name, role: Role)
+  | ping(Moment)
+  | joined(Name)
+  | left(Name)
+  | pupil(name: Name, is_here: Bool, turns_spoken: Int, estimate: Estimate?)
+  | end_of_roll
+  | refused(Refusal)
+  | bye(Farewell)
 
 pub fn Notice.line(self) -> Text {
   match self {
     :welcome(name, role) => "WELCOME {name} {role.name}\n"
+    :ping(now) => "PING {now.ms()}\n"
+    :joined(name) => "JOINED {name}\n"
+    :left(name) => "LEFT {name}\n"
+    :pupil(name, is_here, turns_spoken, estimate) => {
+      presence = if is_here { "here" } else { "away" }
+      timing = estimate.map(known => "{known.delay.ms()} {known.clock_error.ms()}") else "- -"
+      "PUPIL {name} {presence} {turns_spoken} {timing}\n"
+    }
+    :end_of_roll => "END\n"
+    :refused(refusal) => "ERR {refusal.name}\n"
     :bye(farewell) => "BYE {farewell.name}\n"
   }
 }

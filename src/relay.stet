@@ -1,33 +1,75 @@
-// The state that all connections share. A change runs on a draft, so if it fails or panics, the
-// state stays as it was and the other connections carry on.
-import shared_state { SharedState, Visitor }
+// The state that all connections share: the lesson, its clock and the outboxes. A change runs on a
+// draft, so if it fails or panics, the state stays as it was and the other connections carry on.
+import shared_state { SharedState, Tx, Visitor }
+import tasks
+import ./lesson { Delivery, Lesson }
 import ./outboxes { Outboxes, Output, Session }
-import ./protocol { Name, Role }
+import ./protocol { Name, Request, Role }
+
+const lesson_changed = tasks.Notify.new()
 
 pub shared port Shared = SharedState<Relay>
 
-pub type Relay { teacher: Name, outboxes: Outboxes = Outboxes() }
+pub type Relay {
+  lesson: Lesson,
+  outboxes: Outboxes = Outboxes(),
+  start_date: Moment,
+  started: MonotonicTime,
+}
 
 fn Relay.visit_tables(edit self, edit visitor: Visitor) { @outboxes.visit_tables(edit visitor) }
 
-pub fn new(teacher: Name) -> SharedState<Relay> {
-  shared_state.new(Relay { teacher }, Relay.visit_tables)
+pub fn new(take lesson: Lesson) -> SharedState<Relay> {
+  relay = Relay { lesson, start_date: Clock.now(), started: Clock.monotonic() }
+  shared_state.new(relay, Relay.visit_tables)
+}
+
+// The relay's clock runs steadily even if the machine's date is changed.
+fn Relay.now(self) -> Moment {
+  (@start_date + (Clock.monotonic() - @started)).round_down(1ms)
+}
+
+// Posts what a change to the lesson returned, and then whatever has become due.
+fn Relay.deliver(edit self, edit tx: Tx, take deliveries: List<Delivery>) {
+  deliveries.append(@lesson.advance(@now()))
+  for delivery in deliveries {
+    match delivery {
+      :to(name, notice) => @outboxes.post(edit tx, name, notice)
+      :to_everyone(notice) => @outboxes.post_to_everyone(edit tx, notice)
+    }
+  }
+
+  tx.wake_all(lesson_changed)
 }
 
 pub fn join(name: Name) -> Session {
   shared_state.change(Shared, (relay, tx) => {
     session = relay.outboxes.open(edit tx, name)
-    role: Role = if name == relay.teacher { :teacher } else { :pupil }
-    relay.outboxes.post(edit tx, name, :welcome(name, role))
+    relay.deliver(edit tx, relay.lesson.join(name, relay.now()))
     session
   })
 }
 
 pub fn leave(session: Session) {
-  shared_state.change(Shared, (relay, _) => {
-    if relay.outboxes.is_current(session) { relay.outboxes.close(session.name) }
+  shared_state.change(Shared, (relay, tx) => {
+    if not relay.outboxes.is_current(session) { return }
+    relay.outboxes.close(session.name)
+    relay.deliver(edit tx, relay.lesson.leave(session.name))
   })
 }
+
+pub fn handle(session: Session, request: Request) {
+  shared_state.change(Shared, (relay, tx) => {
+    if not relay.outboxes.is_current(session) { return }
+    relay.deliver(edit tx, relay.lesson.handle(session.name, request, relay.now()))
+  }) catch refusal {
+    shared_state.change(Shared, (relay, tx) => {
+      relay.outboxes.post(edit tx, session.name, :refused(refusal))
+    })
+  }
+}
+
+pub fn role(name: Name) -> Role { shared_state.read(Shared, relay => relay.lesson.role(name)) }
 
 pub fn has_output(session: Session) -> Bool {
   shared_state.read(Shared, relay => relay.outboxes.has_output(session))
@@ -35,4 +77,19 @@ pub fn has_output(session: Session) -> Bool {
 
 pub fn take_output(session: Session) -> Output {
   shared_state.change(Shared, (relay, _) => relay.outboxes.take_output(session))
+}
+
+// Advances the lesson whenever something is due, until the task is canceled.
+pub fn keep_time() {
+  while not tasks.is_canceled() {
+    time_left = shared_state.read(Shared, relay => {
+      relay.lesson.next_due().map(due => due - relay.now()) else forever
+    })
+
+    if time_left > 0s {
+      _ = lesson_changed.wait(time_left)
+    } else {
+      shared_state.change(Shared, (relay, tx) => relay.deliver(edit tx, []))
+    }
+  }
 }

@@ -33,19 +33,23 @@ pub fn handle_connection(edit connection: listener.Connection, tokens: config.To
 }
 
 fn converse(edit connection: listener.Connection, session: Session) {
+  // A pupil's device answers pings, so its silence means a dead link. The teacher may just listen.
+  if relay.role(session.name) is :teacher { connection.idle_timeout = forever }
+
   loop {
     output = relay.take_output(session)
     connection.send(output.text)
     if output.is_last { return }
 
     connection.mark_idle()
-    _ = connection.read_line_or(
+    line = connection.read_line_or(
       max_line_size,
       outboxes.changed(session.name),
       () => relay.has_output(session),
     ) else continue
 
-    return dismiss(edit connection, :bad_line)
+    request = protocol.parse_request(line) else return dismiss(edit connection, :bad_line)
+    relay.handle(session, request)
   }
 }
 

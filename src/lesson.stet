@@ -2,6 +2,8 @@
 // reads a clock, so a test can play a whole lesson through it.
 import ./link { Link, Stamp }
 import ./protocol { Name, Notice, Refusal, Request, Role }
+import ./ranking { Hand }
+import ./round { Round, Rules }
 
 const ping_interval = 1s
 
@@ -15,12 +17,25 @@ data Pupil {
   turns_spoken: Int = 0,
 }
 
-pub type Lesson { teacher: Name, pupils: Map<Name, Pupil> }
+data Question {
+  number: Int,
+  text: Text,
+  seen: Map<Name, Stamp> = Map(),  // When it first appeared at each home.
+  round: Round,
+}
+
+pub type Lesson {
+  teacher: Name,
+  rules: Rules,
+  pupils: Map<Name, Pupil>,
+  questions_asked: Int = 0,
+  question: Question? = none,
+}
 
 // `names` is everyone who may join.
-pub fn Lesson.new(teacher: Name, names: [Name]) -> Lesson {
+pub fn Lesson.new(teacher: Name, names: [Name], rules: Rules) -> Lesson {
   pupils = Map.of(names.filter(name => name != teacher).sorted(), name => (name, Pupil {}))
-  Lesson { teacher, pupils }
+  Lesson { teacher, rules, pupils }
 }
 
 pub fn Lesson.role(self, name: Name) -> Role {
@@ -53,10 +68,38 @@ pub fn Lesson.leave(edit self, name: Name) -> List<Delivery> {
 
 pub fn Lesson.handle(edit self, name: Name, request: Request, now: Moment) -> List<Delivery> {
   match (@role(name), request) {
+    (:teacher, :ask(text)) => @ask(text)
+    (:teacher, :next) => @end_turn()
+    (:teacher, :close) => @close_question()
     (:teacher, :roll) => @call_roll()
     (:pupil, :pong(sent, home)) => @record_pong(name, sent, Stamp { home, arrived: now })
+    (:pupil, :seen(number, home)) => @record_seen(name, number, Stamp { home, arrived: now })
+    (:pupil, :hand(number, home)) => @raise_hand(name, number, Stamp { home, arrived: now })
     else => fail Refusal.not_allowed
   }
+}
+
+fn Lesson.ask(edit self, text: Str) -> List<Delivery> {
+  var round = Round(@rules)
+  for name, pupil in @pupils {
+    if pupil.is_here { round.enter(name) }
+  }
+
+  @questions_asked += 1
+  @question = Question { number: @questions_asked, text, round }
+  [:to_everyone(:question(@questions_asked, text))]
+}
+
+fn Lesson.end_turn(edit self) -> List<Delivery> {
+  edit question = @question else fail Refusal.not_open
+  if question.round.floor is none { fail Refusal.floor_is_free }
+  question.round.end_turn()
+  [:to_everyone(:free(question.number))]
+}
+
+fn Lesson.close_question(edit self) -> List<Delivery> {
+  question = @question.take() else fail Refusal.not_open
+  [:to_everyone(:closed(question.number))]
 }
 
 fn Lesson.call_roll(self) -> List<Delivery> {
@@ -69,15 +112,51 @@ fn Lesson.call_roll(self) -> List<Delivery> {
 
 fn Lesson.record_pong(edit self, name: Name, sent: Moment, stamp: Stamp) -> List<Delivery> {
   if sent > @pupil(name).last_ping { fail Refusal.no_such_ping }
-  @pupil(name).link.record_round_trip(sent, stamp)
+  edit link = @pupil(name).link
+  link.record_round_trip(sent, stamp)
+
+  // A home's lines arrive in order, so any hand that went up before this stamp is here already.
+  if edit @question is some(question) and question.seen.get(name) is some(seen) {
+    question.round.record_hand_down(name, link.elapsed(seen, stamp))
+  }
+
   []
+}
+
+// A device sends SEEN by itself, so one that's stale or repeated isn't an error.
+fn Lesson.record_seen(edit self, name: Name, number: Int, stamp: Stamp) -> List<Delivery> {
+  edit question = @question else return []
+  if question.number != number or question.seen.has(name) { return [] }
+  question.seen[name] = stamp
+  @pupil(name).link.record_stamp(stamp)
+  []
+}
+
+fn Lesson.raise_hand(edit self, name: Name, number: Int, stamp: Stamp) -> List<Delivery> {
+  edit question = @question else fail Refusal.not_open
+  if question.number != number { fail Refusal.not_open }
+  seen = question.seen.get(name) else fail Refusal.not_seen
+  if question.round.has_raised(name) { fail Refusal.already_raised }
+  if not question.round.thinking.has(name) { fail Refusal.joined_late }
+
+  edit pupil = @pupils.get(name) else panic("only pupils compete")
+  pupil.link.record_stamp(stamp)
+  reaction = question.round.raise(Hand {
+    name,
+    reaction: pupil.link.elapsed(seen, stamp),
+    turns_spoken: pupil.turns_spoken,
+    arrived: stamp.arrived,
+  })
+
+  notice = Notice.raised(number, name, reaction)
+  [:to(name, notice), :to(@teacher, notice)]
 }
 
 // ## The passing of time
 
 // Does whatever is due. Call it after every other change, and at `next_due`.
 pub fn Lesson.advance(edit self, now: Moment) -> List<Delivery> {
-  var deliveries = List<Delivery>()
+  var deliveries = @give_floor(now)
   for name in @pupils.keys() {
     if @next_ping(name) is some(due) and due <= now { deliveries.push(@ping(name, now)) }
   }
@@ -85,7 +164,21 @@ pub fn Lesson.advance(edit self, now: Moment) -> List<Delivery> {
   deliveries
 }
 
-pub fn Lesson.next_due(self) -> Moment? { @pupils.filter_map((name, _) => @next_ping(name)).min() }
+pub fn Lesson.next_due(self) -> Moment? {
+  var times = @pupils.filter_map((name, _) => @next_ping(name))
+  if @question?.round.contest() is some(contest) { times.push(contest.deadline) }
+  times.min()
+}
+
+fn Lesson.give_floor(edit self, now: Moment) -> List<Delivery> {
+  edit question = @question else return []
+  winner = question.round.give_floor(now) else return []
+  hands = [winner] + ranking.rank(question.round.waiting, @rules.margin)
+  [
+    :to(@teacher, :ranked(question.number, hands.map(hand => hand.name))),
+    :to_everyone(:floor(question.number, winner.name)),
+  ]
+}
 
 fn Lesson.next_ping(self, name: Name) -> Moment? {
   pupil = @pupil(name)

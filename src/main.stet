@@ -1,4 +1,4 @@
-// fair-hands --listen HOST:PORT --teacher NAME
+// fair-hands --listen HOST:PORT --teacher NAME [--margin 50ms] [--waiting-limit 3s]
 //
 // A classroom relay that gives the floor to the child who reacted first. TOKENS lists the class, as
 // NAME:TOKEN pairs with commas between them. README.md describes the protocol.
@@ -11,11 +11,14 @@ import server/listener
 import ./lesson { Lesson }
 import ./protocol { Name }
 import ./relay { Shared }
+import ./round { Rules, Span }
 import ./talk
 
 data Options is cli.Cli {
-  listen: net.Address,  // where the class connects
-  teacher: Name,        // which name in TOKENS is the teacher's
+  listen: net.Address,       // where the class connects
+  teacher: Name,             // which name in TOKENS is the teacher's
+  margin: Span = 50ms,       // reactions this close are too close to call
+  waiting_limit: Span = 3s,  // the longest that a hand waits for slower links
 }
 
 fn new_lesson(options: Options, tokens: config.Tokens) -> Lesson {
@@ -24,7 +27,10 @@ fn new_lesson(options: Options, tokens: config.Tokens) -> Lesson {
     Name.of(name) else fail config.exit_error(2, "each name in TOKENS has to be one word")
   })
 
-  Lesson(options.teacher, names)
+  Lesson(options.teacher, names, Rules {
+    margin: options.margin,
+    waiting_limit: options.waiting_limit,
+  })
 }
 
 // The exit code is 2 for a bad setting, and 1 for any other failure.

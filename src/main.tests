@@ -1,4 +1,5 @@
 // These tests run the real main on a simulated network and clock.
+import tasks
 import server/scenarios { checkpoint, close, move_clock, send_sigterm, start, wait, write_bytes }
 
 fn token(name: Str) -> Text { "{name}-0123456789abcdef" }
@@ -100,5 +101,41 @@ test "a refused request keeps the connection, and a bad line closes it" with sce
   with_server(() => {
     _ = sign_in("ann")
     expect send("ann", "ROLL\nPONG 1\nROLL\n") == ["ERR not_allowed", "BYE bad_line"]
+  })
+}
+
+fn ask_question(pupils: [Str]) {
+  for name in pupils { _ = sign_in(name) }
+  _ = sign_in("kim")
+  expect send("kim", "ASK What is 7 x 8?\n") == ["QUESTION 1 What is 7 x 8?"]
+  for name in pupils { expect receive(name) == ["QUESTION 1 What is 7 x 8?"] }
+}
+
+test "of hands that arrive together, only the quickest gets the floor" with scenarios {
+  with_server(() => {
+    pupils = ["ann", "bob", "cat"]
+    reactions = [400, 200, 300]
+    ask_question(pupils)
+
+    heard = simulate(only: [], () => {
+      tasks.map_index(3, i => send(pupils[i], "SEEN 1 0\nHAND 1 {reactions[i]}\n"))
+    })
+
+    for i, name in pupils {
+      expect heard[i] + receive(name) == ["RAISED 1 {name} {reactions[i]}", "FLOOR 1 bob"]
+    }
+
+    expect receive("kim")[3..] == ["RANKED 1 bob cat ann", "FLOOR 1 bob"]
+  })
+}
+
+test "the waiting limit ends the wait by itself" with scenarios {
+  with_server(() => {
+    ask_question(["ann", "bob"])
+    expect send("ann", "SEEN 1 0\nHAND 1 200\n") == ["RAISED 1 ann 200"]
+    wait(2700ms)
+    expect receive("ann") == []
+    wait(200ms)
+    expect receive("ann") == ["FLOOR 1 ann"]
   })
 }

@@ -16,18 +16,34 @@ fn is_printable(text: Str) -> Bool {
 // Returns the token from a connection's first line.
 pub fn parse_hello(line: [u8]) -> Str? { (try line.utf8()).strip_prefix("HELLO ") }
 
-pub type Request = roll | pong(sent: Moment, home: Moment)
+// A pupil's requests name their question, since a slow link can deliver one after the next has been
+// asked. `home` is a reading of the home's clock.
+pub type Request =
+  | ask(text: Text)
+  | next
+  | close
+  | roll
+  | pong(sent: Moment, home: Moment)
+  | seen(question: Int, home: Moment)
+  | hand(question: Int, home: Moment)
 
 pub fn parse_request(line: [u8]) -> Request? {
   text = try line.utf8()
   if not is_printable(text) { return none }
 
   match text.words().list() {
+    ["ASK", _, ..] => :ask(after_first_word(text))
+    ["NEXT"] => :next
+    ["CLOSE"] => :close
     ["ROLL"] => :roll
     ["PONG", sent, home] => :pong(try parse_time(sent), try parse_time(home))
+    ["SEEN", question, home] => :seen(try question.to_int(), try parse_time(home))
+    ["HAND", question, home] => :hand(try question.to_int(), try parse_time(home))
     else => none
   }
 }
+
+fn after_first_word(text: Str) -> Str { (text.trim().cut(' ').1 else "").trim() }
 
 fn parse_time(word: Str) -> Moment? { Moment.checked_from_ms(try word.to_int()) }
 
@@ -35,8 +51,13 @@ pub type Role = teacher | pupil
 
 // Why a request changed nothing.
 pub type Refusal =
-  | not_allowed   // It's a request for the other role.
-  | no_such_ping  // The PONG is for a ping that hasn't been sent.
+  | not_allowed     // It's a request for the other role.
+  | no_such_ping    // The PONG is for a ping that hasn't been sent.
+  | not_open        // The question isn't open.
+  | not_seen        // A HAND has to follow a SEEN.
+  | already_raised  // Each pupil has one hand for each question.
+  | joined_late     // The pupil joined after the floor was first given.
+  | floor_is_free   // There's no turn to end.
 
 // Why the relay is closing a connection.
 pub type Farewell = bad_line | bad_token | try_later | replaced | too_far_behind | silent | stopping
@@ -44,6 +65,12 @@ pub type Farewell = bad_line | bad_token | try_later | replaced | too_far_behind
 pub type Notice =
   | welcome(name: Name, role: Role)
   | ping(Moment)
+  | question(number: Int, text: Text)
+  | raised(question: Int, name: Name, reaction: Duration)
+  | ranked(question: Int, names: List<Name>)
+  | floor(question: Int, name: Name)
+  | free(question: Int)
+  | closed(question: Int)
   | joined(Name)
   | left(Name)
   | pupil(name: Name, is_here: Bool, turns_spoken: Int, estimate: Estimate?)
@@ -55,6 +82,12 @@ pub fn Notice.line(self) -> Text {
   match self {
     :welcome(name, role) => "WELCOME {name} {role.name}\n"
     :ping(now) => "PING {now.ms()}\n"
+    :question(number, text) => "QUESTION {number} {text}\n"
+    :raised(question, name, reaction) => "RAISED {question} {name} {reaction.ms()}\n"
+    :ranked(question, names) => "RANKED {question} {names.join(" ")}\n"
+    :floor(question, name) => "FLOOR {question} {name}\n"
+    :free(question) => "FREE {question}\n"
+    :closed(question) => "CLOSED {question}\n"
     :joined(name) => "JOINED {name}\n"
     :left(name) => "LEFT {name}\n"
     :pupil(name, is_here, turns_spoken, estimate) => {

@@ -1,4 +1,4 @@
-// The classroom. It takes requests and the time, and returns what to tell whom. It never waits or
+// The classroom. It takes events and the time, and returns what to tell whom. It never waits or
 // reads a clock, so a test can play a whole lesson through it.
 import ./link { Link, Stamp }
 import ./protocol { Name, Notice, Refusal, Request, Role }
@@ -7,7 +7,17 @@ import ./round { Round, Rules }
 
 const ping_interval = 1s
 
+// Without a quota, one pupil could flood the whole class off its links.
+const max_lines_per_turn = 100
+
+pub type Event = joined(Name) | left(Name) | requested(Name, Request) | time_passed
 pub type Delivery = to(Name, Notice) | to_everyone(Notice)
+
+pub spec fn Delivery.notice(self) -> Notice {
+  match self {
+    :to(_, notice) | :to_everyone(notice) => notice
+  }
+}
 
 // This outlasts a pupil's connections, so a dropped link loses nothing.
 data Pupil {
@@ -22,6 +32,7 @@ data Question {
   text: Text,
   seen: Map<Name, Stamp> = Map(),  // When it first appeared at each home.
   round: Round,
+  lines_said: Map<Name, Int> = Map(),
 }
 
 pub type Lesson {
@@ -30,6 +41,24 @@ pub type Lesson {
   pupils: Map<Name, Pupil>,
   questions_asked: Int = 0,
   question: Question? = none,
+}
+
+// Nobody is heard between a question and its ranking, and a pupil only while holding the floor.
+pub spec fn Lesson.may_be_heard(self, delivery: Delivery) -> Bool {
+  match delivery.notice() {
+    :answer(number, name, _) => {
+      @question is some(question)
+        and question.number == number
+        and not question.round.turns.is_empty()
+        and question.round.floor == name
+    }
+    :remark(_) => if @question is some(question) {
+      not question.round.turns.is_empty()
+    } else {
+      true
+    }
+    else => true
+  }
 }
 
 // `names` is everyone who may join.
@@ -46,9 +75,33 @@ fn Lesson.pupil(self, name: Name) -> edit Pupil {
   @pupils.get(name) else panic("only the class can sign in")
 }
 
+// Every change to a lesson goes through here.
+pub fn Lesson.apply(edit self, event: Event, now: Moment) -> List<Delivery> {
+  // **Silence.** Whatever happens, only speech that may be heard is passed on.
+  claim every delivery in result { (old self).may_be_heard(delivery) }
+
+  // An answer is what its speaker has just said, so nobody can speak under another's name.
+  claim every delivery in result {
+    if delivery.notice() is :answer(number, speaker, text) {
+      event == :requested(speaker, :say(number, text))
+    }
+  }
+
+  deliveries: List<Delivery> = match event {
+    :joined(name) => @join(name, now)
+    :left(name) => @leave(name)
+    :requested(name, request) => @handle(name, request, now) catch refusal {
+      [:to(name, :refused(refusal))]
+    }
+    :time_passed => []
+  }
+
+  deliveries + @advance(now)
+}
+
 // ## Coming and going
 
-pub fn Lesson.join(edit self, name: Name, now: Moment) -> List<Delivery> {
+fn Lesson.join(edit self, name: Name, now: Moment) -> List<Delivery> {
   var deliveries: List<Delivery> = [:to(name, :welcome(name, @role(name)))]
   if @role(name) is :pupil {
     @pupil(name).is_here = true
@@ -58,7 +111,7 @@ pub fn Lesson.join(edit self, name: Name, now: Moment) -> List<Delivery> {
   deliveries
 }
 
-pub fn Lesson.leave(edit self, name: Name) -> List<Delivery> {
+fn Lesson.leave(edit self, name: Name) -> List<Delivery> {
   if @role(name) is :teacher { return [] }
   @pupil(name).is_here = false
   [:to(@teacher, :left(name))]
@@ -66,15 +119,18 @@ pub fn Lesson.leave(edit self, name: Name) -> List<Delivery> {
 
 // ## Requests
 
-pub fn Lesson.handle(edit self, name: Name, request: Request, now: Moment) -> List<Delivery> {
+// A refusal doesn't undo edits, so each request makes all of its checks first.
+fn Lesson.handle(edit self, name: Name, request: Request, now: Moment) -> List<Delivery> {
   match (@role(name), request) {
     (:teacher, :ask(text)) => @ask(text)
+    (:teacher, :tell(text)) => @tell(text)
     (:teacher, :next) => @end_turn()
     (:teacher, :close) => @close_question()
     (:teacher, :roll) => @call_roll()
     (:pupil, :pong(sent, home)) => @record_pong(name, sent, Stamp { home, arrived: now })
     (:pupil, :seen(number, home)) => @record_seen(name, number, Stamp { home, arrived: now })
     (:pupil, :hand(number, home)) => @raise_hand(name, number, Stamp { home, arrived: now })
+    (:pupil, :say(number, text)) => @say(name, number, text)
     else => fail Refusal.not_allowed
   }
 }
@@ -88,6 +144,12 @@ fn Lesson.ask(edit self, text: Str) -> List<Delivery> {
   @questions_asked += 1
   @question = Question { number: @questions_asked, text, round }
   [:to_everyone(:question(@questions_asked, text))]
+}
+
+// The relay can't tell a remark from an answer, so the teacher waits for the ranking too.
+fn Lesson.tell(self, text: Str) -> List<Delivery> {
+  if @question is some(question) and not question.round.is_ranked() { fail Refusal.not_ranked }
+  [:to_everyone(:remark(text))]
 }
 
 fn Lesson.end_turn(edit self) -> List<Delivery> {
@@ -152,10 +214,26 @@ fn Lesson.raise_hand(edit self, name: Name, number: Int, stamp: Stamp) -> List<D
   [:to(name, notice), :to(@teacher, notice)]
 }
 
+fn Lesson.say(edit self, name: Name, number: Int, text: Str) -> List<Delivery> {
+  edit question = @question else fail Refusal.not_open
+  if question.number != number { fail Refusal.not_open }
+  if question.round.floor != name { fail Refusal.not_your_turn }
+
+  edit lines_said = question.lines_said.get_or_insert(name, 0)
+  if lines_said >= max_lines_per_turn { fail Refusal.said_enough }
+  lines_said += 1
+
+  // A turn counts from its first words, so one that's lost to a dropped link costs nothing.
+  if lines_said == 1 { @pupil(name).turns_spoken += 1 }
+  [:to_everyone(:answer(number, name, text))]
+}
+
 // ## The passing of time
 
-// Does whatever is due. Call it after every other change, and at `next_due`.
-pub fn Lesson.advance(edit self, now: Moment) -> List<Delivery> {
+// Does whatever is due.
+fn Lesson.advance(edit self, now: Moment) -> List<Delivery> {
+  claim every delivery in result { delivery.notice() is not :answer(_, _, _) | :remark(_) }
+
   var deliveries = @give_floor(now)
   for name in @pupils.keys() {
     if @next_ping(name) is some(due) and due <= now { deliveries.push(@ping(name, now)) }
@@ -164,6 +242,7 @@ pub fn Lesson.advance(edit self, now: Moment) -> List<Delivery> {
   deliveries
 }
 
+// When the lesson next needs a `:time_passed`.
 pub fn Lesson.next_due(self) -> Moment? {
   var times = @pupils.filter_map((name, _) => @next_ping(name))
   if @question?.round.contest() is some(contest) { times.push(contest.deadline) }

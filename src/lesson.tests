@@ -11,17 +11,25 @@ fn shown(deliveries: [Delivery]) -> List<Text> {
 fn lesson_with(present: [Name]) -> Lesson {
   var lesson =
     Lesson("kim", ["kim", "cat", "bob", "ann"], Rules { margin: 50ms, waiting_limit: 3s })
-  for name in present { _ = lesson.join(name, Moment.epoch()) }
+  for name in present { _ = lesson.apply(:joined(name), Moment.epoch()) }
   lesson
 }
 
-fn Lesson.tick(edit self, ms: Int) -> List<Text> { shown(@advance(Moment.from_ms(ms))) }
+fn Lesson.tick(edit self, ms: Int) -> List<Text> { shown(@apply(:time_passed, Moment.from_ms(ms))) }
 
-// Returns what a line leads to, apart from pings.
+// Returns what a line leads to, apart from pings. A refusal becomes a failure, and has to leave
+// the lesson as if only time had passed.
 fn Lesson.hear(edit self, ms: Int, name: Name, line: Str) -> List<Text> {
   request = protocol.parse_request(line) else panic("not a request")
-  lines = shown(@handle(name, request, Moment.from_ms(ms))) + @tick(ms)
-  lines.filter(each => not each.contains("PING"))
+  var undisturbed = copy self
+  deliveries = @apply(:requested(name, request), Moment.from_ms(ms))
+  if deliveries.first() is some(:to(receiver, :refused(refusal))) {
+    _ = undisturbed.tick(ms)
+    expect receiver == name and self == undisturbed
+    fail refusal
+  }
+
+  shown(deliveries).filter(each => not each.contains("PING"))
 }
 
 test "each home is pinged every second while it's connected" {
@@ -29,7 +37,7 @@ test "each home is pinged every second while it's connected" {
   expect lesson.next_due() == Moment.from_ms(1000)
   expect lesson.tick(999) == []
   expect lesson.tick(1000) == ["ann: PING 1000", "bob: PING 1000"]
-  expect shown(lesson.leave("ann")) == ["kim: LEFT ann"]
+  expect shown(lesson.apply(:left("ann"), Moment.from_ms(1500))) == ["kim: LEFT ann"]
   expect lesson.tick(2000) == ["bob: PING 2000"]
 }
 
@@ -109,4 +117,49 @@ test "a pupil can't run the lesson, and the teacher can't compete" {
   }
 
   for line in ["SEEN 1 0", "HAND 1 0"] { expect lesson.hear(900, "kim", line) fails :not_allowed }
+}
+
+test "nobody is heard before the ranking, and then only the winner and the teacher" {
+  var lesson = lesson_with_question()
+  _ = lesson.hear(920, "ann", "HAND 1 910")
+  expect lesson.hear(930, "ann", "SAY 1 56") fails :not_your_turn
+  expect lesson.hear(930, "kim", "TELL It's 56.") fails :not_ranked
+
+  _ = lesson.hear(1400, "bob", "HAND 1 91000")
+  expect lesson.hear(1500, "ann", "SAY 1 56") fails :not_your_turn
+  expect lesson.hear(3000, "bob", "SAY 2 54?") fails :not_open
+  expect lesson.hear(3000, "bob", "SAY 1 Is it 54?") == ["all: ANSWER 1 bob Is it 54?"]
+  expect lesson.hear(3000, "bob", "TELL Correct!") fails :not_allowed
+  expect lesson.hear(4000, "kim", "TELL Not quite.") == ["all: TEACHER Not quite."]
+
+  _ = lesson.hear(5000, "kim", "NEXT")
+  expect lesson.hear(5100, "bob", "SAY 1 No, 56!") fails :not_your_turn
+  _ = lesson.hear(6000, "kim", "CLOSE")
+  expect lesson.hear(6100, "ann", "SAY 1 56") fails :not_open
+  expect lesson.hear(7000, "kim", "TELL It's 56.") == ["all: TEACHER It's 56."]
+}
+
+test "a turn counts against a close call only if the child spoke in it" {
+  has_spoken = each(true, false)
+  var lesson = lesson_with_question()
+  _ = lesson.hear(920, "ann", "HAND 1 910")
+  _ = lesson.tick(3920)
+  if has_spoken { _ = lesson.hear(4000, "ann", "SAY 1 56") }
+
+  // Ann takes 900 ms, and Bob 950.
+  _ = lesson.hear(5000, "kim", "ASK And 8 x 8?")
+  _ = lesson.hear(5020, "ann", "SEEN 2 5010")
+  _ = lesson.hear(5800, "bob", "SEEN 2 95400")
+  _ = lesson.hear(5920, "ann", "HAND 2 5910")
+  winner = if has_spoken { "bob" } else { "ann" }
+  expect lesson.hear(6750, "bob", "HAND 2 96350").last() == "all: FLOOR 2 {winner}"
+}
+
+test "a turn has a hundred lines, and counts once" {
+  var lesson = lesson_with_question()
+  _ = lesson.hear(920, "ann", "HAND 1 910")
+  _ = lesson.tick(3920)
+  for _ in 0..100 { _ = lesson.hear(4000, "ann", "SAY 1 56") }
+  expect lesson.hear(4000, "ann", "SAY 1 56") fails :said_enough
+  expect lesson.hear(4000, "kim", "ROLL")[0] == "kim: PUPIL ann here 1 10 0"
 }

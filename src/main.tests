@@ -139,3 +139,23 @@ test "the waiting limit ends the wait by itself" with scenarios {
     expect receive("ann") == ["FLOOR 1 ann"]
   })
 }
+
+test "when everyone blurts at once, only the winner is heard" with scenarios {
+  with_server(() => {
+    pupils = ["ann", "bob", "cat"]
+    ask_question(pupils)
+    blurt = send("bob", "SEEN 1 0\nHAND 1 100\nSAY 1 too soon\n")
+    expect blurt == ["RAISED 1 bob 100", "ERR not_your_turn"]
+    for name in ["ann", "cat"] { _ = send(name, "SEEN 1 0\nHAND 1 300\n") }
+    for name in ["kim", "ann", "bob"] { expect receive(name).last() == "FLOOR 1 bob" }
+
+    heard = simulate(only: [], () => tasks.map(pupils, name => send(name, "SAY 1 I'm {name}\n")))
+
+    answer = "ANSWER 1 bob I'm bob"
+    expect receive("kim") == [answer]
+    for i, name in pupils {
+      refusals: List<Text> = if name == "bob" { [] } else { ["ERR not_your_turn"] }
+      expect (heard[i] + receive(name)).sorted() == [answer] + refusals
+    }
+  })
+}

@@ -20,25 +20,30 @@ pub fn parse_hello(line: [u8]) -> Str? { (try line.utf8()).strip_prefix("HELLO "
 // asked. `home` is a reading of the home's clock.
 pub type Request =
   | ask(text: Text)
+  | tell(text: Text)
   | next
   | close
   | roll
   | pong(sent: Moment, home: Moment)
   | seen(question: Int, home: Moment)
   | hand(question: Int, home: Moment)
+  | say(question: Int, text: Text)
 
 pub fn parse_request(line: [u8]) -> Request? {
   text = try line.utf8()
   if not is_printable(text) { return none }
 
+  rest = after_first_word(text)
   match text.words().list() {
-    ["ASK", _, ..] => :ask(after_first_word(text))
+    ["ASK", _, ..] => :ask(rest)
+    ["TELL", _, ..] => :tell(rest)
     ["NEXT"] => :next
     ["CLOSE"] => :close
     ["ROLL"] => :roll
     ["PONG", sent, home] => :pong(try parse_time(sent), try parse_time(home))
     ["SEEN", question, home] => :seen(try question.to_int(), try parse_time(home))
     ["HAND", question, home] => :hand(try question.to_int(), try parse_time(home))
+    ["SAY", question, _, ..] => :say(try question.to_int(), after_first_word(rest))
     else => none
   }
 }
@@ -58,6 +63,9 @@ pub type Refusal =
   | already_raised  // Each pupil has one hand for each question.
   | joined_late     // The pupil joined after the floor was first given.
   | floor_is_free   // There's no turn to end.
+  | not_ranked      // Nobody speaks between a question and the ranking of its hands.
+  | not_your_turn   // The pupil doesn't hold the floor.
+  | said_enough     // The turn has had all of its lines.
 
 // Why the relay is closing a connection.
 pub type Farewell = bad_line | bad_token | try_later | replaced | too_far_behind | silent | stopping
@@ -69,6 +77,8 @@ pub type Notice =
   | raised(question: Int, name: Name, reaction: Duration)
   | ranked(question: Int, names: List<Name>)
   | floor(question: Int, name: Name)
+  | answer(question: Int, name: Name, text: Text)
+  | remark(text: Text)
   | free(question: Int)
   | closed(question: Int)
   | joined(Name)
@@ -86,6 +96,8 @@ pub fn Notice.line(self) -> Text {
     :raised(question, name, reaction) => "RAISED {question} {name} {reaction.ms()}\n"
     :ranked(question, names) => "RANKED {question} {names.join(" ")}\n"
     :floor(question, name) => "FLOOR {question} {name}\n"
+    :answer(question, name, text) => "ANSWER {question} {name} {text}\n"
+    :remark(text) => "TEACHER {text}\n"
     :free(question) => "FREE {question}\n"
     :closed(question) => "CLOSED {question}\n"
     :joined(name) => "JOINED {name}\n"

@@ -2,7 +2,7 @@
 // draft, so if it fails or panics, the state stays as it was and the other connections carry on.
 import shared_state { SharedState, Tx, Visitor }
 import tasks
-import ./lesson { Delivery, Lesson }
+import ./lesson { Event, Lesson }
 import ./outboxes { Outboxes, Output, Session }
 import ./protocol { Name, Request, Role }
 
@@ -29,10 +29,8 @@ fn Relay.now(self) -> Moment {
   (@start_date + (Clock.monotonic() - @started)).round_down(1ms)
 }
 
-// Posts what a change to the lesson returned, and then whatever has become due.
-fn Relay.deliver(edit self, edit tx: Tx, take deliveries: List<Delivery>) {
-  deliveries.append(@lesson.advance(@now()))
-  for delivery in deliveries {
+fn Relay.apply(edit self, edit tx: Tx, event: Event) {
+  for delivery in @lesson.apply(event, @now()) {
     match delivery {
       :to(name, notice) => @outboxes.post(edit tx, name, notice)
       :to_everyone(notice) => @outboxes.post_to_everyone(edit tx, notice)
@@ -45,7 +43,7 @@ fn Relay.deliver(edit self, edit tx: Tx, take deliveries: List<Delivery>) {
 pub fn join(name: Name) -> Session {
   shared_state.change(Shared, (relay, tx) => {
     session = relay.outboxes.open(edit tx, name)
-    relay.deliver(edit tx, relay.lesson.join(name, relay.now()))
+    relay.apply(edit tx, :joined(name))
     session
   })
 }
@@ -54,19 +52,15 @@ pub fn leave(session: Session) {
   shared_state.change(Shared, (relay, tx) => {
     if not relay.outboxes.is_current(session) { return }
     relay.outboxes.close(session.name)
-    relay.deliver(edit tx, relay.lesson.leave(session.name))
+    relay.apply(edit tx, :left(session.name))
   })
 }
 
 pub fn handle(session: Session, request: Request) {
   shared_state.change(Shared, (relay, tx) => {
     if not relay.outboxes.is_current(session) { return }
-    relay.deliver(edit tx, relay.lesson.handle(session.name, request, relay.now()))
-  }) catch refusal {
-    shared_state.change(Shared, (relay, tx) => {
-      relay.outboxes.post(edit tx, session.name, :refused(refusal))
-    })
-  }
+    relay.apply(edit tx, :requested(session.name, request))
+  })
 }
 
 pub fn role(name: Name) -> Role { shared_state.read(Shared, relay => relay.lesson.role(name)) }
@@ -89,7 +83,7 @@ pub fn keep_time() {
     if time_left > 0s {
       _ = lesson_changed.wait(time_left)
     } else {
-      shared_state.change(Shared, (relay, tx) => relay.deliver(edit tx, []))
+      shared_state.change(Shared, (relay, tx) => relay.apply(edit tx, :time_passed))
     }
   }
 }

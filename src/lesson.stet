@@ -7,6 +7,9 @@ import ./round { Round, Rules }
 
 const ping_interval = 1s
 
+// A ping that gets home just before a cutoff costs another round trip, so aim this far past it.
+const aim_allowance = 20ms
+
 // Without a quota, one pupil could flood the whole class off its links.
 const max_lines_per_turn = 100
 
@@ -30,6 +33,7 @@ data Pupil {
 data Question {
   number: Int,
   text: Text,
+  asked: Moment,
   seen: Map<Name, Stamp> = Map(),  // When it first appeared at each home.
   round: Round,
   lines_said: Map<Name, Int> = Map(),
@@ -122,7 +126,7 @@ fn Lesson.leave(edit self, name: Name) -> List<Delivery> {
 // A refusal doesn't undo edits, so each request makes all of its checks first.
 fn Lesson.handle(edit self, name: Name, request: Request, now: Moment) -> List<Delivery> {
   match (@role(name), request) {
-    (:teacher, :ask(text)) => @ask(text)
+    (:teacher, :ask(text)) => @ask(text, now)
     (:teacher, :tell(text)) => @tell(text)
     (:teacher, :next) => @end_turn()
     (:teacher, :close) => @close_question()
@@ -135,14 +139,14 @@ fn Lesson.handle(edit self, name: Name, request: Request, now: Moment) -> List<D
   }
 }
 
-fn Lesson.ask(edit self, text: Str) -> List<Delivery> {
+fn Lesson.ask(edit self, text: Str, now: Moment) -> List<Delivery> {
   var round = Round(@rules)
   for name, pupil in @pupils {
     if pupil.is_here { round.enter(name) }
   }
 
   @questions_asked += 1
-  @question = Question { number: @questions_asked, text, round }
+  @question = Question { number: @questions_asked, text, asked: now, round }
   [:to_everyone(:question(@questions_asked, text))]
 }
 
@@ -262,7 +266,22 @@ fn Lesson.give_floor(edit self, now: Moment) -> List<Delivery> {
 fn Lesson.next_ping(self, name: Name) -> Moment? {
   pupil = @pupil(name)
   if not pupil.is_here { return none }
-  pupil.last_ping + ping_interval
+  regular = pupil.last_ping + ping_interval
+  aimed = @aim_ping(name) else return regular
+  if aimed > pupil.last_ping { min(aimed, regular) } else { regular }
+}
+
+// If the floor is waiting on this pupil, returns when to send a ping so that it gets home just
+// after their last chance to win. Its pong then ends the wait as early as the link allows.
+fn Lesson.aim_ping(self, name: Name) -> Moment? {
+  question = try @question
+  cutoff = (try question.round.contest()).cutoff
+  if (try question.round.thinking.get(name)) > cutoff { return none }
+
+  // Without a SEEN and an estimate, suppose that the ping will take as long as the question does.
+  link = @pupil(name).link
+  start = if question.seen.get(name) is some(seen) { link.time_to_send(seen.home) } else { none }
+  (start else question.asked) + cutoff + aim_allowance
 }
 
 fn Lesson.ping(edit self, name: Name, now: Moment) -> Delivery {

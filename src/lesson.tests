@@ -163,3 +163,31 @@ test "a turn has a hundred lines, and counts once" {
   expect lesson.hear(4000, "ann", "SAY 1 56") fails :said_enough
   expect lesson.hear(4000, "kim", "ROLL")[0] == "kim: PUPIL ann here 1 10 0"
 }
+
+test "one extra ping is aimed at each home that could still win" {
+  var lesson = lesson_with_question()
+  _ = lesson.hear(820, "ann", "HAND 1 810")
+  expect lesson.next_due() == Moment.from_ms(870)
+  expect lesson.tick(870) == ["bob: PING 870"]
+  expect lesson.next_due() == Moment.from_ms(1000)
+  expect lesson.hear(1670, "bob", "PONG 870 91270").last() == "all: FLOOR 1 ann"
+}
+
+test "the aim allows for a question that was held up" {
+  var lesson = lesson_with_question()
+  _ = lesson.hear(1000, "kim", "ASK And 8 x 8?")
+  _ = lesson.hear(1020, "ann", "SEEN 2 1010")
+  _ = lesson.tick(2000)
+  _ = lesson.hear(2300, "bob", "SEEN 2 91900")  // It took 500 ms longer than his link usually does.
+  _ = lesson.hear(2320, "ann", "HAND 2 2310")
+  expect lesson.next_due() == Moment.from_ms(1000 + 500 + 1300 + 70)
+}
+
+test "a ping that gets home too soon is sent again" {
+  var lesson = lesson_with_question()
+  _ = lesson.hear(820, "ann", "HAND 1 810")
+  _ = lesson.tick(870)
+  expect lesson.hear(1070, "bob", "PONG 870 90970") == []
+  expect lesson.next_due() == Moment.from_ms(1170)
+  expect lesson.tick(1170) == ["bob: PING 1170"]
+}

@@ -22,6 +22,8 @@ pub spec fn Delivery.notice(self) -> Notice {
   }
 }
 
+spec fn Delivery.is_speech(self) -> Bool { @notice() is :answer(_, _, _) | :remark(_) }
+
 // This outlasts a pupil's connections, so a dropped link loses nothing.
 data Pupil {
   is_here: Bool = false,
@@ -106,15 +108,36 @@ pub fn Lesson.apply(edit self, event: Event, now: Moment) -> List<Delivery> {
 // ## Coming and going
 
 fn Lesson.join(edit self, name: Name, now: Moment) -> List<Delivery> {
+  claim every delivery in result { not delivery.is_speech() }
+
   var deliveries: List<Delivery> = [:to(name, :welcome(name, @role(name)))]
+  deliveries.append(@catch_up(name))
   if @role(name) is :pupil {
     @pupil(name).is_here = true
+    if edit @question is some(question) { question.round.enter(name) }
     deliveries.append([:to(@teacher, :joined(name)), @ping(name, now)])
   }
 
   deliveries
 }
 
+// What someone who joins needs to know about the open question.
+fn Lesson.catch_up(self, name: Name) -> List<Delivery> {
+  claim every delivery in result { not delivery.is_speech() }
+
+  Question { number, text, round, .. } = @question else return []
+  var notices: List<Notice> = [:question(number, text)]
+  for hand in round.waiting {
+    if name == @teacher or name == hand.name {
+      notices.push(:raised(number, hand.name, hand.reaction))
+    }
+  }
+
+  if round.floor is some(holder) { notices.push(:floor(number, holder)) }
+  notices.map(notice => Delivery.to(name, notice))
+}
+
+// A pupil whose link drops keeps their hand or their turn, and is still waited for.
 fn Lesson.leave(edit self, name: Name) -> List<Delivery> {
   if @role(name) is :teacher { return [] }
   @pupil(name).is_here = false
@@ -236,7 +259,7 @@ fn Lesson.say(edit self, name: Name, number: Int, text: Str) -> List<Delivery> {
 
 // Does whatever is due.
 fn Lesson.advance(edit self, now: Moment) -> List<Delivery> {
-  claim every delivery in result { delivery.notice() is not :answer(_, _, _) | :remark(_) }
+  claim every delivery in result { not delivery.is_speech() }
 
   var deliveries = @give_floor(now)
   for name in @pupils.keys() {

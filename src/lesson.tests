@@ -191,3 +191,53 @@ test "a ping that gets home too soon is sent again" {
   expect lesson.next_due() == Moment.from_ms(1170)
   expect lesson.tick(1170) == ["bob: PING 1170"]
 }
+
+fn Lesson.connect(edit self, ms: Int, name: Name) -> List<Text> {
+  shown(@apply(:joined(name), Moment.from_ms(ms)))
+}
+
+test "a hand that was lost with its link still wins if it's sent again in time" {
+  var lesson = lesson_with_question()
+  _ = lesson.apply(:left("bob"), Moment.from_ms(900))
+  _ = lesson.hear(920, "ann", "HAND 1 910")
+  expect lesson.tick(2500) == ["ann: PING 2500"]
+  expect lesson.connect(3000, "bob") == [
+    "bob: WELCOME bob pupil",
+    "bob: QUESTION 1 What is 7 x 8?",
+    "kim: JOINED bob",
+    "bob: PING 3000",
+  ]
+
+  expect lesson.hear(3000, "bob", "SEEN 1 90400") == []
+  expect lesson.hear(3000, "bob", "HAND 1 91000").last() == "all: FLOOR 1 bob"
+}
+
+test "someone who comes back is told where the question stands, and keeps their turn" {
+  var lesson = lesson_with_question()
+  _ = lesson.hear(920, "ann", "HAND 1 910")
+  _ = lesson.hear(1400, "bob", "HAND 1 91000")
+  for name in ["kim", "ann", "bob"] { _ = lesson.apply(:left(name), Moment.from_ms(1500)) }
+
+  expect lesson.connect(1600, "kim")[2..] == ["kim: RAISED 1 ann 900", "kim: FLOOR 1 bob"]
+  expect lesson.connect(1600, "ann")[2..4] == ["ann: RAISED 1 ann 900", "ann: FLOOR 1 bob"]
+  expect lesson.connect(1600, "bob")[2] == "bob: FLOOR 1 bob"
+  expect lesson.hear(2400, "bob", "SAY 1 56") == ["all: ANSWER 1 bob 56"]
+}
+
+test "a latecomer competes if the hands haven't been ranked" {
+  var lesson = lesson_with_question()
+  _ = lesson.hear(920, "ann", "HAND 1 910")
+  _ = lesson.connect(1300, "cat")
+  _ = lesson.hear(1400, "bob", "HAND 1 91000")
+  _ = lesson.hear(1500, "cat", "SEEN 1 0")
+  expect lesson.hear(1900, "cat", "HAND 1 400").last() == "all: FLOOR 1 cat"
+}
+
+test "a latecomer only listens once they have" {
+  var lesson = lesson_with_question()
+  _ = lesson.hear(920, "ann", "HAND 1 910")
+  _ = lesson.hear(1400, "bob", "HAND 1 91000")
+  _ = lesson.connect(1400, "cat")
+  _ = lesson.hear(1500, "cat", "SEEN 1 0")
+  expect lesson.hear(1900, "cat", "HAND 1 400") fails :joined_late
+}

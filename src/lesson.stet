@@ -7,6 +7,10 @@ import ./round { Round, Rules }
 
 const ping_interval = 1s
 
+// Pupils who are racing for the floor are pinged more often. Then, if the quickest hand comes over
+// a slow link, word from the other slow links is already close behind it.
+const racing_ping_interval = 250ms
+
 // A ping that gets home just before a cutoff costs another round trip, so aim this far past it.
 const aim_allowance = 20ms
 
@@ -289,7 +293,8 @@ fn Lesson.give_floor(edit self, now: Moment) -> List<Delivery> {
 fn Lesson.next_ping(self, name: Name) -> Moment? {
   pupil = @pupil(name)
   if not pupil.is_here { return none }
-  regular = pupil.last_ping + ping_interval
+  is_racing = @question is some(question) and question.round.is_racing(name)
+  regular = pupil.last_ping + if is_racing { racing_ping_interval } else { ping_interval }
   aimed = @aim_ping(name) else return regular
   if aimed > pupil.last_ping { min(aimed, regular) } else { regular }
 }

@@ -169,7 +169,7 @@ test "one extra ping is aimed at each home that could still win" {
   _ = lesson.hear(820, "ann", "HAND 1 810")
   expect lesson.next_due() == Moment.from_ms(870)
   expect lesson.tick(870) == ["bob: PING 870"]
-  expect lesson.next_due() == Moment.from_ms(1000)
+  expect lesson.next_due() == Moment.from_ms(870 + 250)
   expect lesson.hear(1670, "bob", "PONG 870 91270").last() == "all: FLOOR 1 ann"
 }
 
@@ -180,6 +180,7 @@ test "the aim allows for a question that was held up" {
   _ = lesson.tick(2000)
   _ = lesson.hear(2300, "bob", "SEEN 2 91900")  // It took 500 ms longer than his link usually does.
   _ = lesson.hear(2320, "ann", "HAND 2 2310")
+  for ms in [2550, 2800] { expect lesson.tick(ms) == ["bob: PING {ms}"] }
   expect lesson.next_due() == Moment.from_ms(1000 + 500 + 1300 + 70)
 }
 
@@ -187,9 +188,9 @@ test "a ping that gets home too soon is sent again" {
   var lesson = lesson_with_question()
   _ = lesson.hear(820, "ann", "HAND 1 810")
   _ = lesson.tick(870)
-  expect lesson.hear(1070, "bob", "PONG 870 90970") == []
-  expect lesson.next_due() == Moment.from_ms(1170)
-  expect lesson.tick(1170) == ["bob: PING 1170"]
+  expect lesson.hear(1070, "bob", "PONG 870 91050") == []
+  expect lesson.next_due() == Moment.from_ms(1090)
+  expect lesson.tick(1090) == ["bob: PING 1090"]
 }
 
 fn Lesson.connect(edit self, ms: Int, name: Name) -> List<Text> {

@@ -165,3 +165,16 @@ test "every turn is fair, over links that stall and clocks that are wrong" (size
     school.judge()
   }
 }
+
+test "on steady links, the floor is given within 250 ms of when it first could be" (
+  size: ClassSize,
+) {
+  var school = School(size, max_stall: 0)
+  school.play_question()
+  school.judge()
+
+  // Nothing can be decided until a hand that just made the margin would be back from every home.
+  quickest = school.hands.map(hand => hand.reaction).min() else return
+  round_trips = school.homes.map((_, home) => home.down.delay + home.up.delay)
+  expect round_trips.any(trip => school.awards[0].at <= quickest + margin + trip + 250)
+}

@@ -234,6 +234,8 @@ fn Lesson.raise_hand(edit self, name: Name, number: Int, stamp: Stamp) -> List<D
 
   edit pupil = @pupils.get(name) else panic("only pupils compete")
   pupil.link.record_stamp(stamp)
+
+  // allow(slow-guard): a question has at most one turn for each pupil.
   reaction = question.round.raise(Hand {
     name,
     reaction: pupil.link.elapsed(seen, stamp),

@@ -4,13 +4,12 @@ import server/scenarios { checkpoint, close, move_clock, send_sigterm, start, wa
 
 fn token(name: Str) -> Text { "{name}-0123456789abcdef" }
 
-fn with_server(scenario: fn()) {
+fn with_server(flags: [Str] = [], scenario: fn()) {
   class = ["kim", "ann", "bob", "cat"].map(name => "{name}:{token(name)}").join(",")
-  scenarios.run(
-    main,
-    settings: ["TOKENS={class}", "--listen", "127.0.0.1:8090", "--teacher", "kim"],
-    scenario,
-  )
+  tokens = "TOKENS={class}"
+  var settings: List<Str> = [tokens, "--listen", "127.0.0.1:8090", "--teacher", "kim"]
+  settings.extend(flags)
+  scenarios.run(main, settings: settings, scenario)
 }
 
 // Sends text on the named connection, which stays open, and returns the lines that soon arrive.
@@ -157,5 +156,18 @@ test "when everyone blurts at once, only the winner is heard" with scenarios {
       refusals: List<Text> = if name == "bob" { [] } else { ["ERR not_your_turn"] }
       expect (heard[i] + receive(name)).sorted() == [answer] + refusals
     }
+  })
+}
+
+test "--margin says how close is too close to call" with scenarios {
+  (margin, winner) = each(("199ms", "ann"), ("200ms", "bob"))
+  with_server(flags: ["--margin", margin], () => {
+    ask_question(["ann"])
+    expect send("ann", "SEEN 1 0\nHAND 1 100\nSAY 1 56\n").last() == "ANSWER 1 ann 56"
+
+    _ = sign_in("bob")
+    _ = send("kim", "ASK And 8 x 8?\n")
+    _ = send("ann", "SEEN 2 1000\nHAND 2 1100\n")
+    expect send("bob", "SEEN 2 1000\nHAND 2 1300\n").last() == "FLOOR 2 {winner}"
   })
 }

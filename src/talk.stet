@@ -24,6 +24,7 @@ pub fn handle_connection(edit connection: listener.Connection, tokens: config.To
   token = protocol.parse_hello(line) else return dismiss(edit connection, :bad_line)
   match auth_throttle.verify_token_text(connection.socket, token, tokens) {
     :valid(name) => {
+      // allow(slow-guard): main has checked the names, and this runs once for each connection.
       seat = Seat { session: relay.join(name) }
       converse(edit connection, seat.session)
     }

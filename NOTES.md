@@ -1,7 +1,7 @@
 # Notes
 
 ## Open questions
-- **Can the homes' devices be trusted?** A device that backdates a hand looks exactly like an honest one whose link stalled, and rule 1 says that the honest one must win. So the relay believes any timestamp that could be true.
+- **Can the homes' devices be trusted?** A device that backdates a hand looks exactly like an honest one whose link stalled, and rule 1 says that the honest one must win. So the relay believes a hand's stamp, back as far as that home's last pong, and a tampered device could cheat.
 - **What is "spoken least"?** Here it is the fewest turns in which the child said something, since the relay started. It isn't words or seconds, and a restart forgets it.
 - **How close is "too close to call", and how long is the waiting limit?** Both are settings, 50 ms and 3 s by default. The limit counts from the arrival of the earliest hand that is still waiting.
 - **Are questions and replies text or sound?** Here they are lines of text.
@@ -13,3 +13,16 @@
 4. Only one pupil holds the floor at a time, and no other pupil is heard.
 5. The class waits only while a hand that was quick enough could still be on its way, and never past the waiting limit.
 6. A clock at home that is set wrong neither helps nor hurts me.
+
+## Other rules
+- Between children who have spoken equally, a close call goes to the quicker hand, and a dead heat to the first name in order.
+- Each pupil has one hand for each question, and can't lower it. A hand that goes up after the ranking, or misses the limit, competes for the next turn.
+- Only the teacher ends a turn. The whole class hears each answer.
+- The teacher can't speak between a question and its first ranking, except by closing it or asking another.
+- A pupil who first joins a question after its ranking listens, but can't raise a hand until the next one.
+- A pupil whose link drops keeps their hand, their turn and their count of turns, and is still waited for on that question. The lesson also carries on if the teacher's link drops.
+- Someone who joins during a question is sent it, their own waiting hand (the teacher gets all of them) and who holds the floor, but not the words that they missed.
+- A person's new connection replaces their old one.
+- If a home's clock is seen to jump or stop, its open question, and any that it sees in the next 10 s, is timed by when its SEEN and HAND arrive. A stall on its link can then skew the reaction. A jump that's smaller than the round trip, or a small one just before the hand, may go unnoticed.
+- A turn has at most 100 lines.
+- A connection is closed after a line that isn't a request, or when it falls 256 KB behind. A pupil's is also closed after 60 s of silence.

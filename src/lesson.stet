@@ -90,11 +90,15 @@ pub fn Lesson.apply(edit self, event: Event, now: Moment) -> List<Delivery> {
   // **Silence.** Whatever happens, only speech that may be heard is passed on.
   claim every delivery in result { (old self).may_be_heard(delivery) }
 
-  // An answer is what its speaker has just said, so nobody can speak under another's name.
+  // Speech is what its speaker has just said, so nobody can speak under another's name.
   claim every delivery in result {
     if delivery.notice() is :answer(number, speaker, text) {
       event == :requested(speaker, :say(number, text))
     }
+  }
+
+  claim every delivery in result {
+    if delivery.notice() is :remark(text) { event == :requested(old @teacher, :tell(text)) }
   }
 
   deliveries: List<Delivery> = match event {

@@ -242,3 +242,24 @@ test "a latecomer only listens once they have" {
   _ = lesson.hear(1500, "cat", "SEEN 1 0")
   expect lesson.hear(1900, "cat", "HAND 1 400") fails :joined_late
 }
+
+// A panic in the relay's timer would end the server, and a time that stayed due would make it spin.
+test "no stamps, however wild, leave anything due at once" (steps: List<(u8, u8, Moment, Moment)>) {
+  var lesson = lesson_with_question(), now = Moment.from_ms(800)
+  for (choice, pause, sent, home) in steps {
+    now += Int(pause) * 10ms
+    pupil: Name = if pause % 2 == 0 { "ann" } else { "bob" }
+    events: List<Event> = [
+      :requested(pupil, :hand(lesson.questions_asked, home)),
+      :requested(pupil, :pong(sent, home)),
+      :requested(pupil, :seen(lesson.questions_asked, home)),
+      :requested("kim", :ask("Why?")),
+      :requested("kim", :next),
+      :requested("kim", :roll),
+      :joined(pupil),
+    ]
+
+    _ = shown(lesson.apply(events[choice % events.size], now))
+    expect lesson.next_due() is some(due) and due > now
+  }
+}

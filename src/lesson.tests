@@ -225,6 +225,46 @@ test "someone who comes back is told where the question stands, and keeps their 
   expect lesson.hear(2400, "bob", "SAY 1 56") == ["all: ANSWER 1 bob 56"]
 }
 
+test "a pupil who comes back keeps their count of turns" {
+  var lesson = lesson_with_question()
+  _ = lesson.hear(920, "ann", "HAND 1 910")
+  _ = lesson.tick(3920)
+  _ = lesson.hear(4000, "ann", "SAY 1 56")
+
+  // A connection that's replaced never leaves.
+  if each(true, false) { _ = lesson.apply(:left("ann"), Moment.from_ms(4100)) }
+  _ = lesson.connect(4200, "ann")
+  expect lesson.hear(4300, "kim", "ROLL")[0] == "kim: PUPIL ann here 1 10 0"
+}
+
+test "a pupil whose link drops after the ranking is still waited for in the next turn" {
+  var lesson = lesson_with(["ann", "bob", "cat"])
+  _ = lesson.hear(0, "kim", "ASK What is 7 x 8?")
+  for name in ["ann", "bob", "cat"] { _ = lesson.hear(0, name, "SEEN 1 0") }
+  _ = lesson.hear(200, "ann", "HAND 1 200")
+  _ = lesson.tick(270)
+  for name in ["bob", "cat"] { _ = lesson.hear(300, name, "PONG 270 285") }
+  expect lesson.hear(300, "ann", "SAY 1 54?") == ["all: ANSWER 1 ann 54?"]
+
+  _ = lesson.apply(:left("bob"), Moment.from_ms(400))
+  _ = lesson.hear(900, "cat", "HAND 1 900")
+  expect lesson.hear(1000, "kim", "NEXT") == ["all: FREE 1"]
+  _ = lesson.connect(2000, "bob")
+  expect lesson.hear(2000, "bob", "HAND 1 500").last() == "all: FLOOR 1 bob"
+}
+
+test "a new question doesn't wait for a pupil who has gone away, even one who spoke" {
+  var lesson = lesson_with_question()
+  _ = lesson.hear(920, "ann", "HAND 1 910")
+  _ = lesson.hear(1400, "bob", "HAND 1 91000")
+  if each(true, false) { _ = lesson.hear(2200, "bob", "SAY 1 56") }
+  _ = lesson.apply(:left("bob"), Moment.from_ms(3000))
+
+  _ = lesson.hear(5000, "kim", "ASK And 8 x 8?")
+  _ = lesson.hear(5020, "ann", "SEEN 2 5010")
+  expect lesson.hear(5920, "ann", "HAND 2 5910").last() == "all: FLOOR 2 ann"
+}
+
 test "a latecomer competes if the hands haven't been ranked" {
   var lesson = lesson_with_question()
   _ = lesson.hear(920, "ann", "HAND 1 910")

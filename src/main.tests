@@ -139,6 +139,18 @@ test "the waiting limit ends the wait by itself" with scenarios {
   })
 }
 
+test "--waiting-limit says how long a quiet home is waited for" with scenarios {
+  limit = each(1s, 8s)
+  with_server(flags: ["--waiting-limit", "{limit}"], () => {
+    ask_question(["ann", "bob"])
+    expect send("ann", "SEEN 1 0\nHAND 1 200\n") == ["RAISED 1 ann 200"]
+    wait(limit - 300ms)
+    expect receive("ann") == []
+    wait(200ms)
+    expect receive("ann") == ["FLOOR 1 ann"]
+  })
+}
+
 test "when everyone blurts at once, only the winner is heard" with scenarios {
   with_server(() => {
     pupils = ["ann", "bob", "cat"]

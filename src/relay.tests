@@ -1,0 +1,29 @@
+// These tests call the relay as the connections' tasks do, in orders that a scene can't force.
+import ./round { Rules }
+
+with Shared = new(Lesson("kim", ["kim", "ann"], Rules { margin: 50ms, waiting_limit: 3s }))
+
+// The lines that are waiting for a connection, apart from pings.
+fn lines_for(session: Session) -> List<Text> {
+  output = take_output(session)
+  output.text.lines().filter(line => not line.starts_with("PING ")).map(line => copy line)
+}
+
+test "a request from a connection that has been replaced is ignored" {
+  replaced = join("kim")
+  current = join("kim")
+  handle(replaced, :ask("What is 7 x 8?"))
+  handle(current, :ask("And 8 x 8?"))
+  expect lines_for(current) == ["WELCOME kim teacher", "QUESTION 1 And 8 x 8?"]
+  expect lines_for(replaced) == ["BYE replaced"]
+}
+
+test "a pupil is still here when their replaced connection ends" {
+  teacher = join("kim")
+  replaced = join("ann")
+  current = join("ann")
+  leave(replaced)
+  handle(teacher, :roll)
+  expect lines_for(teacher)[1..] == ["JOINED ann", "JOINED ann", "PUPIL ann here 0 - -", "END"]
+  expect lines_for(current) == ["WELCOME ann pupil"]
+}

@@ -1,6 +1,7 @@
 # Notes
 
 ## Open questions
+- **Should a question wait for a pupil whose link has only just dropped?** Today it doesn't wait for anyone who is known to be away as it's asked. So a pupil who is back a second later, after the ranking, and reacts in 300 ms, gets `ERR joined_late` while a hand of 700 ms has the floor. If rule 1 is meant to cover that pupil, a question would have to wait for anyone who left recently, and each real departure would then cost the class the whole waiting limit.
 - **Can the homes' devices be trusted?** A device that backdates a hand looks exactly like an honest one whose link stalled, and rule 1 says that the honest one must win. So the relay believes a hand's stamp, back as far as that home's last pong, and a tampered device could cheat.
 - **What is "spoken least"?** Here it is the fewest turns in which the child said something, since the relay started. It isn't words or seconds, and a restart forgets it.
 - **How close is "too close to call", and how long is the waiting limit?** Both are settings, 50 ms and 3 s by default. The limit counts from the arrival of the earliest hand that is still waiting.

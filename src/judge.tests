@@ -1,0 +1,183 @@
+// Watches a lesson, knowing what really happened in each home, and fails the test if a rule in
+// NOTES.md is broken. It's written from those rules, and shares no logic with the relay.
+import ./lesson { Delivery, Event }
+import ./protocol { Name, Notice, Refusal, Request }
+
+// All times are in milliseconds, on the relay's clock unless they're in a request.
+pub const margin = 50
+pub const waiting_limit = 3000
+
+// One pupil's part in one question.
+data Entrant {
+  name: Name,
+  turns_spoken: Int,
+  saw_at: Int? = none,
+  elapsed: Int = 0,  // The true reaction, or until then, how long a pong has shown the hand down.
+  arrived: Int? = none,
+}
+
+fn Entrant.beats(self, other: Entrant) -> Bool { other.elapsed - @elapsed > margin }
+
+// `received` is whose hands were waiting when the floor was given.
+data Award { winner: Name, deadline: Int, received: List<Name> }
+
+data Race {
+  entrants: Map<Name, Entrant> = Map(),
+  awards: List<Award> = [],
+  holder: Name? = none,
+  has_holder_spoken: Bool = false,
+  free_since: Int,
+}
+
+fn Race.has_won(self, name: Name) -> Bool { @awards.any(award => award.winner == name) }
+
+fn Race.waiting(self) -> List<Entrant> {
+  @entrants.values().filter(each => each.arrived is not none and not @has_won(each.name))
+}
+
+fn Race.deadline(self) -> Int? {
+  (try @waiting().filter_map(hand => hand.arrived).min()) + waiting_limit
+}
+
+fn Race.is_settled(self) -> Bool {
+  hands = @waiting()
+  @entrants.all((_, each) => each.arrived is not none or hands.any(hand => hand.beats(each)))
+}
+
+pub type Judge {
+  now: Int = 0,
+  present: Set<Name> = Set(),
+  turns_spoken: Map<Name, Int> = Map(),
+  races: List<Race> = [],  // One for each question so far.
+}
+
+pub fn Judge.new() -> Judge { Judge {} }
+
+fn Judge.race(self) -> edit Race { @races[@races.size - 1] }
+
+// Checks what the relay did about an event. `made` is when its stamp, if it has one, was made.
+pub fn Judge.observe(edit self, event: Event, made: Int, now: Int, deliveries: [Delivery]) {
+  @now = now
+  var expected: List<Delivery> = match event {
+    :joined(name) => @join(name)
+    :left(_) => panic("nobody leaves")
+    :requested(name, request) => @hear(name, request, made)
+    :time_passed => []
+  }
+
+  if deliveries.any(delivery => delivery is :to_everyone(:floor(_, _))) {
+    expected.append(@award(deliveries))
+  }
+
+  expect deliveries.filter(delivery => delivery is not :to(_, :ping(_))) == expected
+
+  // Rule 5.
+  if not @races.is_empty() and @race().holder is none and @race().deadline() is some(deadline) {
+    expect now < deadline and not @race().is_settled()
+  }
+}
+
+fn Judge.join(edit self, name: Name) -> List<Delivery> {
+  @present.add(name)
+  [:to(name, :welcome(name, :pupil)), :to("kim", :joined(name))]
+}
+
+fn Judge.enter(edit self, name: Name) {
+  turns_spoken = @turns_spoken.get(name) else 0
+  _ = @race().entrants.get_or_insert(name, Entrant { name, turns_spoken })
+}
+
+fn Judge.hear(edit self, name: Name, request: Request, made: Int) -> List<Delivery> {
+  match request {
+    :ask(text) => {
+      @races.push(Race { free_since: @now })
+      for pupil in @present.keys() { @enter(pupil) }
+      [:to_everyone(:question(@races.size, text))]
+    }
+    :next => {
+      @race().holder = none
+      @race().free_since = @now
+      [:to_everyone(:free(@races.size))]
+    }
+    :pong(_, _) => @hear_pong(name, made)
+    :seen(number, _) => @hear_seen(name, number, made)
+    :hand(number, _) => @hear_hand(name, number, made)
+    :say(number, text) => @hear_answer(name, number, text)
+    :tell(_) | :close | :roll => panic("nobody sends that")
+  }
+}
+
+fn Judge.hear_pong(edit self, name: Name, made: Int) -> List<Delivery> {
+  if @races.is_empty() { return [] }
+  edit entrant = @race().entrants.get(name) else return []
+  if entrant.arrived is none and entrant.saw_at is some(saw_at) { entrant.elapsed = made - saw_at }
+  []
+}
+
+fn Judge.hear_seen(edit self, name: Name, number: Int, made: Int) -> List<Delivery> {
+  edit entrant = @races[number - 1].entrants.get(name) else panic("everyone competes")
+  entrant.saw_at = made
+  []
+}
+
+fn Judge.hear_hand(edit self, name: Name, number: Int, made: Int) -> List<Delivery> {
+  edit entrant = @races[number - 1].entrants.get(name) else panic("everyone competes")
+  entrant.elapsed = made - (entrant.saw_at else panic("a hand follows its SEEN"))
+  entrant.arrived = @now
+
+  // Rule 6.
+  notice = Notice.raised(number, name, entrant.elapsed * 1ms)
+  [:to(name, notice), :to("kim", notice)]
+}
+
+fn Judge.hear_answer(edit self, name: Name, number: Int, text: Str) -> List<Delivery> {
+  expect @race().holder == name
+  if not replace(edit @race().has_holder_spoken, true) { @turns_spoken.increment(name) }
+  [:to_everyone(:answer(number, name, text))]
+}
+
+// Whether the right pupil won is judged at the end, once the hands on their way have arrived.
+fn Judge.award(edit self, deliveries: [Delivery]) -> List<Delivery> {
+  some(:to(_, :ranked(_, names))) = deliveries.first_where(each => each is :to(_, :ranked(_, _)))
+    else panic("the teacher gets the ranking")
+
+  edit race = @races[@races.size - 1]
+  received = race.waiting().map(hand => hand.name)
+  deadline = race.deadline() else panic("no hand is waiting")
+  expect names.sorted() == received.sorted()
+
+  // Rules 4 and 5.
+  expect race.holder is none
+  expect @now <= max(deadline, race.free_since)
+  expect @now >= deadline or race.is_settled()
+
+  race.awards.push(Award { winner: names[0], deadline, received })
+  race.holder = names[0]
+  race.has_holder_spoken = false
+  [:to("kim", :ranked(@races.size, names)), :to_everyone(:floor(@races.size, names[0]))]
+}
+
+// Rules 1 and 2.
+pub fn Judge.check_winners(self) {
+  for race in @races {
+    var unheard = race.entrants.values()
+    for Award { winner: name, deadline, received } in race.awards {
+      // A hand that would arrive within the limit counts, even if the relay didn't wait for it.
+      counted = unheard.filter(hand => {
+        received.has(hand.name) or (hand.arrived is some(arrived) and arrived < deadline)
+      })
+
+      winner = race.entrants[name]
+      close = counted.filter(hand => not counted.any(other => other.beats(hand)))
+      expect not counted.any(other => other.beats(winner))
+      expect close.all(hand => winner.turns_spoken <= hand.turns_spoken)
+      unheard.retain(hand => hand.name != name)
+    }
+  }
+}
+
+pub fn Judge.has_heard_every_hand(self) -> Bool { @races.all(race => race.waiting().is_empty()) }
+
+pub fn Judge.quickest_reaction(self) -> Int? {
+  @race().entrants.filter_map((_, each) => each.arrived.map(_ => each.elapsed)).min()
+}

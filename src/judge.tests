@@ -22,7 +22,9 @@ fn Entrant.beats(self, other: Entrant) -> Bool { other.elapsed - @elapsed > marg
 data Award { winner: Name, deadline: Int, received: List<Name> }
 
 data Race {
+  text: Text,
   entrants: Map<Name, Entrant> = Map(),
+  raised: List<Name> = [],
   awards: List<Award> = [],
   holder: Name? = none,
   has_holder_spoken: Bool = false,
@@ -31,8 +33,9 @@ data Race {
 
 fn Race.has_won(self, name: Name) -> Bool { @awards.any(award => award.winner == name) }
 
+// In the order of their arrival.
 fn Race.waiting(self) -> List<Entrant> {
-  @entrants.values().filter(each => each.arrived is not none and not @has_won(each.name))
+  @raised.filter(name => not @has_won(name)).map(name => @entrants[name])
 }
 
 fn Race.deadline(self) -> Int? {
@@ -60,8 +63,10 @@ pub fn Judge.observe(edit self, event: Event, made: Int, now: Int, deliveries: [
   @now = now
   var expected: List<Delivery> = match event {
     :joined(name) => @join(name)
-    :left(_) => panic("nobody leaves")
-    :requested(name, request) => @hear(name, request, made)
+    :left(name) => if @present.swap_remove(name) { [:to("kim", :left(name))] } else { [] }
+    :requested(name, request) => @hear(name, request, made) catch refusal {
+      [:to(name, :refused(refusal))]
+    }
     :time_passed => []
   }
 
@@ -77,9 +82,25 @@ pub fn Judge.observe(edit self, event: Event, made: Int, now: Int, deliveries: [
   }
 }
 
+pub fn Judge.is_present(self, name: Name) -> Bool { @present.has(name) }
+
 fn Judge.join(edit self, name: Name) -> List<Delivery> {
+  var notices: List<Notice> = [:welcome(name, if name == "kim" { :teacher } else { :pupil })]
+  if @races.last() is some(race) {
+    number = @races.size
+    notices.push(:question(number, race.text))
+    for hand in race.waiting().filter(hand => name == "kim" or name == hand.name) {
+      notices.push(:raised(number, hand.name, hand.elapsed * 1ms))
+    }
+
+    if race.holder is some(holder) { notices.push(:floor(number, holder)) }
+  }
+
+  deliveries = notices.map(notice => Delivery.to(name, notice))
+  if name == "kim" { return deliveries }
   @present.add(name)
-  [:to(name, :welcome(name, :pupil)), :to("kim", :joined(name))]
+  if not @races.is_empty() and @race().awards.is_empty() { @enter(name) }
+  deliveries + [:to("kim", :joined(name))]
 }
 
 fn Judge.enter(edit self, name: Name) {
@@ -90,11 +111,12 @@ fn Judge.enter(edit self, name: Name) {
 fn Judge.hear(edit self, name: Name, request: Request, made: Int) -> List<Delivery> {
   match request {
     :ask(text) => {
-      @races.push(Race { free_since: @now })
+      @races.push(Race { text, free_since: @now })
       for pupil in @present.keys() { @enter(pupil) }
       [:to_everyone(:question(@races.size, text))]
     }
     :next => {
+      if @race().holder is none { fail Refusal.floor_is_free }
       @race().holder = none
       @race().free_since = @now
       [:to_everyone(:free(@races.size))]
@@ -115,15 +137,18 @@ fn Judge.hear_pong(edit self, name: Name, made: Int) -> List<Delivery> {
 }
 
 fn Judge.hear_seen(edit self, name: Name, number: Int, made: Int) -> List<Delivery> {
-  edit entrant = @races[number - 1].entrants.get(name) else panic("everyone competes")
-  entrant.saw_at = made
+  if edit @races[number - 1].entrants.get(name) is some(entrant) { entrant.saw_at = made }
   []
 }
 
 fn Judge.hear_hand(edit self, name: Name, number: Int, made: Int) -> List<Delivery> {
-  edit entrant = @races[number - 1].entrants.get(name) else panic("everyone competes")
+  if number != @races.size { fail Refusal.not_open }
+  edit race = @races[number - 1]
+  edit entrant = race.entrants.get(name) else fail Refusal.joined_late
+  if entrant.arrived is not none { fail Refusal.already_raised }
   entrant.elapsed = made - (entrant.saw_at else panic("a hand follows its SEEN"))
   entrant.arrived = @now
+  race.raised.push(name)
 
   // Rule 6.
   notice = Notice.raised(number, name, entrant.elapsed * 1ms)
@@ -131,7 +156,8 @@ fn Judge.hear_hand(edit self, name: Name, number: Int, made: Int) -> List<Delive
 }
 
 fn Judge.hear_answer(edit self, name: Name, number: Int, text: Str) -> List<Delivery> {
-  expect @race().holder == name
+  if number != @races.size { fail Refusal.not_open }
+  if @race().holder != name { fail Refusal.not_your_turn }
   if not replace(edit @race().has_holder_spoken, true) { @turns_spoken.increment(name) }
   [:to_everyone(:answer(number, name, text))]
 }

@@ -8,6 +8,9 @@ import ./round { Rules }
 // All times are in milliseconds, on the relay's clock unless they're in a request.
 const question_length = 60_000
 
+// What can go wrong in a lesson, besides links that stall and clocks that are set wrong.
+type Trouble = dropped_links | latecomers
+
 // One direction of a link. A line that stalls holds up those behind it, as on TCP.
 data Wire { delay: Int, max_stall: Int, last_arrival: Int = 0 }
 
@@ -17,16 +20,40 @@ fn Wire.carry(edit self, sent: Int) -> Int {
   @last_arrival
 }
 
-data Home { down: Wire, up: Wire, clock_error: Int }
+// A request, and when the device made it.
+data Line { request: Request, made: Int }
+
+// A home's end of its connection is up from `dialing` on, and the relay's once it's `linked`.
+type Connection = down | dialing | linked
+
+data Home {
+  down: Wire,
+  up: Wire,
+  clock_error: Int,
+  connection: Connection = :down,
+  showing: Int = 0,
+  last_seen: Line? = none,
+  last_hand: Line? = none,
+}
 
 type Step =
   | reach_home(Name, Notice)
   | press(Name, question: Int)
-  | reach_relay(Name, Request, made: Int)
+  | reach_relay(Name, Line)
+  | teach(Event)
+  | drop(Name, outage: Int)
+  | notice_drop(Name)
+  | dial(Name)
+  | sign_in(Name)
+
+fn Step.is_on_link_of(self, home: Name) -> Bool {
+  self is :reach_home(name, _) | :reach_relay(name, _) | :sign_in(name) and name == home
+}
 
 data School {
   lesson: Lesson,
   homes: Map<Name, Home>,
+  troubles: List<Trouble>,
   judge: Judge = Judge(),
   now: Int = 0,
   agenda: List<(Int, Step)> = [],
@@ -37,7 +64,7 @@ fn random_wire(max_stall: Int) -> Wire {
   Wire { delay: Sim.below(sim.one_of([30, 400, 1200])), max_stall }
 }
 
-fn School.new(pupil_count: Size, max_stall: Int) -> School {
+fn School.new(pupil_count: Size, max_stall: Int, troubles: [Trouble] = []) -> School {
   names: List<Name> = List.filled_by(pupil_count, i => Name("pupil{i}"))
   homes = Map.of(names, name => {
     clock_error = Sim.below(2_000_000) - 1_000_000
@@ -45,10 +72,24 @@ fn School.new(pupil_count: Size, max_stall: Int) -> School {
   })
 
   rules = Rules { margin: margin * 1ms, waiting_limit: waiting_limit * 1ms }
-  var school = School { lesson: Lesson("kim", names, rules), homes }
-  for name in names { school.apply(:joined(name)) }
+  var school = School { lesson: Lesson("kim", names, rules), homes, troubles }
+  for name in names {
+    if school.has_trouble(:latecomers) {
+      school.plan(Sim.below(4000), :dial(name))
+    } else {
+      school.sign_in(name)
+    }
+  }
+
   school
 }
+
+// Whether this trouble strikes just now.
+fn School.has_trouble(self, trouble: Trouble) -> Bool {
+  @troubles.has(trouble) and Sim.below(3) == 0
+}
+
+fn School.plan(edit self, delay: Int, take step: Step) { @agenda.push((@now + delay, step)) }
 
 fn School.apply(edit self, event: Event, made: Int = 0) {
   deliveries = @lesson.apply(event, Moment.from_ms(@now))
@@ -66,52 +107,118 @@ fn School.apply(edit self, event: Event, made: Int = 0) {
 
 fn School.send_home(edit self, name: Name, notice: Notice) {
   edit home = @homes.get(name) else return
-  @agenda.push((home.down.carry(@now), :reach_home(name, notice)))
+  if home.connection is :linked {
+    @agenda.push((home.down.carry(@now), :reach_home(name, notice)))
+  }
 }
 
 // The teacher moves on as soon as an answer is heard.
 fn School.show_teacher(edit self, notice: Notice) {
   if notice is :floor(_, _) and @first_floor_at is none { @first_floor_at = @now }
-  if notice is :answer(_, _, _) { @agenda.push((@now, :reach_relay("kim", :next, @now))) }
+  if notice is :answer(_, _, _) { @plan(0, :teach(:requested("kim", :next))) }
 }
 
 fn School.home(self, name: Name) -> edit Home { @homes.get(name) else panic("no such home") }
 fn School.clock(self, name: Name) -> Moment { Moment.from_ms(@now + @home(name).clock_error) }
 
-fn School.send_up(edit self, name: Name, request: Request) {
-  arrival = @home(name).up.carry(@now)
-  @agenda.push((arrival, :reach_relay(name, request, @now)))
+fn School.send_up(edit self, name: Name, line: Line) {
+  edit home = @homes.get(name) else panic("no such home")
+  if home.connection is not :down {
+    @agenda.push((home.up.carry(@now), :reach_relay(name, line)))
+  }
 }
+
+fn School.line(self, take request: Request) -> Line { Line { request, made: @now } }
 
 fn School.take_step(edit self, step: Step) {
   match step {
-    :reach_home(name, :ping(sent)) => @send_up(name, :pong(sent, @clock(name)))
-    :reach_home(name, :question(number, _)) => {
-      @send_up(name, :seen(number, @clock(name)))
-      reaction = 300 + 10 * Sim.below(sim.one_of([12, 200]))
-      if Sim.below(4) > 0 { @agenda.push((@now + reaction, :press(name, number))) }
+    :reach_home(name, :ping(sent)) => @send_up(name, @line(:pong(sent, @clock(name))))
+    :reach_home(name, :question(number, _)) => @show_question(name, number)
+    :reach_home(name, :floor(number, holder)) if holder == name => {
+      @send_up(name, @line(:say(number, "56")))
     }
-    :reach_home(name, :floor(number, holder)) if holder == name =>
-      @send_up(name, :say(number, "56"))
     :reach_home(_, _) => {}
-    :press(name, number) => @send_up(name, :hand(number, @clock(name)))
-    :reach_relay(name, request, made) => @apply(:requested(name, request), made)
+    :press(name, number) => @press(name, number)
+    :reach_relay(name, line) => @apply(:requested(name, line.request), line.made)
+    :teach(event) => @apply(event)
+    :drop(name, outage) => @drop_link(name, outage)
+    :notice_drop(name) => {
+      if @home(name).connection is not :linked and @judge.is_present(name) { @apply(:left(name)) }
+    }
+    :dial(name) => @dial(name)
+    :sign_in(name) => @sign_in(name)
+  }
+}
+
+fn School.show_question(edit self, name: Name, number: Int) {
+  if replace(edit @home(name).showing, number) == number { return }
+  line = @line(:seen(number, @clock(name)))
+  @home(name).last_seen = line
+  @send_up(name, line)
+
+  reaction = 300 + 10 * Sim.below(sim.one_of([12, 200]))
+  if Sim.below(4) > 0 { @plan(reaction, :press(name, number)) }
+}
+
+fn School.press(edit self, name: Name, number: Int) {
+  line = @line(:hand(number, @clock(name)))
+  @home(name).last_hand = line
+  @send_up(name, line)
+}
+
+// Whatever is on the link is lost. The relay may not notice before the home is back.
+fn School.drop_link(edit self, name: Name, outage: Int) {
+  if replace(edit @home(name).connection, :down) is :down { return }
+  @agenda.retain(((_, step)) => not step.is_on_link_of(name))
+  @plan(Sim.below(sim.one_of([1, 5000])), :notice_drop(name))
+  @plan(outage, :dial(name))
+}
+
+// The device repeats its last SEEN and HAND, as README.md says that it should.
+fn School.dial(edit self, name: Name) {
+  edit home = @homes.get(name) else panic("no such home")
+  home.connection = :dialing
+  @agenda.push((home.up.carry(@now), :sign_in(name)))
+  repeats = [home.last_seen, home.last_hand].filter_map(line => line)
+  for line in repeats { @send_up(name, line) }
+}
+
+fn School.sign_in(edit self, name: Name) {
+  @home(name).connection = :linked
+  @apply(:joined(name))
+}
+
+// Trouble comes while the hands are racing, or just as the next question is asked.
+fn School.plan_troubles(edit self) {
+  for name in @homes.keys() {
+    while @has_trouble(:dropped_links) {
+      delay = sim.one_of([Sim.below(5000), question_length - Sim.below(2000)])
+      @plan(delay, :drop(name, outage: Sim.below(sim.one_of([500, 6000]))))
+    }
+  }
+
+  if @has_trouble(:dropped_links) {
+    delay = Sim.below(5000)
+    for event in [Event.left("kim"), :joined("kim")] { @plan(delay, :teach(event)) }
   }
 }
 
 fn School.play_question(edit self) {
+  @plan_troubles()
   @apply(:requested("kim", :ask("What is 7 x 8?")))
   end = @now + question_length
   while @now < end {
-    due = @lesson.next_due()?.ms() else panic("the pings have stopped")
-    if @agenda.find_min_by(entry => entry.0) is some(at) and @agenda[at].0 <= due {
+    due = @lesson.next_due()?.ms()
+    if @homes.any((name, _) => @judge.is_present(name)) { expect due is not none }
+    until = min(due else end, end)
+    if @agenda.find_min_by(entry => entry.0) is some(at) and @agenda[at].0 <= until {
       (time, step) = @agenda.remove(at)
       @now = time
       @take_step(step)
     } else {
-      @now = due
+      @now = until
       @apply(:time_passed)
-      expect @lesson.next_due() is some(next) and next.ms() > @now
+      expect (@lesson.next_due()?.ms() else Int.max_value()) > @now
     }
   }
 }
@@ -138,4 +245,11 @@ test "on steady links, the floor is given within 250 ms of when it first could b
   given_at = school.first_floor_at else panic("a hand went up")
   round_trips = school.homes.map((_, home) => home.down.delay + home.up.delay)
   expect round_trips.any(trip => given_at <= quickest + margin + trip + 250)
+}
+
+test "every rule holds when links drop and come back, and pupils join late" (size: ClassSize) {
+  var school = School(size, sim.one_of([0, 100, 3000]), [:dropped_links, :latecomers])
+  for _ in 0..3 { school.play_question() }
+  school.judge.check_winners()
+  expect school.judge.has_heard_every_hand()
 }

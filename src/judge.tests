@@ -29,6 +29,7 @@ data Race {
   holder: Name? = none,
   has_holder_spoken: Bool = false,
   free_since: Int,
+  is_open: Bool = true,
 }
 
 fn Race.has_won(self, name: Name) -> Bool { @awards.any(award => award.winner == name) }
@@ -50,13 +51,16 @@ fn Race.is_settled(self) -> Bool {
 pub type Judge {
   now: Int = 0,
   present: Set<Name> = Set(),
-  turns_spoken: Map<Name, Int> = Map(),
+  turns_spoken: Map<Name, Int>,
   races: List<Race> = [],  // One for each question so far.
 }
 
-pub fn Judge.new() -> Judge { Judge {} }
+pub fn Judge.new(pupils: [Name]) -> Judge {
+  Judge { turns_spoken: Map.of(pupils, name => (name, 0)) }
+}
 
 fn Judge.race(self) -> edit Race { @races[@races.size - 1] }
+fn Judge.is_open(self) -> Bool { @races.last()?.is_open else false }
 
 // Checks what the relay did about an event. `made` is when its stamp, if it has one, was made.
 pub fn Judge.observe(edit self, event: Event, made: Int, now: Int, deliveries: [Delivery]) {
@@ -74,11 +78,20 @@ pub fn Judge.observe(edit self, event: Event, made: Int, now: Int, deliveries: [
     expected.append(@award(deliveries))
   }
 
-  expect deliveries.filter(delivery => delivery is not :to(_, :ping(_))) == expected
+  expect deliveries.filter_map(without_timing) == expected
 
   // Rule 5.
-  if not @races.is_empty() and @race().holder is none and @race().deadline() is some(deadline) {
+  if @is_open() and @race().holder is none and @race().deadline() is some(deadline) {
     expect now < deadline and not @race().is_settled()
+  }
+}
+
+// The rules don't say when to ping, or what the estimates should be.
+fn without_timing(delivery: Delivery) -> Delivery? {
+  match delivery {
+    :to(_, :ping(_)) => none
+    :to(to, :pupil(name, is_here, turns, _)) => :to(to, :pupil(name, is_here, turns, none))
+    else => delivery
   }
 }
 
@@ -86,7 +99,7 @@ pub fn Judge.is_present(self, name: Name) -> Bool { @present.has(name) }
 
 fn Judge.join(edit self, name: Name) -> List<Delivery> {
   var notices: List<Notice> = [:welcome(name, if name == "kim" { :teacher } else { :pupil })]
-  if @races.last() is some(race) {
+  if @races.last() is some(race) and race.is_open {
     number = @races.size
     notices.push(:question(number, race.text))
     for hand in race.waiting().filter(hand => name == "kim" or name == hand.name) {
@@ -99,18 +112,23 @@ fn Judge.join(edit self, name: Name) -> List<Delivery> {
   deliveries = notices.map(notice => Delivery.to(name, notice))
   if name == "kim" { return deliveries }
   @present.add(name)
-  if not @races.is_empty() and @race().awards.is_empty() { @enter(name) }
+  if @is_open() and @race().awards.is_empty() { @enter(name) }
   deliveries + [:to("kim", :joined(name))]
 }
 
 fn Judge.enter(edit self, name: Name) {
-  turns_spoken = @turns_spoken.get(name) else 0
+  turns_spoken = @turns_spoken[name]
   _ = @race().entrants.get_or_insert(name, Entrant { name, turns_spoken })
 }
 
 fn Judge.hear(edit self, name: Name, request: Request, made: Int) -> List<Delivery> {
+  is_teachers = request is :ask(_) | :tell(_) | :next | :close | :roll
+  if is_teachers != (name == "kim") { fail Refusal.not_allowed }
+  if request is :next | :close and not @is_open() { fail Refusal.not_open }
+
   match request {
     :ask(text) => {
+      if @is_open() { @race().is_open = false }
       @races.push(Race { text, free_since: @now })
       for pupil in @present.keys() { @enter(pupil) }
       [:to_everyone(:question(@races.size, text))]
@@ -121,16 +139,27 @@ fn Judge.hear(edit self, name: Name, request: Request, made: Int) -> List<Delive
       @race().free_since = @now
       [:to_everyone(:free(@races.size))]
     }
+    :tell(text) => {
+      if @is_open() and @race().awards.is_empty() { fail Refusal.not_ranked }  // Rule 3.
+      [:to_everyone(:remark(text))]
+    }
+    :close => {
+      @race().is_open = false
+      [:to_everyone(:closed(@races.size))]
+    }
+    :roll => {
+      roll = @turns_spoken.map((each, turns) => Notice.pupil(each, @present.has(each), turns, none))
+      (roll + [:end_of_roll]).map(notice => Delivery.to("kim", notice))
+    }
     :pong(_, _) => @hear_pong(name, made)
     :seen(number, _) => @hear_seen(name, number, made)
     :hand(number, _) => @hear_hand(name, number, made)
     :say(number, text) => @hear_answer(name, number, text)
-    :tell(_) | :close | :roll => panic("nobody sends that")
   }
 }
 
 fn Judge.hear_pong(edit self, name: Name, made: Int) -> List<Delivery> {
-  if @races.is_empty() { return [] }
+  if not @is_open() { return [] }
   edit entrant = @race().entrants.get(name) else return []
   if entrant.arrived is none and entrant.saw_at is some(saw_at) { entrant.elapsed = made - saw_at }
   []
@@ -142,12 +171,19 @@ fn Judge.hear_seen(edit self, name: Name, number: Int, made: Int) -> List<Delive
 }
 
 fn Judge.hear_hand(edit self, name: Name, number: Int, made: Int) -> List<Delivery> {
-  if number != @races.size { fail Refusal.not_open }
   edit race = @races[number - 1]
-  edit entrant = race.entrants.get(name) else fail Refusal.joined_late
-  if entrant.arrived is not none { fail Refusal.already_raised }
-  entrant.elapsed = made - (entrant.saw_at else panic("a hand follows its SEEN"))
-  entrant.arrived = @now
+  refusal = if race.is_open { Refusal.joined_late } else { :not_open }
+  edit entrant = race.entrants.get(name) else fail refusal
+
+  // Even if the question has been closed since, this hand may show that a turn was unfair.
+  is_first = entrant.arrived is none
+  if is_first and entrant.saw_at is some(saw_at) {
+    entrant.elapsed = made - saw_at
+    entrant.arrived = @now
+  }
+
+  if not race.is_open { fail Refusal.not_open }
+  if not is_first { fail Refusal.already_raised }
   race.raised.push(name)
 
   // Rule 6.
@@ -156,8 +192,8 @@ fn Judge.hear_hand(edit self, name: Name, number: Int, made: Int) -> List<Delive
 }
 
 fn Judge.hear_answer(edit self, name: Name, number: Int, text: Str) -> List<Delivery> {
-  if number != @races.size { fail Refusal.not_open }
-  if @race().holder != name { fail Refusal.not_your_turn }
+  if number != @races.size or not @is_open() { fail Refusal.not_open }
+  if @race().holder != name { fail Refusal.not_your_turn }  // Rules 3 and 4.
   if not replace(edit @race().has_holder_spoken, true) { @turns_spoken.increment(name) }
   [:to_everyone(:answer(number, name, text))]
 }
@@ -173,7 +209,7 @@ fn Judge.award(edit self, deliveries: [Delivery]) -> List<Delivery> {
   expect names.sorted() == received.sorted()
 
   // Rules 4 and 5.
-  expect race.holder is none
+  expect race.is_open and race.holder is none
   expect @now <= max(deadline, race.free_since)
   expect @now >= deadline or race.is_settled()
 
@@ -202,7 +238,7 @@ pub fn Judge.check_winners(self) {
   }
 }
 
-pub fn Judge.has_heard_every_hand(self) -> Bool { @races.all(race => race.waiting().is_empty()) }
+pub fn Judge.has_heard_every_hand(self) -> Bool { @race().waiting().is_empty() }
 
 pub fn Judge.quickest_reaction(self) -> Int? {
   @race().entrants.filter_map((_, each) => each.arrived.map(_ => each.elapsed)).min()

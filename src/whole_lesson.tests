@@ -9,7 +9,7 @@ import ./round { Rules }
 const question_length = 60_000
 
 // What can go wrong in a lesson, besides links that stall and clocks that are set wrong.
-type Trouble = dropped_links | latecomers
+type Trouble = dropped_links | latecomers | blurting | interruptions
 
 // One direction of a link. A line that stalls holds up those behind it, as on TCP.
 data Wire { delay: Int, max_stall: Int, last_arrival: Int = 0 }
@@ -39,6 +39,7 @@ data Home {
 type Step =
   | reach_home(Name, Notice)
   | press(Name, question: Int)
+  | blurt(Name)
   | reach_relay(Name, Line)
   | teach(Event)
   | drop(Name, outage: Int)
@@ -54,7 +55,7 @@ data School {
   lesson: Lesson,
   homes: Map<Name, Home>,
   troubles: List<Trouble>,
-  judge: Judge = Judge(),
+  judge: Judge,
   now: Int = 0,
   agenda: List<(Int, Step)> = [],
   first_floor_at: Int? = none,
@@ -72,7 +73,7 @@ fn School.new(pupil_count: Size, max_stall: Int, troubles: [Trouble] = []) -> Sc
   })
 
   rules = Rules { margin: margin * 1ms, waiting_limit: waiting_limit * 1ms }
-  var school = School { lesson: Lesson("kim", names, rules), homes, troubles }
+  var school = School { lesson: Lesson("kim", names, rules), homes, troubles, judge: Judge(names) }
   for name in names {
     if school.has_trouble(:latecomers) {
       school.plan(Sim.below(4000), :dial(name))
@@ -139,6 +140,10 @@ fn School.take_step(edit self, step: Step) {
     }
     :reach_home(_, _) => {}
     :press(name, number) => @press(name, number)
+    :blurt(name) => {
+      answer = Request.say(@home(name).showing, "Me, me!")
+      @send_up(name, @line(sim.one_of([answer, answer, :tell("It's 56."), :next, :close])))
+    }
     :reach_relay(name, line) => @apply(:requested(name, line.request), line.made)
     :teach(event) => @apply(event)
     :drop(name, outage) => @drop_link(name, outage)
@@ -161,6 +166,7 @@ fn School.show_question(edit self, name: Name, number: Int) {
 }
 
 fn School.press(edit self, name: Name, number: Int) {
+  if @home(name).showing != number { return }
   line = @line(:hand(number, @clock(name)))
   @home(name).last_hand = line
   @send_up(name, line)
@@ -195,6 +201,13 @@ fn School.plan_troubles(edit self) {
       delay = sim.one_of([Sim.below(5000), question_length - Sim.below(2000)])
       @plan(delay, :drop(name, outage: Sim.below(sim.one_of([500, 6000]))))
     }
+
+    while @has_trouble(:blurting) { @plan(Sim.below(5000), :blurt(name)) }
+  }
+
+  while @has_trouble(:interruptions) {
+    request = sim.one_of([Request.ask("And 8 x 8?"), :close, :next, :tell("Think hard."), :roll])
+    @plan(Sim.below(4000), :teach(:requested("kim", request)))
   }
 
   if @has_trouble(:dropped_links) {
@@ -221,6 +234,10 @@ fn School.play_question(edit self) {
       expect (@lesson.next_due()?.ms() else Int.max_value()) > @now
     }
   }
+
+  // Unless the teacher cuts it short, a question lasts long enough for everyone to have a turn.
+  if not @troubles.has(:interruptions) { expect @judge.has_heard_every_hand() }
+  @apply(:requested("kim", :roll))
 }
 
 type ClassSize = Int where 1 <= it <= 6
@@ -229,7 +246,6 @@ test "every turn is fair, over links that stall and clocks that are wrong" (size
   var school = School(size, max_stall: sim.one_of([100, 3000]))
   for _ in 0..3 { school.play_question() }
   school.judge.check_winners()
-  expect school.judge.has_heard_every_hand()
 }
 
 test "on steady links, the floor is given within 250 ms of when it first could be" (
@@ -238,7 +254,6 @@ test "on steady links, the floor is given within 250 ms of when it first could b
   var school = School(size, max_stall: 0)
   school.play_question()
   school.judge.check_winners()
-  expect school.judge.has_heard_every_hand()
 
   // Nothing can be decided until a hand that just made the margin would be back from every home.
   quickest = school.judge.quickest_reaction() else return
@@ -251,5 +266,10 @@ test "every rule holds when links drop and come back, and pupils join late" (siz
   var school = School(size, sim.one_of([0, 100, 3000]), [:dropped_links, :latecomers])
   for _ in 0..3 { school.play_question() }
   school.judge.check_winners()
-  expect school.judge.has_heard_every_hand()
+}
+
+test "every rule holds when pupils blurt, and the teacher interrupts the race" (size: ClassSize) {
+  var school = School(size, sim.one_of([0, 100, 3000]), [:blurting, :interruptions])
+  for _ in 0..3 { school.play_question() }
+  school.judge.check_winners()
 }

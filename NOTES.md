@@ -25,5 +25,6 @@
 - Someone who joins during a question is sent it, their own waiting hand (the teacher gets all of them) and who holds the floor, but not the words that they missed.
 - A person's new connection replaces their old one.
 - If a home's clock is seen to jump or stop, its open question, and any that it sees in the next 10 s, is timed by when its SEEN and HAND arrive. A stall on its link can then skew the reaction. A jump that's smaller than the round trip, or a small one just before the hand, may go unnoticed.
+- A clock may drift by a millisecond in each second, even while its home is away, without being taken to have jumped.
 - A turn has at most 100 lines.
 - A connection is closed after a line that isn't a request, or when it falls 256 KB behind. A pupil's is also closed after 60 s of silence.

@@ -5,8 +5,13 @@
 
 const max_samples = 8
 
-// How far a clock may stray outside its bounds, through rounding and drift, without having jumped.
+// An older sample says little about the link as it is now.
+const max_sample_age = 1m
+
+// How far a clock may stray outside its bounds without having jumped. On top of this, it may drift
+// by a millisecond in each second, which adds up while a home is away.
 const clock_slack = 20ms
+const time_per_drift = 1000
 
 // How long a clock that has jumped has to run steadily before it's believed again.
 const probation = 10s
@@ -17,13 +22,20 @@ pub data Stamp { home: Moment, arrived: Moment }
 // The home's clock is ahead of the relay's by at least `low` and at most `high`.
 data Bounds { low: Duration, high: Duration }
 
+// The bounds from one round trip, and when it began.
+data Sample { low: Duration, high: Duration, sent: Moment }
+
+fn Sample.slack(self, now: Moment) -> Duration {
+  clock_slack + max(now - @sent, 0s) / time_per_drift
+}
+
 pub data Estimate {
   delay: Duration,        // One way, taken as half of the median round trip.
   clock_error: Duration,  // Positive if the home's clock is ahead.
 }
 
 pub type Link {
-  samples: List<Bounds> = [],
+  samples: List<Sample> = [],
   latest_reading: Moment? = none,
   jumped_at: Moment? = none,
 }
@@ -51,7 +63,8 @@ pub fn Link.record_stamp(edit self, stamp: Stamp) {
   }
 
   ran_backward = @latest_reading is some(latest) and stamp.home < latest
-  ran_ahead = @samples.any(sample => stamp.home - stamp.arrived > sample.high + clock_slack)
+  low = stamp.home - stamp.arrived
+  ran_ahead = @samples.any(sample => low > sample.high + sample.slack(stamp.arrived))
   if ran_backward or ran_ahead { @record_jump(stamp.arrived) }
   @latest_reading = stamp.home
 }
@@ -64,12 +77,13 @@ pub fn Link.record_round_trip(edit self, sent: Moment, stamp: Stamp) {
   }
 
   @record_stamp(stamp)
-  bounds = Bounds { low: stamp.home - stamp.arrived, high: stamp.home - sent }
-  fell_behind = @samples.any(sample => bounds.high + clock_slack < sample.low)
+  latest = Sample { low: stamp.home - stamp.arrived, high: stamp.home - sent, sent }
+  fell_behind = @samples.any(sample => latest.high + sample.slack(stamp.arrived) < sample.low)
   if fell_behind { @record_jump(stamp.arrived) }
 
+  @samples.retain(sample => sent - sample.sent <= max_sample_age)
   if @samples.size >= max_samples { _ = @samples.remove(0) }
-  @samples.push(bounds)
+  @samples.push(latest)
 }
 
 fn Link.record_jump(edit self, now: Moment) {

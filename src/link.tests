@@ -41,6 +41,15 @@ test "the estimate follows a drifting clock, which hasn't jumped" {
   expect link.estimate() is some(estimate) and (estimate.clock_error - 1800ms).abs() < 2ms
 }
 
+test "a clock that drifted while its home was away is still believed" {
+  drift = each(360ms, -360ms)
+  var link = Link()
+  link.ping(0s, 10ms, 10ms, 0s)
+  link.ping(1h, 10ms, 10ms, drift)
+  expect link.estimate() == Estimate { delay: 10ms, clock_error: drift }
+  expect link.time(stamp(1h + 1s, 10ms, drift), stamp(1h + 1300ms, 2s, drift)) == 300ms
+}
+
 test "the clock's error is known to within half of the last round trip" (
   trips: List<(u16, u16)>,
   error_ms: i32,

@@ -225,7 +225,8 @@ fn Lesson.record_seen(edit self, name: Name, number: Int, stamp: Stamp) -> List<
   edit question = @question else return []
   if question.number != number or question.seen.has(name) { return [] }
   question.seen[name] = stamp
-  @pupil(name).link.record_stamp(stamp)
+  asked = question.asked
+  @pupil(name).link.record_sighting(asked, stamp)
   []
 }
 

@@ -265,6 +265,13 @@ test "a new question doesn't wait for a pupil who has gone away, even one who sp
   expect lesson.hear(5920, "ann", "HAND 2 5910").last() == "all: FLOOR 2 ann"
 }
 
+test "a clock that jumps ahead is noticed even if no ping has been answered" {
+  var lesson = lesson_with(["ann"])
+  _ = lesson.hear(0, "kim", "ASK What is 7 x 8?")
+  _ = lesson.hear(20, "ann", "SEEN 1 10")
+  expect lesson.hear(320, "ann", "HAND 1 3600310")[0] == "ann: RAISED 1 ann 300"
+}
+
 test "a latecomer competes if the hands haven't been ranked" {
   var lesson = lesson_with_question()
   _ = lesson.hear(920, "ann", "HAND 1 910")

@@ -29,6 +29,14 @@ fn Sample.slack(self, now: Moment) -> Duration {
   clock_slack + max(now - @sent, 0s) / time_per_drift
 }
 
+fn Sample.of(sent: Moment, stamp: Stamp) -> Sample {
+  Sample { low: stamp.home - stamp.arrived, high: stamp.home - sent, sent }
+}
+
+fn Sample.is_outrun_by(self, stamp: Stamp) -> Bool {
+  stamp.home - stamp.arrived > @high + @slack(stamp.arrived)
+}
+
 pub data Estimate {
   delay: Duration,        // One way, taken as half of the median round trip.
   clock_error: Duration,  // Positive if the home's clock is ahead.
@@ -36,6 +44,7 @@ pub data Estimate {
 
 pub type Link {
   samples: List<Sample> = [],
+  sighting: Sample? = none,  // From the asking of a question to its SEEN.
   latest_reading: Moment? = none,
   jumped_at: Moment? = none,
 }
@@ -48,7 +57,9 @@ pub fn Link.new() -> Link {
 
 // Everything so far fits a clock that has always been ahead by `error`.
 pub spec fn Link.is_steady(self, error: Duration) -> Bool {
-  @jumped_at is none and every sample in @samples { sample.low <= error <= sample.high }
+  @jumped_at is none
+    and (if @sighting is some(sighting) { error <= sighting.high })
+    and every sample in @samples { sample.low <= error <= sample.high }
 }
 
 // A clock that is ahead by `error` could have made this stamp next.
@@ -63,8 +74,8 @@ pub fn Link.record_stamp(edit self, stamp: Stamp) {
   }
 
   ran_backward = @latest_reading is some(latest) and stamp.home < latest
-  low = stamp.home - stamp.arrived
-  ran_ahead = @samples.any(sample => low > sample.high + sample.slack(stamp.arrived))
+  ran_ahead = @samples.any(sample => sample.is_outrun_by(stamp))
+    or (@sighting is some(sighting) and sighting.is_outrun_by(stamp))
   if ran_backward or ran_ahead { @record_jump(stamp.arrived) }
   @latest_reading = stamp.home
 }
@@ -77,7 +88,7 @@ pub fn Link.record_round_trip(edit self, sent: Moment, stamp: Stamp) {
   }
 
   @record_stamp(stamp)
-  latest = Sample { low: stamp.home - stamp.arrived, high: stamp.home - sent, sent }
+  latest = Sample.of(sent, stamp)
   fell_behind = @samples.any(sample => latest.high + sample.slack(stamp.arrived) < sample.low)
   if fell_behind { @record_jump(stamp.arrived) }
 
@@ -86,8 +97,22 @@ pub fn Link.record_round_trip(edit self, sent: Moment, stamp: Stamp) {
   @samples.push(latest)
 }
 
+// A question can't appear before it's asked. That bounds the clock's error even if no ping has been
+// answered yet, but too loosely to be of use for an estimate.
+pub fn Link.record_sighting(edit self, asked: Moment, stamp: Stamp) {
+  claim every error: Duration {
+    if (old self).is_steady(error) and (old self).could_stamp(stamp, error) {
+      if error <= stamp.home - asked { @is_steady(error) }
+    }
+  }
+
+  @record_stamp(stamp)
+  @sighting = Sample.of(asked, stamp)
+}
+
 fn Link.record_jump(edit self, now: Moment) {
   @samples.clear()
+  @sighting = none
   @jumped_at = now
 }
 

@@ -179,6 +179,7 @@ test "--margin says how close is too close to call" with scenarios {
 
     _ = sign_in("bob")
     _ = send("kim", "ASK And 8 x 8?\n")
+    wait(1s)
     _ = send("ann", "SEEN 2 1000\nHAND 2 1100\n")
     expect send("bob", "SEEN 2 1000\nHAND 2 1300\n").last() == "FLOOR 2 {winner}"
   })

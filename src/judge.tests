@@ -7,16 +7,38 @@ import ./protocol { Name, Notice, Refusal, Request }
 pub const margin = 50
 pub const waiting_limit = 3000
 
+// A stamp: what the home's clock read, when it really was, and when it reached the relay.
+data Reading { clock: Int, made: Int, arrived: Int }
+
 // One pupil's part in one question.
 data Entrant {
   name: Name,
   turns_spoken: Int,
-  saw_at: Int? = none,
+  seen: Reading? = none,
   elapsed: Int = 0,  // The true reaction, or until then, how long a pong has shown the hand down.
+  doubt: Int = 0,    // How far out the relay may be about that. It's 0 for a steady clock.
   arrived: Int? = none,
+  announced: Duration = 0s,
 }
 
-fn Entrant.beats(self, other: Entrant) -> Bool { other.elapsed - @elapsed > margin }
+// A clock that drifts excuses just its drift. One that has jumped also excuses a change in the
+// link's delay, as NOTES.md says. The jump itself is excused only if it's small.
+fn Entrant.measure(edit self, reading: Reading, has_jumped: Bool) {
+  seen = @seen else return
+  @elapsed = reading.made - seen.made
+  clock_skew = (reading.clock - seen.clock - @elapsed).abs()
+  link_skew = (reading.arrived - seen.arrived - @elapsed).abs()
+  if clock_skew < 60_000 { @doubt = max(@doubt, clock_skew) }
+  if has_jumped { @doubt = max(@doubt, link_skew) }
+}
+
+fn Entrant.surely_beats(self, other: Entrant) -> Bool {
+  other.elapsed - @elapsed > margin + @doubt + other.doubt
+}
+
+fn Entrant.may_beat(self, other: Entrant) -> Bool {
+  @name != other.name and other.elapsed - @elapsed > margin - @doubt - other.doubt
+}
 
 // `received` is whose hands were waiting when the floor was given.
 data Award { winner: Name, deadline: Int, received: List<Name> }
@@ -43,14 +65,16 @@ fn Race.deadline(self) -> Int? {
   (try @waiting().filter_map(hand => hand.arrived).min()) + waiting_limit
 }
 
-fn Race.is_settled(self) -> Bool {
+// Whether every hand that's still down has been beaten.
+fn Race.is_settled(self, beats: fn(Entrant, Entrant) -> Bool) -> Bool {
   hands = @waiting()
-  @entrants.all((_, each) => each.arrived is not none or hands.any(hand => hand.beats(each)))
+  @entrants.all((_, each) => each.arrived is not none or hands.any(hand => beats(hand, each)))
 }
 
 pub type Judge {
   now: Int = 0,
   present: Set<Name> = Set(),
+  clocks_that_jumped: Set<Name> = Set(),
   turns_spoken: Map<Name, Int>,
   races: List<Race> = [],  // One for each question so far.
 }
@@ -68,7 +92,7 @@ pub fn Judge.observe(edit self, event: Event, made: Int, now: Int, deliveries: [
   var expected: List<Delivery> = match event {
     :joined(name) => @join(name)
     :left(name) => if @present.swap_remove(name) { [:to("kim", :left(name))] } else { [] }
-    :requested(name, request) => @hear(name, request, made) catch refusal {
+    :requested(name, request) => @hear(name, request, made, deliveries) catch refusal {
       [:to(name, :refused(refusal))]
     }
     :time_passed => []
@@ -82,7 +106,7 @@ pub fn Judge.observe(edit self, event: Event, made: Int, now: Int, deliveries: [
 
   // Rule 5.
   if @is_open() and @race().holder is none and @race().deadline() is some(deadline) {
-    expect now < deadline and not @race().is_settled()
+    expect now < deadline and not @race().is_settled(Entrant.surely_beats)
   }
 }
 
@@ -95,6 +119,7 @@ fn without_timing(delivery: Delivery) -> Delivery? {
   }
 }
 
+pub fn Judge.note_jump(edit self, name: Name) { @clocks_that_jumped.add(name) }
 pub fn Judge.is_present(self, name: Name) -> Bool { @present.has(name) }
 
 fn Judge.join(edit self, name: Name) -> List<Delivery> {
@@ -103,7 +128,7 @@ fn Judge.join(edit self, name: Name) -> List<Delivery> {
     number = @races.size
     notices.push(:question(number, race.text))
     for hand in race.waiting().filter(hand => name == "kim" or name == hand.name) {
-      notices.push(:raised(number, hand.name, hand.elapsed * 1ms))
+      notices.push(:raised(number, hand.name, hand.announced))
     }
 
     if race.holder is some(holder) { notices.push(:floor(number, holder)) }
@@ -121,7 +146,13 @@ fn Judge.enter(edit self, name: Name) {
   _ = @race().entrants.get_or_insert(name, Entrant { name, turns_spoken })
 }
 
-fn Judge.hear(edit self, name: Name, request: Request, made: Int) -> List<Delivery> {
+fn Judge.hear(
+  edit self,
+  name: Name,
+  request: Request,
+  made: Int,
+  replies: [Delivery],
+) -> List<Delivery> {
   is_teachers = request is :ask(_) | :tell(_) | :next | :close | :roll
   if is_teachers != (name == "kim") { fail Refusal.not_allowed }
   if request is :next | :close and not @is_open() { fail Refusal.not_open }
@@ -151,34 +182,46 @@ fn Judge.hear(edit self, name: Name, request: Request, made: Int) -> List<Delive
       roll = @turns_spoken.map((each, turns) => Notice.pupil(each, @present.has(each), turns, none))
       (roll + [:end_of_roll]).map(notice => Delivery.to("kim", notice))
     }
-    :pong(_, _) => @hear_pong(name, made)
-    :seen(number, _) => @hear_seen(name, number, made)
-    :hand(number, _) => @hear_hand(name, number, made)
+    :pong(_, clock) => @hear_pong(name, @reading(clock, made))
+    :seen(number, clock) => @hear_seen(name, number, @reading(clock, made))
+    :hand(number, clock) => @hear_hand(name, number, @reading(clock, made), replies)
     :say(number, text) => @hear_answer(name, number, text)
   }
 }
 
-fn Judge.hear_pong(edit self, name: Name, made: Int) -> List<Delivery> {
+fn Judge.reading(self, clock: Moment, made: Int) -> Reading {
+  Reading { clock: clock.ms(), made, arrived: @now }
+}
+
+fn Judge.hear_pong(edit self, name: Name, reading: Reading) -> List<Delivery> {
   if not @is_open() { return [] }
+  has_jumped = @clocks_that_jumped.has(name)
   edit entrant = @race().entrants.get(name) else return []
-  if entrant.arrived is none and entrant.saw_at is some(saw_at) { entrant.elapsed = made - saw_at }
+  if entrant.arrived is none { entrant.measure(reading, has_jumped) }
   []
 }
 
-fn Judge.hear_seen(edit self, name: Name, number: Int, made: Int) -> List<Delivery> {
-  if edit @races[number - 1].entrants.get(name) is some(entrant) { entrant.saw_at = made }
+fn Judge.hear_seen(edit self, name: Name, number: Int, reading: Reading) -> List<Delivery> {
+  edit entrant = @races[number - 1].entrants.get(name) else return []
+  if entrant.seen is none { entrant.seen = reading }
   []
 }
 
-fn Judge.hear_hand(edit self, name: Name, number: Int, made: Int) -> List<Delivery> {
+fn Judge.hear_hand(
+  edit self,
+  name: Name,
+  number: Int,
+  reading: Reading,
+  replies: [Delivery],
+) -> List<Delivery> {
   edit race = @races[number - 1]
   refusal = if race.is_open { Refusal.joined_late } else { :not_open }
   edit entrant = race.entrants.get(name) else fail refusal
 
   // Even if the question has been closed since, this hand may show that a turn was unfair.
   is_first = entrant.arrived is none
-  if is_first and entrant.saw_at is some(saw_at) {
-    entrant.elapsed = made - saw_at
+  if is_first and entrant.seen is not none {
+    entrant.measure(reading, @clocks_that_jumped.has(name))
     entrant.arrived = @now
   }
 
@@ -187,7 +230,10 @@ fn Judge.hear_hand(edit self, name: Name, number: Int, made: Int) -> List<Delive
   race.raised.push(name)
 
   // Rule 6.
-  notice = Notice.raised(number, name, entrant.elapsed * 1ms)
+  [:to(_, :raised(_, _, reaction)), ..] = replies else panic("a fair hand was refused")
+  expect (reaction.ms() - entrant.elapsed).abs() <= entrant.doubt
+  entrant.announced = reaction
+  notice = Notice.raised(number, name, reaction)
   [:to(name, notice), :to("kim", notice)]
 }
 
@@ -211,7 +257,7 @@ fn Judge.award(edit self, deliveries: [Delivery]) -> List<Delivery> {
   // Rules 4 and 5.
   expect race.is_open and race.holder is none
   expect @now <= max(deadline, race.free_since)
-  expect @now >= deadline or race.is_settled()
+  expect @now >= deadline or race.is_settled(Entrant.may_beat)
 
   race.awards.push(Award { winner: names[0], deadline, received })
   race.holder = names[0]
@@ -230,8 +276,8 @@ pub fn Judge.check_winners(self) {
       })
 
       winner = race.entrants[name]
-      close = counted.filter(hand => not counted.any(other => other.beats(hand)))
-      expect not counted.any(other => other.beats(winner))
+      close = counted.filter(hand => not counted.any(other => other.may_beat(hand)))
+      expect not counted.any(other => other.surely_beats(winner))
       expect close.all(hand => winner.turns_spoken <= hand.turns_spoken)
       unheard.retain(hand => hand.name != name)
     }

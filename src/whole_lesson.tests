@@ -9,7 +9,7 @@ import ./round { Rules }
 const question_length = 60_000
 
 // What can go wrong in a lesson, besides links that stall and clocks that are set wrong.
-type Trouble = dropped_links | latecomers | blurting | interruptions
+type Trouble = dropped_links | latecomers | blurting | interruptions | drift | jumps | long_breaks
 
 // One direction of a link. A line that stalls holds up those behind it, as on TCP.
 data Wire { delay: Int, max_stall: Int, last_arrival: Int = 0 }
@@ -30,6 +30,7 @@ data Home {
   down: Wire,
   up: Wire,
   clock_error: Int,
+  drift: Int = 0,  // In parts per million.
   connection: Connection = :down,
   showing: Int = 0,
   last_seen: Line? = none,
@@ -42,6 +43,7 @@ type Step =
   | blurt(Name)
   | reach_relay(Name, Line)
   | teach(Event)
+  | jump(Name, by: Int)
   | drop(Name, outage: Int)
   | notice_drop(Name)
   | dial(Name)
@@ -75,6 +77,7 @@ fn School.new(pupil_count: Size, max_stall: Int, troubles: [Trouble] = []) -> Sc
   rules = Rules { margin: margin * 1ms, waiting_limit: waiting_limit * 1ms }
   var school = School { lesson: Lesson("kim", names, rules), homes, troubles, judge: Judge(names) }
   for name in names {
+    if school.has_trouble(:drift) { school.home(name).drift = Sim.below(1001) - 500 }
     if school.has_trouble(:latecomers) {
       school.plan(Sim.below(4000), :dial(name))
     } else {
@@ -120,7 +123,11 @@ fn School.show_teacher(edit self, notice: Notice) {
 }
 
 fn School.home(self, name: Name) -> edit Home { @homes.get(name) else panic("no such home") }
-fn School.clock(self, name: Name) -> Moment { Moment.from_ms(@now + @home(name).clock_error) }
+
+fn School.clock(self, name: Name) -> Moment {
+  Home { clock_error, drift, .. } = @home(name)
+  Moment.from_ms(@now + clock_error + @now * drift / 1_000_000)
+}
 
 fn School.send_up(edit self, name: Name, line: Line) {
   edit home = @homes.get(name) else panic("no such home")
@@ -146,6 +153,10 @@ fn School.take_step(edit self, step: Step) {
     }
     :reach_relay(name, line) => @apply(:requested(name, line.request), line.made)
     :teach(event) => @apply(event)
+    :jump(name, size) => {
+      @home(name).clock_error += size
+      @judge.note_jump(name)
+    }
     :drop(name, outage) => @drop_link(name, outage)
     :notice_drop(name) => {
       if @home(name).connection is not :linked and @judge.is_present(name) { @apply(:left(name)) }
@@ -202,6 +213,11 @@ fn School.plan_troubles(edit self) {
       @plan(delay, :drop(name, outage: Sim.below(sim.one_of([500, 6000]))))
     }
 
+    while @has_trouble(:jumps) {
+      size = sim.one_of([Sim.below(2000), 3_600_000]) * sim.one_of([-1, 1])
+      @plan(Sim.below(4000), :jump(name, size))
+    }
+
     while @has_trouble(:blurting) { @plan(Sim.below(5000), :blurt(name)) }
   }
 
@@ -216,10 +232,8 @@ fn School.plan_troubles(edit self) {
   }
 }
 
-fn School.play_question(edit self) {
-  @plan_troubles()
-  @apply(:requested("kim", :ask("What is 7 x 8?")))
-  end = @now + question_length
+fn School.run_for(edit self, length: Int) {
+  end = @now + length
   while @now < end {
     due = @lesson.next_due()?.ms()
     if @homes.any((name, _) => @judge.is_present(name)) { expect due is not none }
@@ -234,6 +248,19 @@ fn School.play_question(edit self) {
       expect (@lesson.next_due()?.ms() else Int.max_value()) > @now
     }
   }
+}
+
+// Every home hangs up for an hour, and is back just before or after the next question is asked.
+fn School.take_break(edit self) {
+  for name in @homes.keys() { @drop_link(name, outage: 3_598_000 + Sim.below(3000)) }
+  @run_for(3_600_000)
+}
+
+fn School.play_question(edit self) {
+  if @has_trouble(:long_breaks) { @take_break() }
+  @plan_troubles()
+  @apply(:requested("kim", :ask("What is 7 x 8?")))
+  @run_for(question_length)
 
   // Unless the teacher cuts it short, a question lasts long enough for everyone to have a turn.
   if not @troubles.has(:interruptions) { expect @judge.has_heard_every_hand() }
@@ -262,14 +289,28 @@ test "on steady links, the floor is given within 250 ms of when it first could b
   expect round_trips.any(trip => given_at <= quickest + margin + trip + 250)
 }
 
-test "every rule holds when links drop and come back, and pupils join late" (size: ClassSize) {
-  var school = School(size, sim.one_of([0, 100, 3000]), [:dropped_links, :latecomers])
+fn play_lesson(size: ClassSize, troubles: [Trouble]) {
+  var school = School(size, max_stall: sim.one_of([0, 100, 3000]), troubles)
   for _ in 0..3 { school.play_question() }
   school.judge.check_winners()
 }
 
+test "every rule holds when links drop and come back, and pupils join late" (size: ClassSize) {
+  play_lesson(size, [:dropped_links, :latecomers])
+}
+
 test "every rule holds when pupils blurt, and the teacher interrupts the race" (size: ClassSize) {
-  var school = School(size, sim.one_of([0, 100, 3000]), [:blurting, :interruptions])
-  for _ in 0..3 { school.play_question() }
-  school.judge.check_winners()
+  play_lesson(size, [:blurting, :interruptions])
+}
+
+test "every rule holds when clocks drift, even through a long break" (size: ClassSize) {
+  play_lesson(size, [:drift, :long_breaks])
+}
+
+test "a clock that jumps skews a reaction no more than NOTES.md allows" (size: ClassSize) {
+  play_lesson(size, [:jumps])
+}
+
+test "every rule holds when troubles come together" (size: ClassSize) {
+  play_lesson(size, Trouble.all.filter(_ => Sim.below(4) > 0))
 }

@@ -1,5 +1,7 @@
 // The classroom. It takes events and the time, and returns what to tell whom. It never waits or
 // reads a clock, so a test can play a whole lesson through it.
+part lesson_terms
+
 import ./link { Link, Stamp }
 import ./protocol { Name, Notice, Refusal, Request, Role }
 import ./ranking { Hand }
@@ -19,14 +21,6 @@ const max_lines_per_turn = 100
 
 pub type Event = joined(Name) | left(Name) | requested(Name, Request) | time_passed
 pub type Delivery = to(Name, Notice) | to_everyone(Notice)
-
-pub spec fn Delivery.notice(self) -> Notice {
-  match self {
-    :to(_, notice) | :to_everyone(notice) => notice
-  }
-}
-
-spec fn Delivery.is_speech(self) -> Bool { @notice() is :answer(_, _, _) | :remark(_) }
 
 // This outlasts a pupil's connections, so a dropped link loses nothing.
 data Pupil {
@@ -52,24 +46,8 @@ pub type Lesson {
   questions_asked: Int = 0,
   question: Question? = none,
 }
-
-// Nobody is heard between a question and its ranking, and a pupil only while holding the floor.
-pub spec fn Lesson.may_be_heard(self, delivery: Delivery) -> Bool {
-  match delivery.notice() {
-    :answer(number, name, _) => {
-      @question is some(question)
-        and question.number == number
-        and not question.round.turns.is_empty()
-        and question.round.floor == name
-    }
-    :remark(_) => if @question is some(question) {
-      not question.round.turns.is_empty()
-    } else {
-      true
-    }
-    else => true
-  }
-}
+  // Every question is judged by the margin and the waiting limit that were set.
+  claim if @question is some(question) { question.round.rules == @rules }
 
 // `names` is everyone who may join.
 pub fn Lesson.new(teacher: Name, names: [Name], rules: Rules) -> Lesson {
@@ -87,6 +65,8 @@ fn Lesson.pupil(self, name: Name) -> edit Pupil {
 
 // Every change to a lesson goes through here.
 pub fn Lesson.apply(edit self, event: Event, now: Moment) -> List<Delivery> {
+  claim @rules == old @rules and @teacher == old @teacher
+
   // **Silence.** Whatever happens, only speech that may be heard is passed on.
   claim every delivery in result { (old self).may_be_heard(delivery) }
 
@@ -101,7 +81,28 @@ pub fn Lesson.apply(edit self, event: Event, now: Moment) -> List<Delivery> {
     if delivery.notice() is :remark(text) { event == :requested(old @teacher, :tell(text)) }
   }
 
-  deliveries: List<Delivery> = match event {
+  // **The floor.** Whoever is named in FLOOR, or first in RANKED, holds the floor.
+  claim every delivery in result { @agrees_on_floor(delivery) }
+
+  // Everyone is told of a new holder, and only the teacher can end their turn.
+  claim @announces_holder(old self, result)
+  claim if (old self).holder() is not none and not (old self).moves_on(event) {
+    @holder() == (old self).holder()
+  }
+
+  // **Waiting.** No hand is left waiting for a floor that's due, and none gets it before then.
+  claim not @is_floor_due(now)
+  claim @dates_turn(old self, now)
+
+  replies = @respond(event, now)
+  replies + @advance(now)
+}
+
+fn Lesson.respond(edit self, event: Event, now: Moment) -> List<Delivery> {
+  claim every delivery in result { @agrees_on_floor(delivery) }
+  claim @holder() == (old self).holder() or (@holder() is none and (old self).moves_on(event))
+
+  match event {
     :joined(name) => @join(name, now)
     :left(name) => @leave(name)
     :requested(name, request) => @handle(name, request, now) catch refusal {
@@ -109,8 +110,6 @@ pub fn Lesson.apply(edit self, event: Event, now: Moment) -> List<Delivery> {
     }
     :time_passed => []
   }
-
-  deliveries + @advance(now)
 }
 
 // ## Coming and going
@@ -131,7 +130,7 @@ fn Lesson.join(edit self, name: Name, now: Moment) -> List<Delivery> {
 
 // What someone who joins needs to know about the open question.
 fn Lesson.catch_up(self, name: Name) -> List<Delivery> {
-  claim every delivery in result { not delivery.is_speech() }
+  claim every delivery in result { not delivery.is_speech() and @agrees_on_floor(delivery) }
 
   Question { number, text, round, .. } = @question else return []
   var notices: List<Notice> = [:question(number, text)]
@@ -171,14 +170,20 @@ fn Lesson.handle(edit self, name: Name, request: Request, now: Moment) -> List<D
 }
 
 fn Lesson.ask(edit self, text: Str, now: Moment) -> List<Delivery> {
+  @questions_asked += 1
+  @question = Question { number: @questions_asked, text, asked: now, round: @new_round() }
+  [:to_everyone(:question(@questions_asked, text))]
+}
+
+fn Lesson.new_round(self) -> Round {
+  claim result.rules == @rules and result.floor is none
+
   var round = Round(@rules)
   for name, pupil in @pupils {
     if pupil.is_here { round.enter(name) }
   }
 
-  @questions_asked += 1
-  @question = Question { number: @questions_asked, text, asked: now, round }
-  [:to_everyone(:question(@questions_asked, text))]
+  round
 }
 
 // The relay can't tell a remark from an answer, so the teacher waits for the ranking too.
@@ -270,24 +275,44 @@ fn Lesson.say(edit self, name: Name, number: Int, text: Str) -> List<Delivery> {
 
 // Does whatever is due.
 fn Lesson.advance(edit self, now: Moment) -> List<Delivery> {
-  claim every delivery in result { not delivery.is_speech() }
+  claim every delivery in result { not delivery.is_speech() and @agrees_on_floor(delivery) }
+  claim if (old self).holder() is not none { @holder() == (old self).holder() }
+  claim @announces_holder(old self, result) and not @is_floor_due(now)
+  claim @dates_turn(old self, now)
 
-  var deliveries = @give_floor(now)
+  announcements = @give_floor(now)
+  announcements + @send_pings(now)
+}
+
+fn Lesson.send_pings(edit self, now: Moment) -> List<Delivery> {
+  claim every delivery in result { delivery is :to(_, :ping(_)) }
+  claim identical(self, Lesson { ..old self, pupils: @pupils })
+
+  var pings = List<Delivery>()
   for name in @pupils.keys() {
-    if @next_ping(name) is some(due) and due <= now { deliveries.push(@ping(name, now)) }
+    if @next_ping(name) is some(due) and due <= now { pings.push(@ping(name, now)) }
   }
 
-  deliveries
+  pings
 }
 
 // When the lesson next needs a `:time_passed`.
 pub fn Lesson.next_due(self) -> Moment? {
+  // It's woken by the time that any hand's waiting limit runs out.
+  claim if @question is some(question) and question.round.floor is none {
+    every hand in question.round.waiting {
+      result is some(due) and due <= hand.arrived + @rules.waiting_limit
+    }
+  }
+
   var times = @pupils.filter_map((name, _) => @next_ping(name))
   if @question?.round.contest() is some(contest) { times.push(contest.deadline) }
   times.min()
 }
 
 fn Lesson.give_floor(edit self, now: Moment) -> List<Delivery> {
+  claim every delivery in result { @agrees_on_floor(delivery) }
+
   edit question = @question else return []
   winner = question.round.give_floor(now) else return []
   hands = [winner] + ranking.rank(question.round.waiting, @rules.margin)

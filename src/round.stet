@@ -112,12 +112,16 @@ pub spec fn Round.nobody_else_could_win(self) -> Bool {
   }
 }
 
+pub spec fn Round.is_floor_due(self, now: Moment) -> Bool {
+  @floor is none
+    and not @waiting.is_empty()
+    and (@has_waited_the_limit(now) or @nobody_else_could_win())
+}
+
 // Gives the floor to the first hand if it's time to, and returns that hand.
 pub fn Round.give_floor(edit self, now: Moment) -> Hand? {
   // **Waiting.** The class waits exactly until nobody else could win, or the limit is reached.
-  spec is_wanted = old @floor is none and not (old @waiting).is_empty()
-  spec is_time = (old self).has_waited_the_limit(now) or (old self).nobody_else_could_win()
-  claim (result is not none) == (is_wanted and is_time)
+  claim (result is not none) == (old self).is_floor_due(now)
 
   claim if result is none { identical(self, old self) }
   claim if result is some(winner) {
@@ -136,6 +140,7 @@ pub fn Round.give_floor(edit self, now: Moment) -> Hand? {
     @turns.last() is some(turn)
       and @turns == old @turns + [turn]
       and turn.hand == winner
+      and turn.began == now
       and any hand in old @waiting { turn.deadline == hand.arrived + @rules.waiting_limit }
   }
 

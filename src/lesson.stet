@@ -94,6 +94,11 @@ pub fn Lesson.apply(edit self, event: Event, now: Moment) -> List<Delivery> {
   claim not @is_floor_due(now)
   claim @dates_turn(old self, now)
 
+  // **Timing.** What's ranked is what each home sent.
+  claim @records_sightings(old self, event, now)
+  claim @records_hands_down(old self, event, now)
+  claim @records_hands(old self, event, now)
+
   replies = @respond(event, now)
   replies + @advance(now)
 }
@@ -101,6 +106,9 @@ pub fn Lesson.apply(edit self, event: Event, now: Moment) -> List<Delivery> {
 fn Lesson.respond(edit self, event: Event, now: Moment) -> List<Delivery> {
   claim every delivery in result { @agrees_on_floor(delivery) }
   claim @holder() == (old self).holder() or (@holder() is none and (old self).moves_on(event))
+  claim @records_sightings(old self, event, now)
+  claim @records_hands_down(old self, event, now)
+  claim @records_hands(old self, event, now)
 
   match event {
     :joined(name) => @join(name, now)
@@ -177,6 +185,10 @@ fn Lesson.ask(edit self, text: Str, now: Moment) -> List<Delivery> {
 
 fn Lesson.new_round(self) -> Round {
   claim result.rules == @rules and result.floor is none
+  claim result.waiting.is_empty() and result.turns.is_empty()
+  claim every name: Text {
+    result.thinking.get(name) == if @is_here(name) { some(0s) } else { none }
+  }
 
   var round = Round(@rules)
   for name, pupil in @pupils {
@@ -279,6 +291,7 @@ fn Lesson.advance(edit self, now: Moment) -> List<Delivery> {
   claim if (old self).holder() is not none { @holder() == (old self).holder() }
   claim @announces_holder(old self, result) and not @is_floor_due(now)
   claim @dates_turn(old self, now)
+  claim @has_same_records(old self)
 
   announcements = @give_floor(now)
   announcements + @send_pings(now)
@@ -287,9 +300,12 @@ fn Lesson.advance(edit self, now: Moment) -> List<Delivery> {
 fn Lesson.send_pings(edit self, now: Moment) -> List<Delivery> {
   claim every delivery in result { delivery is :to(_, :ping(_)) }
   claim identical(self, Lesson { ..old self, pupils: @pupils })
+  claim @has_same_pupils(old self)
 
   var pings = List<Delivery>()
   for name in @pupils.keys() {
+    invariant @has_same_pupils(old self)
+
     if @next_ping(name) is some(due) and due <= now { pings.push(@ping(name, now)) }
   }
 

@@ -64,3 +64,128 @@ pub spec fn Lesson.dates_turn(self, before: Lesson, now: Moment) -> Bool {
     @question?.round.turns.last()?.began == now
   }
 }
+
+// ## What's on record
+
+pub spec fn Lesson.is_open(self, number: Int) -> Bool { @question?.number == number }
+pub spec fn Lesson.is_here(self, name: Text) -> Bool { @pupils.get(name)?.is_here else false }
+pub spec fn Lesson.seen(self, name: Text) -> Stamp? { (try @question).seen.get(name) }
+
+// This is none unless the pupil is competing, and is being waited for.
+pub spec fn Lesson.kept_down(self, name: Text) -> Duration? {
+  (try @question).round.thinking.get(name)
+}
+
+pub spec fn Lesson.has_hand(self, hand: Hand) -> Bool {
+  @question is some(question) and question.round.has_hand(hand)
+}
+
+pub spec fn Lesson.time_since_seen(self, name: Text, stamp: Stamp) -> Duration? {
+  (try @pupils.get(name)).link.elapsed(try @seen(name), stamp)
+}
+
+// Only the times of pings may differ.
+spec fn Lesson.has_same_pupils(self, before: Lesson) -> Bool {
+  every name: Text {
+    if before.pupils.get(name) is some(was) {
+      @pupils.get(name) is some(pupil) and pupil == Pupil { ..was, last_ping: pupil.last_ping }
+    } else {
+      not @pupils.has(name)
+    }
+  }
+}
+
+spec fn Lesson.has_same_records(self, before: Lesson) -> Bool {
+  @has_same_pupils(before)
+    and (every name: Text { @seen(name) == before.seen(name) })
+    and (every name: Text { @kept_down(name) == before.kept_down(name) })
+    and (every hand: Hand { @has_hand(hand) == before.has_hand(hand) })
+}
+
+// ## What an event means
+
+pub spec fn Lesson.ends_question(self, event: Event) -> Bool {
+  event is :requested(name, :close | :ask(_)) and name == @teacher
+}
+
+pub spec fn Lesson.request_of(self, pupil: Text, event: Event) -> Request? {
+  if event is :requested(name, request) and name == pupil and name != @teacher {
+    request
+  } else {
+    none
+  }
+}
+
+// The stamp on this pupil's first SEEN for the open question, if that's what the event is.
+pub spec fn Lesson.new_sighting(self, name: Text, event: Event, now: Moment) -> Stamp? {
+  :seen(number, home) = try @request_of(name, event) else return none
+  if @is_open(number) and @seen(name) is none { Stamp { home, arrived: now } } else { none }
+}
+
+// The same for a PONG that isn't for a ping in the future.
+pub spec fn Lesson.new_pong(self, name: Text, event: Event, now: Moment) -> Stamp? {
+  :pong(sent, home) = try @request_of(name, event) else return none
+  if sent <= (try @pupils.get(name)).last_ping { Stamp { home, arrived: now } } else { none }
+}
+
+// The same for the first HAND of a pupil who is competing, and has seen the open question.
+pub spec fn Lesson.new_hand(self, name: Text, event: Event, now: Moment) -> Stamp? {
+  :hand(number, home) = try @request_of(name, event) else return none
+  question = try @question
+  may_raise = @kept_down(name) is not none and not question.round.has_raised(name)
+  if @is_open(number) and @seen(name) is not none and may_raise {
+    Stamp { home, arrived: now }
+  } else {
+    none
+  }
+}
+
+// ## What an event changes
+
+// A home's first SEEN is kept until the question ends.
+pub spec fn Lesson.records_sightings(self, before: Lesson, event: Event, now: Moment) -> Bool {
+  every name: Text {
+    if before.ends_question(event) {
+      @seen(name) is none
+    } else {
+      @seen(name) == (before.new_sighting(name, event, now) else before.seen(name))
+    }
+  }
+}
+
+// A hand is recorded as down for just as long as that home's pongs have shown.
+pub spec fn Lesson.records_hands_down(self, before: Lesson, event: Event, now: Moment) -> Bool {
+  every name: Text {
+    if @kept_down(name) is some(kept_down) {
+      was = if before.ends_question(event) { 0s } else { before.kept_down(name) else 0s }
+      if before.new_pong(name, event, now) is some(pong)
+          and @time_since_seen(name, pong) is some(shown) {
+        kept_down == max(was, shown)
+      } else {
+        kept_down == was
+      }
+    }
+  }
+}
+
+// Whether this is the hand that the event raises. Its reaction is the time from that home's SEEN to
+// its HAND, unless the home had already shown it down for longer.
+pub spec fn Lesson.is_raised(self, hand: Hand, before: Lesson, event: Event, now: Moment) -> Bool {
+  before.new_hand(hand.name, event, now) is some(stamp)
+    and @time_since_seen(hand.name, stamp) is some(gap)
+    and before.kept_down(hand.name) is some(kept_down)
+    and hand.reaction == max(gap, kept_down)
+    and hand.arrived == now
+    and hand.turns_spoken == before.pupils.get(hand.name)?.turns_spoken
+}
+
+// The hands are exactly those that have been raised since the question was asked.
+pub spec fn Lesson.records_hands(self, before: Lesson, event: Event, now: Moment) -> Bool {
+  every hand: Hand {
+    if before.ends_question(event) {
+      not @has_hand(hand)
+    } else {
+      @has_hand(hand) == (before.has_hand(hand) or @is_raised(hand, before, event, now))
+    }
+  }
+}

@@ -124,6 +124,8 @@ pub fn Link.elapsed(self, from: Stamp, to: Stamp) -> Duration {
     if @is_steady(error) { result == to.home - from.home }
   }
 
+  claim result == to.home - from.home or result == to.arrived - from.arrived
+
   is_on_probation = @jumped_at is some(jumped_at) and from.arrived < jumped_at + probation
   if is_on_probation { to.arrived - from.arrived } else { to.home - from.home }
 }

@@ -64,6 +64,10 @@ pub fn Round.has_raised(self, name: Str) -> Bool {
   @waiting.any(hand => hand.name == name) or @turns.any(turn => turn.hand.name == name)
 }
 
+pub spec fn Round.has_hand(self, hand: Hand) -> Bool {
+  @waiting.has(hand) or any turn in @turns { turn.hand == hand }
+}
+
 // Lets a pupil compete, unless the floor has already been given without waiting for them.
 pub fn Round.enter(edit self, name: Name) {
   if @is_ranked() or @thinking.has(name) or @has_raised(name) { return }
@@ -127,6 +131,8 @@ pub fn Round.give_floor(edit self, now: Moment) -> Hand? {
   claim if result is some(winner) {
     @floor == winner.name and is_permutation(@waiting + [winner], old @waiting)
   }
+
+  claim every hand: Hand { @has_hand(hand) == (old self).has_hand(hand) }
 
   // The winner is the pupil who has spoken least, of those whom nobody clearly beat.
   claim if result is some(winner) {

@@ -36,7 +36,7 @@ data Question {
   asked: Moment,
   seen: Map<Name, Stamp> = Map(),  // When it first appeared at each home.
   round: Round,
-  lines_said: Map<Name, Int> = Map(),
+  lines_said: Map<Name, Size> = Map(),
 }
 
 pub type Lesson {
@@ -81,6 +81,9 @@ pub fn Lesson.apply(edit self, event: Event, now: Moment) -> List<Delivery> {
     if delivery.notice() is :remark(text) { event == :requested(old @teacher, :tell(text)) }
   }
 
+  // The holder's words do reach the class.
+  claim (old self).passes_on_answer(event, result)
+
   // **The floor.** Whoever is named in FLOOR, or first in RANKED, holds the floor.
   claim every delivery in result { @agrees_on_floor(delivery) }
 
@@ -99,6 +102,11 @@ pub fn Lesson.apply(edit self, event: Event, now: Moment) -> List<Delivery> {
   claim @records_hands_down(old self, event, now)
   claim @records_hands(old self, event, now)
 
+  // **Coming and going.** A dropped link changes neither who is waited for, nor a count of turns.
+  claim @records_presence(old self, event)
+  claim @records_entrants(old self, event, now)
+  claim @records_turns(old self, event)
+
   replies = @respond(event, now)
   replies + @advance(now)
 }
@@ -109,6 +117,10 @@ fn Lesson.respond(edit self, event: Event, now: Moment) -> List<Delivery> {
   claim @records_sightings(old self, event, now)
   claim @records_hands_down(old self, event, now)
   claim @records_hands(old self, event, now)
+  claim @records_presence(old self, event)
+  claim @records_entrants(old self, event, now)
+  claim @records_turns(old self, event)
+  claim (old self).passes_on_answer(event, result)
 
   match event {
     :joined(name) => @join(name, now)

@@ -76,6 +76,9 @@ pub spec fn Lesson.kept_down(self, name: Text) -> Duration? {
   (try @question).round.thinking.get(name)
 }
 
+pub spec fn Lesson.turns_spoken(self, name: Text) -> Int? { @pupils.get(name)?.turns_spoken }
+pub spec fn Lesson.lines_said(self, name: Text) -> Int { @question?.lines_said.get(name) else 0 }
+
 pub spec fn Lesson.has_hand(self, hand: Hand) -> Bool {
   @question is some(question) and question.round.has_hand(hand)
 }
@@ -99,6 +102,7 @@ spec fn Lesson.has_same_records(self, before: Lesson) -> Bool {
   @has_same_pupils(before)
     and (every name: Text { @seen(name) == before.seen(name) })
     and (every name: Text { @kept_down(name) == before.kept_down(name) })
+    and (every name: Text { @lines_said(name) == before.lines_said(name) })
     and (every hand: Hand { @has_hand(hand) == before.has_hand(hand) })
 }
 
@@ -140,7 +144,63 @@ pub spec fn Lesson.new_hand(self, name: Text, event: Event, now: Moment) -> Stam
   }
 }
 
+// Whether the event is a line from this pupil, who holds the floor and has lines left.
+pub spec fn Lesson.is_answer_of(self, name: Text, event: Event) -> Bool {
+  @request_of(name, event) is some(:say(number, _))
+    and @holder() is some((open, holder))
+    and number == open
+    and name == holder
+    and @lines_said(name) < 100
+}
+
+pub spec fn Lesson.passes_on_answer(self, event: Event, deliveries: [Delivery]) -> Bool {
+  if event is :requested(name, :say(number, text)) and @is_answer_of(name, event) {
+    deliveries.has(:to_everyone(:answer(number, name, text)))
+  }
+}
+
 // ## What an event changes
+
+pub spec fn Lesson.records_presence(self, before: Lesson, event: Event) -> Bool {
+  every name: Text {
+    @is_here(name) == match event {
+      :joined(who) if who == name and who != @teacher => true
+      :left(who) if who == name and who != @teacher => false
+      else => before.is_here(name)
+    }
+  }
+}
+
+// A question waits for the pupils who are here as it's asked, and those who join before its first
+// ranking. Each is then waited for until their hand arrives.
+pub spec fn Lesson.records_entrants(self, before: Lesson, event: Event, now: Moment) -> Bool {
+  every name: Text {
+    (@kept_down(name) is not none)
+      == if before.ends_question(event) {
+        event is :requested(_, :ask(_)) and before.is_here(name)
+      } else if before.kept_down(name) is not none {
+        before.new_hand(name, event, now) is none
+      } else {
+        event is :joined(who)
+          and who == name
+          and who != @teacher
+          and before.question is some(question)
+          and question.round.turns.is_empty()
+          and not question.round.has_raised(name)
+      }
+  }
+}
+
+// A pupil's count goes up by one with their first line on a question, and never changes otherwise.
+pub spec fn Lesson.records_turns(self, before: Lesson, event: Event) -> Bool {
+  every name: Text {
+    new_lines = if before.is_answer_of(name, event) { 1 } else { 0 }
+    new_turns = if before.lines_said(name) == 0 { new_lines } else { 0 }
+    lines = if before.ends_question(event) { 0 } else { before.lines_said(name) + new_lines }
+    @lines_said(name) == lines
+      and (@turns_spoken(name) else 0) == (before.turns_spoken(name) else 0) + new_turns
+  }
+}
 
 // A home's first SEEN is kept until the question ends.
 pub spec fn Lesson.records_sightings(self, before: Lesson, event: Event, now: Moment) -> Bool {
@@ -176,7 +236,7 @@ pub spec fn Lesson.is_raised(self, hand: Hand, before: Lesson, event: Event, now
     and before.kept_down(hand.name) is some(kept_down)
     and hand.reaction == max(gap, kept_down)
     and hand.arrived == now
-    and hand.turns_spoken == before.pupils.get(hand.name)?.turns_spoken
+    and hand.turns_spoken == before.turns_spoken(hand.name)
 }
 
 // The hands are exactly those that have been raised since the question was asked.

@@ -51,6 +51,11 @@ pub type Lesson {
 
 // `names` is everyone who may join.
 pub fn Lesson.new(teacher: Name, names: [Name], rules: Rules) -> Lesson {
+  claim result.rules == rules and result.teacher == teacher and result.question is none
+  claim every name, _ in result.pupils {
+    every error: Duration { result.has_steady_clock(name, error) }
+  }
+
   pupils = Map.of(names.filter(name => name != teacher).sorted(), name => (name, Pupil {}))
   Lesson { teacher, rules, pupils }
 }
@@ -102,6 +107,11 @@ pub fn Lesson.apply(edit self, event: Event, now: Moment) -> List<Delivery> {
   claim @records_hands_down(old self, event, now)
   claim @records_hands(old self, event, now)
 
+  // **Wrong clocks.** However a steady clock is set, and whatever the link does, its pupil is
+  // ranked by their true reaction.
+  claim @keeps_clocks_steady(old self, event, now)
+  claim @ranks_true_reactions(old self, event, now)
+
   // **Coming and going.** A dropped link changes neither who is waited for, nor a count of turns.
   claim @records_presence(old self, event)
   claim @records_entrants(old self, event, now)
@@ -117,6 +127,8 @@ fn Lesson.respond(edit self, event: Event, now: Moment) -> List<Delivery> {
   claim @records_sightings(old self, event, now)
   claim @records_hands_down(old self, event, now)
   claim @records_hands(old self, event, now)
+  claim @keeps_clocks_steady(old self, event, now)
+  claim @ranks_true_reactions(old self, event, now)
   claim @records_presence(old self, event)
   claim @records_entrants(old self, event, now)
   claim @records_turns(old self, event)

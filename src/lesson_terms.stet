@@ -249,3 +249,63 @@ pub spec fn Lesson.records_hands(self, before: Lesson, event: Event, now: Moment
     }
   }
 }
+
+// ## Clocks that are only set wrong
+
+// All that's on record for this pupil fits a clock that has always been ahead by `error`.
+pub spec fn Lesson.has_steady_clock(self, name: Text, error: Duration) -> Bool {
+  Pupil { link, .. } = @pupils.get(name) else return false
+  kept_down = @kept_down(name) else 0s
+  link.is_steady(error)
+    and if @seen(name) is some(seen) {
+      link.has_run_for(kept_down, start: seen.home) and kept_down >= 0s
+    } else {
+      kept_down == 0s
+    }
+}
+
+// Such a clock could have made any new stamp that the event brings from this pupil: after its other
+// stamps, after the ping or the question was sent, and before now.
+pub spec fn Lesson.fits_clock(
+  self,
+  event: Event,
+  now: Moment,
+  name: Text,
+  error: Duration,
+) -> Bool {
+  Pupil { link, .. } = @pupils.get(name) else return false
+  if @new_pong(name, event, now) is some(stamp) and event is :requested(_, :pong(sent, _)) {
+    link.could_stamp(stamp, error) and error <= stamp.home - sent
+  } else if @new_sighting(name, event, now) is some(stamp) and @question is some(question) {
+    link.could_stamp(stamp, error) and error <= stamp.home - question.asked
+  } else if @new_hand(name, event, now) is some(stamp) {
+    link.could_stamp(stamp, error)
+  } else {
+    true
+  }
+}
+
+pub spec fn Lesson.keeps_clocks_steady(self, before: Lesson, event: Event, now: Moment) -> Bool {
+  every name: Text {
+    every error: Duration {
+      if before.has_steady_clock(name, error) and before.fits_clock(event, now, name, error) {
+        @has_steady_clock(name, error)
+      }
+    }
+  }
+}
+
+pub spec fn Lesson.ranks_true_reactions(self, before: Lesson, event: Event, now: Moment) -> Bool {
+  every hand: Hand {
+    every error: Duration {
+      if before.has_steady_clock(hand.name, error)
+          and before.fits_clock(event, now, hand.name, error) {
+        if @has_hand(hand) and not before.has_hand(hand) {
+          event is :requested(_, :hand(_, raised))
+            and before.seen(hand.name) is some(seen)
+            and hand.reaction == raised - seen.home
+        }
+      }
+    }
+  }
+}

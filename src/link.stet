@@ -67,6 +67,11 @@ pub spec fn Link.could_stamp(self, stamp: Stamp, error: Duration) -> Bool {
   stamp.home - stamp.arrived <= error and stamp.home >= (@latest_reading else stamp.home)
 }
 
+// The home's clock has been seen to run for this long since it read `start`.
+pub spec fn Link.has_run_for(self, span: Duration, start: Moment) -> Bool {
+  @latest_reading is some(latest) and latest - start >= span
+}
+
 pub fn Link.record_stamp(edit self, stamp: Stamp) {
   // No delay can make a steady clock look as if it had jumped.
   claim every error: Duration {

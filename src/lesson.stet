@@ -144,6 +144,23 @@ fn Lesson.respond(edit self, event: Event, now: Moment) -> List<Delivery> {
   }
 }
 
+// The words of a pupil who doesn't hold the floor make no difference to what anyone is sent, or to
+// anything that the lesson keeps. So they can't leak through a refusal, or later on.
+pub fn forgets_blurts(
+  lesson: Lesson,
+  name: Name,
+  number: Int,
+  words: (Text, Text),
+  now: Moment,
+) -> ProofOnly<Bool> fails nothing {
+  claim result
+
+  var one = copy lesson, other = copy lesson
+  sent = one.apply(:requested(name, :say(number, words.0)), now)
+  other_sent = other.apply(:requested(name, :say(number, words.1)), now)
+  proof_only(lesson.holder() == (number, name) or (sent == other_sent and identical(one, other)))
+}
+
 // ## Coming and going
 
 fn Lesson.join(edit self, name: Name, now: Moment) -> List<Delivery> {

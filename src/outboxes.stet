@@ -28,6 +28,14 @@ pub fn Outboxes.visit_tables(edit self, edit visitor: Visitor) { @by_name.visit(
 pub fn changed(name: Str) -> tasks.Notify { outbox_changed.derive_from_text(name) }
 
 pub fn Outboxes.open(edit self, edit tx: Tx, name: Name) -> Session {
+  // The new session replaces all of this person's others.
+  claim result.name == name
+    and result.number == @sessions_opened
+    and result.number > old @sessions_opened
+  claim every number: Int {
+    @is_current(Session { name, number }) == (number == result.number)
+  }
+
   @sessions_opened += 1
   @by_name.put(name, Outbox { session_number: @sessions_opened })
   tx.wake_all(changed(name))

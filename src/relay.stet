@@ -49,6 +49,10 @@ pub fn join(name: Name) -> Session {
 }
 
 pub fn leave(session: Session) {
+  claim before Relay.apply(_, _, event) {
+    event == :left(session.name) and last Outboxes.is_current(_, session) returned true
+  }
+
   shared_state.change(Shared, (relay, tx) => {
     if not relay.outboxes.is_current(session) { return }
     relay.outboxes.close(session.name)
@@ -57,6 +61,12 @@ pub fn leave(session: Session) {
 }
 
 pub fn handle(session: Session, request: Request) {
+  // A connection that has been replaced can't act, and any other acts under its own name.
+  claim before Relay.apply(_, _, event) {
+    event == :requested(session.name, request)
+      and last Outboxes.is_current(_, session) returned true
+  }
+
   shared_state.change(Shared, (relay, tx) => {
     if not relay.outboxes.is_current(session) { return }
     relay.apply(edit tx, :requested(session.name, request))

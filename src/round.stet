@@ -61,6 +61,8 @@ pub fn Round.is_ranked(self) -> Bool { not @turns.is_empty() }
 pub fn Round.is_racing(self, name: Str) -> Bool { @floor is none and @thinking.has(name) }
 
 pub fn Round.has_raised(self, name: Str) -> Bool {
+  claim result == any hand: Hand { @has_hand(hand) and hand.name == name }
+
   @waiting.any(hand => hand.name == name) or @turns.any(turn => turn.hand.name == name)
 }
 

@@ -19,6 +19,11 @@ pub const options: listener.Options = listener.Options {
 unique type Seat { session: Session } cleanup relay.leave(session)
 
 pub fn handle_connection(edit connection: listener.Connection, tokens: config.Tokens) {
+  // A connection joins as the owner of its token, and only ever acts as that person.
+  claim before relay.join(name) { last auth_throttle.verify_token_text returned :valid(name) }
+  claim before relay.handle(session, _) { last relay.join returned session }
+  claim before relay.take_output(session) { last relay.join returned session }
+
   connection.mark_idle()
   line = connection.read_line(max_line_size)
   token = protocol.parse_hello(line) else return dismiss(edit connection, :bad_line)

@@ -155,6 +155,22 @@ test "a turn counts against a close call only if the child spoke in it" {
   expect lesson.hear(6750, "bob", "HAND 2 96350").last() == "all: FLOOR 2 {winner}"
 }
 
+test "the teacher's ranking settles close calls for later turns too" {
+  var lesson = lesson_with_question()
+  _ = lesson.hear(920, "ann", "HAND 1 910")
+  _ = lesson.tick(3920)
+  _ = lesson.hear(4000, "ann", "SAY 1 56")
+
+  // Cat takes 100 ms, Ann 900 and Bob 950.
+  _ = lesson.connect(4000, "cat")
+  _ = lesson.hear(5000, "kim", "ASK And 8 x 8?")
+  _ = lesson.hear(5020, "ann", "SEEN 2 5010")
+  for line in ["SEEN 2 0", "HAND 2 100"] { _ = lesson.hear(5120, "cat", line) }
+  _ = lesson.hear(5800, "bob", "SEEN 2 95400")
+  _ = lesson.hear(5920, "ann", "HAND 2 5910")
+  expect lesson.hear(6750, "bob", "HAND 2 96350")[2] == "kim: RANKED 2 cat bob ann"
+}
+
 test "a turn has a hundred lines, and counts once" {
   var lesson = lesson_with_question()
   _ = lesson.hear(920, "ann", "HAND 1 910")
@@ -269,7 +285,8 @@ test "a clock that jumps ahead is noticed even if no ping has been answered" {
   var lesson = lesson_with(["ann"])
   _ = lesson.hear(0, "kim", "ASK What is 7 x 8?")
   _ = lesson.hear(20, "ann", "SEEN 1 10")
-  expect lesson.hear(320, "ann", "HAND 1 3600310")[0] == "ann: RAISED 1 ann 300"
+  expect lesson.hear(320, "ann", "HAND 1 {310 + each(100, 3_600_000)}")[0]
+    == "ann: RAISED 1 ann 300"
 }
 
 test "a latecomer competes if the hands haven't been ranked" {

@@ -70,6 +70,14 @@ test "a clock that is reset while the child thinks doesn't change the reaction" 
   expect link.time(stamp(1s, 300ms, 0s), stamp(1500ms, 300ms, each(1h, -1h))) == 500ms
 }
 
+test "a jump is noticed if it's a little larger than the round trip" {
+  jump = each(50ms, -50ms)
+  var link = Link()
+  for second in 0..8 { link.ping(second * 1s, 10ms, 10ms, 0s) }
+  link.ping(8s, 10ms, 10ms, jump)
+  expect link.jumped_at == at(8020ms)
+}
+
 test "a stopped clock doesn't make for an instant reaction" {
   var link = Link()
   delay = each(10ms, 1500ms)
@@ -80,6 +88,7 @@ test "a stopped clock doesn't make for an instant reaction" {
 test "a clock is believed again once it has run steadily" {
   var link = Link()
   link.ping(0s, 300ms, 300ms, 0s)
+  if each(true, false) { link.record_sighting(at(0s), stamp(300ms, 300ms, 0s)) }
   for second in 1..12 { link.ping(second * 1s, 300ms, 300ms, 1h) }
   expect link.estimate() == Estimate { delay: 300ms, clock_error: 1h }
   expect link.time(stamp(12s, 300ms, 1h), stamp(12_500ms, 2s, 1h)) == 500ms

@@ -171,9 +171,9 @@ test "when everyone blurts at once, only the winner is heard" with scenarios {
   })
 }
 
-test "--margin says how close is too close to call" with scenarios {
-  (margin, winner) = each(("199ms", "ann"), ("200ms", "bob"))
-  with_server(flags: ["--margin", margin], () => {
+// Ann has spoken before, and her hand is quicker than Bob's by `lead` milliseconds.
+fn expect_close_call(flags: [Str], lead: Int, winner: Str) {
+  with_server(flags, () => {
     ask_question(["ann"])
     expect send("ann", "SEEN 1 0\nHAND 1 100\nSAY 1 56\n").last() == "ANSWER 1 ann 56"
 
@@ -181,6 +181,16 @@ test "--margin says how close is too close to call" with scenarios {
     _ = send("kim", "ASK And 8 x 8?\n")
     wait(1s)
     _ = send("ann", "SEEN 2 1000\nHAND 2 1100\n")
-    expect send("bob", "SEEN 2 1000\nHAND 2 1300\n").last() == "FLOOR 2 {winner}"
+    expect send("bob", "SEEN 2 1000\nHAND 2 {1100 + lead}\n").last() == "FLOOR 2 {winner}"
   })
+}
+
+test "--margin says how close is too close to call" with scenarios {
+  (margin, winner) = each(("199ms", "ann"), ("200ms", "bob"))
+  expect_close_call(["--margin", margin], lead: 200, winner)
+}
+
+test "the margin is 50 ms unless it's set" with scenarios {
+  (lead, winner) = each((51, "ann"), (50, "bob"))
+  expect_close_call([], lead, winner)
 }

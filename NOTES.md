@@ -5,6 +5,7 @@
 - **Can the homes' devices be trusted?** A device that backdates a hand looks exactly like an honest one whose link stalled, and rule 1 says that the honest one must win. So the relay believes a hand's stamp, back as far as that home's last pong, and a tampered device could cheat.
 - **What is "spoken least"?** Here it is the fewest turns in which the child said something, since the relay started. It isn't words or seconds, and a restart forgets it.
 - **How close is "too close to call", and how long is the waiting limit?** Both are settings, 50 ms and 3 s by default. The limit counts from the arrival of the earliest hand that is still waiting.
+- **Should question numbers carry on across a restart?** They begin again at 1. So if a device reconnects after a restart, while the open question has the same number as the last one that it saw, the `SEEN` and `HAND` that it repeats count for the new question.
 - **Are questions and replies text or sound?** Here they are lines of text.
 
 ## Rules that must always hold
@@ -24,7 +25,7 @@
 - A pupil whose link drops keeps their hand, their turn and their count of turns, and is still waited for on that question. The lesson also carries on if the teacher's link drops.
 - Someone who joins during a question is sent it, their own waiting hand (the teacher gets all of them) and who holds the floor, but not the words that they missed.
 - A person's new connection replaces their old one.
-- If a home's clock is seen to jump or stop, its open question, and any that it sees in the next 10 s, is timed by when its SEEN and HAND arrive. A stall on its link can then skew the reaction. A jump that's smaller than the round trip, or a small one just before the hand, may go unnoticed.
+- If a home's clock is seen to jump or stop, its open question, and any that it sees in the next 10 s, is timed by when its SEEN and HAND arrive. A stall on its link can then make the reaction longer or shorter by as much as the stall. A jump that's smaller than the round trip, or a small one just before the hand, may go unnoticed. Until a home has answered a ping, the round trip is counted from when the question was asked.
 - A clock may drift by a millisecond in each second, even while its home is away, without being taken to have jumped.
 - A turn has at most 100 lines.
 - A connection is closed after a line that isn't a request, or when it falls 256 KB behind. A pupil's is also closed after 60 s of silence.

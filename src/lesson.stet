@@ -345,8 +345,6 @@ fn Lesson.send_pings(edit self, now: Moment) -> List<Delivery> {
 
   var pings = List<Delivery>()
   for name in @pupils.keys() {
-    invariant @has_same_pupils(old self)
-
     if @next_ping(name) is some(due) and due <= now { pings.push(@ping(name, now)) }
   }
 

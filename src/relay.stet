@@ -41,6 +41,8 @@ fn Relay.apply(edit self, edit tx: Tx, event: Event) {
 }
 
 pub fn join(name: Name) -> Session {
+  claim result.name == name
+
   shared_state.change(Shared, (relay, tx) => {
     session = relay.outboxes.open(edit tx, name)
     relay.apply(edit tx, :joined(name))

@@ -1,4 +1,5 @@
 // These tests run the real main on a simulated network and clock.
+import net
 import tasks
 import server/scenarios { checkpoint, close, move_clock, send_sigterm, start, wait, write_bytes }
 
@@ -193,4 +194,35 @@ test "--margin says how close is too close to call" with scenarios {
 test "the margin is 50 ms unless it's set" with scenarios {
   (lead, winner) = each((51, "ann"), (50, "bob"))
   expect_close_call([], lead, winner)
+}
+
+// The teacher says about this many kilobytes. A link that isn't read from is full after 64.
+fn lecture(kilobytes: Size, listeners: [Str]) {
+  for batch in List.filled(kilobytes, "TELL {"a".repeat(1000)}\n").chunks(32) {
+    _ = send("kim", batch.join(""))
+    for name in listeners { _ = receive(name) }
+  }
+}
+
+// Unlike a named connection, this one can be written to without being read from.
+fn sign_in_deaf(name: Str) -> net.Conn {
+  socket = net.connect("127.0.0.1", 8090) catch _ { panic("the relay is listening") }
+  expect Net.write(socket, "HELLO {token(name)}\n") is :sent
+  socket
+}
+
+test "a hand counts while its home's link is too full to take any more" with scenarios {
+  with_server(() => {
+    bob = sign_in_deaf("bob")
+    ask_question(["ann", "cat"])
+    _ = send("ann", "SEEN 1 0\nHAND 1 100\n")
+    wait(3s)
+    lecture(100, listeners: ["ann", "cat"])
+
+    _ = send("kim", "NEXT\n")
+    expect Net.write(bob, "SEEN 1 0\nHAND 1 2000\n") is :sent
+    _ = send("cat", "SEEN 1 0\nHAND 1 3000\n")
+    wait(3s)
+    expect receive("kim").last() == "FLOOR 1 bob"
+  })
 }

@@ -226,3 +226,31 @@ test "a hand counts while its home's link is too full to take any more" with sce
     expect receive("kim").last() == "FLOOR 1 bob"
   })
 }
+
+// In kilobytes. Anyone who falls further behind is disconnected.
+type Backlog = Int where 0 <= it <= 250
+
+test "all that a home sends counts at once, however far behind it is" (backlogs: [Backlog; 4])
+    with scenarios {
+  with_server(() => {
+    ann = sign_in_deaf("ann")
+    ask_question([])
+    steps: List<(Str, List<Text>)> = [
+      ("SEEN 1 0\nHAND 1 100\n", ["RAISED 1 ann 100", "RANKED 1 ann", "FLOOR 1 ann"]),
+      ("SAY 1 Is it\nSAY 1 fifty", ["ANSWER 1 ann Is it"]),
+      ("-six?\nROLL\n", ["ANSWER 1 ann fifty-six?"]),
+      ("SAY 1 Yes.\nSAY 1 56.\n", ["ANSWER 1 ann Yes.", "ANSWER 1 ann 56."]),
+    ]
+
+    var unread = 0
+    for i, backlog in backlogs.sorted() {
+      (lines, heard) = steps[i]
+      expect Net.write(ann, lines) is :sent
+      expect receive("kim") == heard
+      lecture(backlog - replace(edit unread, backlog), listeners: [])
+    }
+
+    Net.close(ann)
+    expect receive("kim") == ["LEFT ann"]
+  })
+}

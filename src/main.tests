@@ -104,6 +104,15 @@ test "a refused request keeps the connection, and a bad line closes it" with sce
   })
 }
 
+test "a line that's too long closes the connection, after the replies that are owed"
+    with scenarios {
+  with_server(() => {
+    _ = sign_in("ann")
+    reply = write_bytes("ann", "ROLL\nSAY 1 {"a".repeat(1024)}\n", 10ms)
+    expect reply.bytes() == "ERR not_allowed\nBYE bad_line\n" and reply.is_closed()
+  })
+}
+
 fn ask_question(pupils: [Str]) {
   for name in pupils { _ = sign_in(name) }
   _ = sign_in("kim")
@@ -251,6 +260,16 @@ test "all that a home sends counts at once, however far behind it is" (backlogs:
     }
 
     Net.close(ann)
+    expect receive("kim") == ["LEFT ann"]
+  })
+}
+
+test "a home that falls too far behind is told so, and disconnected" with scenarios {
+  with_server(() => {
+    for name in ["ann", "kim"] { _ = sign_in(name) }
+    lecture(400, listeners: [])
+    reply = write_bytes("ann", "", 10ms)
+    expect reply.bytes().ends_with("\nBYE too_far_behind\n") and reply.is_closed()
     expect receive("kim") == ["LEFT ann"]
   })
 }

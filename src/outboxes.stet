@@ -2,7 +2,7 @@
 // socket, so a slow link delays nobody else.
 import shared_state { Table, Tx, Visitor }
 import tasks
-import ./protocol { Name, Notice }
+import ./protocol { Farewell, Name, Notice }
 
 // Anyone who falls further behind than this is disconnected.
 pub const max_outbox_size = 256 << 10
@@ -46,7 +46,18 @@ pub fn Outboxes.is_current(self, session: Session) -> Bool {
   @by_name.get(session.name)?.session_number == session.number
 }
 
-pub fn Outboxes.close(edit self, name: Name) { @by_name.remove(name) }
+pub fn Outboxes.close(edit self, edit tx: Tx, name: Name) {
+  @by_name.remove(name)
+  tx.wake_all(changed(name))
+}
+
+// Has the session end once it's been sent what is waiting for it, and any goodbye.
+pub fn Outboxes.hang_up(edit self, edit tx: Tx, session: Session, farewell: Farewell?) {
+  if not @is_current(session) { return }
+  if farewell is some(reason) { @post(edit tx, session.name, :bye(reason)) }
+  @by_name.at_to_edit(session.name).output.is_last = true
+  tx.wake_all(changed(session.name))
+}
 
 // Does nothing if the person isn't connected.
 pub fn Outboxes.post(edit self, edit tx: Tx, name: Str, notice: Notice) {
@@ -65,7 +76,7 @@ pub fn Outboxes.post_to_everyone(edit self, edit tx: Tx, notice: Notice) {
 }
 
 pub fn Outboxes.has_output(self, session: Session) -> Bool {
-  not @is_current(session) or not @by_name.at(session.name).output.text.is_empty()
+  not @is_current(session) or @by_name.at(session.name).output != Output {}
 }
 
 pub fn Outboxes.take_output(edit self, session: Session) -> Output {

@@ -4,7 +4,7 @@ import shared_state { SharedState, Tx, Visitor }
 import tasks
 import ./lesson { Event, Lesson }
 import ./outboxes { Outboxes, Output, Session }
-import ./protocol { Name, Request, Role }
+import ./protocol { Farewell, Name, Request, Role }
 
 const lesson_changed = tasks.Notify.new()
 
@@ -57,7 +57,7 @@ pub fn leave(session: Session) {
 
   shared_state.change(Shared, (relay, tx) => {
     if not relay.outboxes.is_current(session) { return }
-    relay.outboxes.close(session.name)
+    relay.outboxes.close(edit tx, session.name)
     relay.apply(edit tx, :left(session.name))
   })
 }
@@ -76,6 +76,14 @@ pub fn handle(session: Session, request: Request) {
 }
 
 pub fn role(name: Name) -> Role { shared_state.read(Shared, relay => relay.lesson.role(name)) }
+
+pub fn is_current(session: Session) -> Bool {
+  shared_state.read(Shared, relay => relay.outboxes.is_current(session))
+}
+
+pub fn hang_up(session: Session, farewell: Farewell?) {
+  shared_state.change(Shared, (relay, tx) => relay.outboxes.hang_up(edit tx, session, farewell))
+}
 
 pub fn has_output(session: Session) -> Bool {
   shared_state.read(Shared, relay => relay.outboxes.has_output(session))

@@ -22,6 +22,7 @@ test "a pupil is still here when their replaced connection ends" {
   teacher = join("kim")
   replaced = join("ann")
   current = join("ann")
+  hang_up(replaced, :bad_line)
   leave(replaced)
   handle(teacher, :roll)
   expect lines_for(teacher)[1..] == ["JOINED ann", "JOINED ann", "PUPIL ann here 0 - -", "END"]

@@ -42,20 +42,44 @@ fn converse(edit connection: listener.Connection, session: Session) {
   // A pupil's device answers pings, so its silence means a dead link. The teacher may just listen.
   if relay.role(session.name) is :teacher { connection.idle_timeout = forever }
 
-  loop {
-    output = relay.take_output(session)
-    connection.send(output.text)
-    if output.is_last { return }
+  // Writing has a task of its own, so that a hand is read even while the link home is full.
+  socket = connection.socket
+  _ = tasks.all(
+    () => relay.hang_up(session, read_requests(edit connection, session)),
+    () => write_notices(socket, session),
+  )
+}
 
+// Reads until there's nothing more to act on, and returns any goodbye that's called for.
+fn read_requests(edit connection: listener.Connection, session: Session) -> Farewell? {
+  while relay.is_current(session) {
     connection.mark_idle()
     line = connection.read_line_or(
       max_line_size,
       outboxes.changed(session.name),
-      () => relay.has_output(session),
-    ) else continue
+      () => not relay.is_current(session),
+    ) catch reason {
+      match reason {
+        :closed => return none
+        :too_long => return :bad_line
+        else => fail reason
+      }
+    }
 
-    request = protocol.parse_request(line) else return dismiss(edit connection, :bad_line)
+    request = protocol.parse_request(try line) else return :bad_line
     relay.handle(session, request)
+  }
+
+  none
+}
+
+// Empties the outbox as it fills, and ends the session after its last line.
+fn write_notices(socket: net.ConnId, session: Session) {
+  while outboxes.changed(session.name).wait_until(forever, () => relay.has_output(session)) {
+    output = relay.take_output(session)
+    (outcome, _) = net.write_counted(socket, output.text, options.write_timeout)
+    if outcome is not :sent { fail listener.EndReason.aborted }
+    if output.is_last { return relay.leave(session) }
   }
 }
 

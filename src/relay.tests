@@ -28,3 +28,30 @@ test "a pupil is still here when their replaced connection ends" {
   expect lines_for(teacher)[1..] == ["JOINED ann", "JOINED ann", "PUPIL ann here 0 - -", "END"]
   expect lines_for(current) == ["WELCOME ann pupil"]
 }
+
+// In kilobytes.
+type Backlog = Int where 0 <= it <= 300
+
+// An event is handled within the memory limit of the connection that it came from.
+test "no event needs much memory, however far behind the others are" (backlog: Backlog) {
+  others: List<Name> = List.filled_by(20, i => Name("pupil{i}"))
+  rules = Rules { margin: 50ms, waiting_limit: 0s }
+  with Shared = new(Lesson("kim", others + ["ann"], rules)) {
+    for name in others { _ = join(name) }
+    lecturer = join("kim")
+    for _ in 0..backlog { handle(lecturer, :tell("a".repeat(1000))) }
+
+    tasks.isolated(limits: tasks.Limits { memory: 512 << 10 }, () => {
+      (kim, ann) = (join("kim"), join("ann"))
+      handle(kim, :ask("Why?"))
+      home = Moment.epoch()
+      for request in [Request.seen(1, home), :hand(1, home), :say(1, "Because.")] {
+        handle(ann, request)
+      }
+
+      for request in [Request.tell("Yes."), :roll, :next, :close] { handle(kim, request) }
+      leave(ann)
+      expect lines_for(kim).has("ANSWER 1 ann Because.")
+    })
+  }
+}

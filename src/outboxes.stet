@@ -1,6 +1,6 @@
 // What each person who is connected has yet to be sent. Only a connection's own task writes to its
 // socket, so a slow link delays nobody else.
-import shared_state { Table, Tx, Visitor }
+import shared_state { Queue, Table, Tx, Visitor }
 import tasks
 import ./protocol { Farewell, Name, Notice }
 
@@ -14,15 +14,24 @@ const outbox_changed = tasks.Notify.new()
 pub data Session { name: Name, number: Int }
 
 // Lines to send. If `is_last` is set, the connection ends after them.
-pub data Output { text: Text = "", is_last: Bool = false }
+pub data Output { text: Text, is_last: Bool }
 
-data Outbox { session_number: Int, output: Output = Output {} }
+data Outbox {
+  session_number: Int,
+  lines: Queue<Text> = Queue(),  // A change copies each row that it edits, apart from its queues.
+  byte_count: Int = 0,
+  is_last: Bool = false,
+}
+
+fn Outbox.visit_tables(edit self, edit visitor: Visitor) { @lines.visit(edit visitor) }
 
 pub type Outboxes { by_name: Table<Text, Outbox> = Table(), sessions_opened: Int = 0 }
 
 pub fn Outboxes.new() -> Outboxes { Outboxes {} }
 
-pub fn Outboxes.visit_tables(edit self, edit visitor: Visitor) { @by_name.visit(edit visitor) }
+pub fn Outboxes.visit_tables(edit self, edit visitor: Visitor) {
+  @by_name.visit_with_rows(edit visitor, Outbox.visit_tables)
+}
 
 // What a person's connection waits on.
 pub fn changed(name: Str) -> tasks.Notify { outbox_changed.derive_from_text(name) }
@@ -55,19 +64,19 @@ pub fn Outboxes.close(edit self, edit tx: Tx, name: Name) {
 pub fn Outboxes.hang_up(edit self, edit tx: Tx, session: Session, farewell: Farewell?) {
   if not @is_current(session) { return }
   if farewell is some(reason) { @post(edit tx, session.name, :bye(reason)) }
-  @by_name.at_to_edit(session.name).output.is_last = true
+  @by_name.at_to_edit(session.name).is_last = true
   tx.wake_all(changed(session.name))
 }
 
 // Does nothing if the person isn't connected.
 pub fn Outboxes.post(edit self, edit tx: Tx, name: Str, notice: Notice) {
   edit outbox = @by_name.get_to_edit(name) else return
-  edit output = outbox.output
-  if output.is_last { return }
+  if outbox.is_last { return }
 
   line = notice.line()
-  output.is_last = output.text.size + line.size > max_outbox_size
-  output.text.add(if output.is_last { Notice.bye(:too_far_behind).line() } else { line })
+  outbox.byte_count += line.size
+  outbox.is_last = outbox.byte_count > max_outbox_size
+  outbox.lines.push_back(if outbox.is_last { Notice.bye(:too_far_behind).line() } else { line })
   tx.wake_all(changed(name))
 }
 
@@ -76,7 +85,9 @@ pub fn Outboxes.post_to_everyone(edit self, edit tx: Tx, notice: Notice) {
 }
 
 pub fn Outboxes.has_output(self, session: Session) -> Bool {
-  not @is_current(session) or @by_name.at(session.name).output != Output {}
+  if not @is_current(session) { return true }
+  outbox = @by_name.at(session.name)
+  outbox.is_last or not outbox.lines.is_empty()
 }
 
 pub fn Outboxes.take_output(edit self, session: Session) -> Output {
@@ -84,5 +95,9 @@ pub fn Outboxes.take_output(edit self, session: Session) -> Output {
     return Output { text: Notice.bye(:replaced).line(), is_last: true }
   }
 
-  replace(edit @by_name.at_to_edit(session.name).output, Output {})
+  edit outbox = @by_name.at_to_edit(session.name)
+  var text = ""
+  while outbox.lines.pop_front() is some(line) { text.add(line) }
+  outbox.byte_count = 0
+  Output { text, is_last: outbox.is_last }
 }

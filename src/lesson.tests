@@ -307,6 +307,18 @@ test "a latecomer only listens once they have" {
   expect lesson.hear(1900, "cat", "HAND 1 400") fails :joined_late
 }
 
+test "a pupil whose link dropped just before the question wins with the quicker hand" {
+  var lesson = lesson_with(["ann", "bob"])
+  _ = lesson.apply(:left("bob"), Moment.epoch())
+  _ = lesson.hear(0, "kim", "ASK What is 7 x 8?")
+  _ = lesson.hear(20, "ann", "SEEN 1 10")
+  _ = lesson.hear(720, "ann", "HAND 1 710")
+
+  _ = lesson.connect(1000, "bob")
+  _ = lesson.hear(1020, "bob", "SEEN 1 0")
+  expect lesson.hear(1320, "bob", "HAND 1 300").last() == "all: FLOOR 1 bob"
+}
+
 // This is an open question in NOTES.md.
 test "a pupil who was away from the asking until after the ranking can't compete, however quick" {
   var lesson = lesson_with(["ann", "bob"])

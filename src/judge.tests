@@ -74,6 +74,7 @@ fn Race.is_settled(self, beats: fn(Entrant, Entrant) -> Bool) -> Bool {
 pub type Judge {
   now: Int = 0,
   present: Set<Name> = Set(),
+  last_present: Map<Name, Int> = Map(),
   clocks_that_jumped: Set<Name> = Set(),
   turns_spoken: Map<Name, Int>,
   races: List<Race> = [],  // One for each question so far.
@@ -89,6 +90,7 @@ fn Judge.is_open(self) -> Bool { @races.last()?.is_open else false }
 // Checks what the relay did about an event. `made` is when its stamp, if it has one, was made.
 pub fn Judge.observe(edit self, event: Event, made: Int, now: Int, deliveries: [Delivery]) {
   @now = now
+  for name in @present.keys() { @last_present[name] = now }
   var expected: List<Delivery> = match event {
     :joined(name) => @join(name)
     :left(name) => if @present.swap_remove(name) { [:to("kim", :left(name))] } else { [] }
@@ -161,7 +163,10 @@ fn Judge.hear(
     :ask(text) => {
       if @is_open() { @race().is_open = false }
       @races.push(Race { text, free_since: @now })
-      for pupil in @present.keys() { @enter(pupil) }
+      for pupil, time in copy @last_present {
+        if @now - time <= 60_000 { @enter(pupil) }  // Rule 1 outlasts a dropped link.
+      }
+
       [:to_everyone(:question(@races.size, text))]
     }
     :next => {

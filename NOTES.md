@@ -1,7 +1,7 @@
 # Notes
 
 ## Open questions
-- **Should a question wait for a pupil whose link has only just dropped?** Today it doesn't wait for anyone who is known to be away as it's asked. So a pupil who is back a second later, after the ranking, and reacts in 300 ms, gets `ERR joined_late` while a hand of 700 ms has the floor. If rule 1 is meant to cover that pupil, a question would have to wait for anyone who left recently, and each real departure would then cost the class the whole waiting limit.
+- **How long should questions wait for a pupil whose link has dropped?** Today it's any question asked within a minute of their leaving. So after a real departure, each question in that minute takes the whole waiting limit. A pupil who has been away for longer, or has never joined, isn't waited for. If they join after the ranking they get `ERR joined_late`, however quick they are. Covering them too would mean waiting the whole limit whenever anyone is absent.
 - **Can the homes' devices be trusted?** A device that backdates a hand looks exactly like an honest one whose link stalled, and rule 1 says that the honest one must win. So the relay believes a hand's stamp, back as far as that home's last pong, and a tampered device could cheat.
 - **What is "spoken least"?** Here it is the fewest turns in which the child said something, since the relay started. It isn't words or seconds, and a restart forgets it.
 - **How close is "too close to call", and how long is the waiting limit?** Both are settings, 50 ms and 3 s by default. The limit counts from the arrival of the earliest hand that is still waiting.
@@ -21,7 +21,7 @@
 - Each pupil has one hand for each question, and can't lower it. A hand that goes up after the ranking, or misses the limit, competes for the next turn.
 - Only the teacher ends a turn. The whole class hears each answer.
 - The teacher can't speak between a question and its first ranking, except by closing it or asking another.
-- A pupil who first joins a question after its ranking listens, but can't raise a hand until the next one.
+- A pupil who wasn't being waited for, and joins after a question's ranking, listens, but can't raise a hand until the next one.
 - A pupil whose link drops keeps their hand, their turn and their count of turns, and is still waited for on that question. The lesson also carries on if the teacher's link drops.
 - Someone who joins during a question is sent it, their own waiting hand (the teacher gets all of them) and who holds the floor, but not the words that they missed.
 - A person's new connection replaces their old one.

@@ -16,6 +16,9 @@ const racing_ping_interval = 250ms
 // A ping that gets home just before a cutoff costs another round trip, so aim this far past it.
 const aim_allowance = 20ms
 
+// A pupil who left no longer ago than this may just be reconnecting, so a question waits for them.
+const time_to_reconnect = 1m
+
 // Without a quota, one pupil could flood the whole class off its links.
 const max_lines_per_turn = 100
 
@@ -25,9 +28,14 @@ pub type Delivery = to(Name, Notice) | to_everyone(Notice)
 // This outlasts a pupil's connections, so a dropped link loses nothing.
 data Pupil {
   is_here: Bool = false,
+  left_at: Moment? = none,
   link: Link = Link(),
   last_ping: Moment = Moment.epoch(),
   turns_spoken: Int = 0,
+}
+
+fn Pupil.is_expected(self, now: Moment) -> Bool {
+  @is_here or (@left_at is some(left_at) and now - left_at <= time_to_reconnect)
 }
 
 data Question {
@@ -113,7 +121,7 @@ pub fn Lesson.apply(edit self, event: Event, now: Moment) -> List<Delivery> {
   claim @ranks_true_reactions(old self, event, now)
 
   // **Coming and going.** A dropped link changes neither who is waited for, nor a count of turns.
-  claim @records_presence(old self, event)
+  claim @records_presence(old self, event, now)
   claim @records_entrants(old self, event, now)
   claim @records_turns(old self, event)
 
@@ -129,14 +137,14 @@ fn Lesson.respond(edit self, event: Event, now: Moment) -> List<Delivery> {
   claim @records_hands(old self, event, now)
   claim @keeps_clocks_steady(old self, event, now)
   claim @ranks_true_reactions(old self, event, now)
-  claim @records_presence(old self, event)
+  claim @records_presence(old self, event, now)
   claim @records_entrants(old self, event, now)
   claim @records_turns(old self, event)
   claim (old self).passes_on_answer(event, result)
 
   match event {
     :joined(name) => @join(name, now)
-    :left(name) => @leave(name)
+    :left(name) => @leave(name, now)
     :requested(name, request) => @handle(name, request, now) catch refusal {
       [:to(name, :refused(refusal))]
     }
@@ -194,9 +202,10 @@ fn Lesson.catch_up(self, name: Name) -> List<Delivery> {
 }
 
 // A pupil whose link drops keeps their hand or their turn, and is still waited for.
-fn Lesson.leave(edit self, name: Name) -> List<Delivery> {
+fn Lesson.leave(edit self, name: Name, now: Moment) -> List<Delivery> {
   if @role(name) is :teacher { return [] }
   @pupil(name).is_here = false
+  @pupil(name).left_at = now
   [:to(@teacher, :left(name))]
 }
 
@@ -220,20 +229,20 @@ fn Lesson.handle(edit self, name: Name, request: Request, now: Moment) -> List<D
 
 fn Lesson.ask(edit self, text: Str, now: Moment) -> List<Delivery> {
   @questions_asked += 1
-  @question = Question { number: @questions_asked, text, asked: now, round: @new_round() }
+  @question = Question { number: @questions_asked, text, asked: now, round: @new_round(now) }
   [:to_everyone(:question(@questions_asked, text))]
 }
 
-fn Lesson.new_round(self) -> Round {
+fn Lesson.new_round(self, now: Moment) -> Round {
   claim result.rules == @rules and result.floor is none
   claim result.waiting.is_empty() and result.turns.is_empty()
   claim every name: Text {
-    result.thinking.get(name) == if @is_here(name) { some(0s) } else { none }
+    result.thinking.get(name) == if @was_here_lately(name, now) { some(0s) } else { none }
   }
 
   var round = Round(@rules)
   for name, pupil in @pupils {
-    if pupil.is_here { round.enter(name) }
+    if pupil.is_expected(now) { round.enter(name) }
   }
 
   round

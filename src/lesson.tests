@@ -269,16 +269,17 @@ test "a pupil whose link drops after the ranking is still waited for in the next
   expect lesson.hear(2000, "bob", "HAND 1 500").last() == "all: FLOOR 1 bob"
 }
 
-test "a new question doesn't wait for a pupil who has gone away, even one who spoke" {
+test "new questions stop waiting for a pupil a minute after they left, even one who spoke" {
   var lesson = lesson_with_question()
   _ = lesson.hear(920, "ann", "HAND 1 910")
   _ = lesson.hear(1400, "bob", "HAND 1 91000")
   if each(true, false) { _ = lesson.hear(2200, "bob", "SAY 1 56") }
   _ = lesson.apply(:left("bob"), Moment.from_ms(3000))
 
-  _ = lesson.hear(5000, "kim", "ASK And 8 x 8?")
-  _ = lesson.hear(5020, "ann", "SEEN 2 5010")
-  expect lesson.hear(5920, "ann", "HAND 2 5910").last() == "all: FLOOR 2 ann"
+  (asked, last_line) = each((63_000, "kim: RAISED 2 ann 900"), (63_001, "all: FLOOR 2 ann"))
+  _ = lesson.hear(asked, "kim", "ASK And 8 x 8?")
+  _ = lesson.hear(63_020, "ann", "SEEN 2 63010")
+  expect lesson.hear(63_920, "ann", "HAND 2 63910").last() == last_line
 }
 
 test "a clock that jumps ahead is noticed even if no ping has been answered" {
@@ -320,16 +321,16 @@ test "a pupil whose link dropped just before the question wins with the quicker 
 }
 
 // This is an open question in NOTES.md.
-test "a pupil who was away from the asking until after the ranking can't compete, however quick" {
+test "a pupil who is back from a long absence only after the ranking can't compete" {
   var lesson = lesson_with(["ann", "bob"])
   _ = lesson.apply(:left("bob"), Moment.epoch())
-  _ = lesson.hear(0, "kim", "ASK What is 7 x 8?")
-  _ = lesson.hear(20, "ann", "SEEN 1 10")
-  expect lesson.hear(720, "ann", "HAND 1 710").last() == "all: FLOOR 1 ann"
+  _ = lesson.hear(61_000, "kim", "ASK What is 7 x 8?")
+  _ = lesson.hear(61_020, "ann", "SEEN 1 10")
+  expect lesson.hear(61_720, "ann", "HAND 1 710").last() == "all: FLOOR 1 ann"
 
-  _ = lesson.connect(1000, "bob")
-  _ = lesson.hear(1020, "bob", "SEEN 1 0")
-  expect lesson.hear(1320, "bob", "HAND 1 300") fails :joined_late
+  _ = lesson.connect(62_000, "bob")
+  _ = lesson.hear(62_020, "bob", "SEEN 1 0")
+  expect lesson.hear(62_320, "bob", "HAND 1 300") fails :joined_late
 }
 
 // A panic in the relay's timer would end the server, and a time that stayed due would make it spin.

@@ -69,7 +69,12 @@ pub spec fn Lesson.dates_turn(self, before: Lesson, now: Moment) -> Bool {
 
 pub spec fn Lesson.is_open(self, number: Int) -> Bool { @question?.number == number }
 pub spec fn Lesson.is_here(self, name: Text) -> Bool { @pupils.get(name)?.is_here else false }
+pub spec fn Lesson.left_at(self, name: Text) -> Moment? { (try @pupils.get(name)).left_at }
 pub spec fn Lesson.seen(self, name: Text) -> Stamp? { (try @question).seen.get(name) }
+
+pub spec fn Lesson.was_here_lately(self, name: Text, now: Moment) -> Bool {
+  @is_here(name) or (@left_at(name) is some(left_at) and now - left_at <= 60s)
+}
 
 // This is none unless the pupil is competing, and is being waited for.
 pub spec fn Lesson.kept_down(self, name: Text) -> Duration? {
@@ -161,23 +166,23 @@ pub spec fn Lesson.passes_on_answer(self, event: Event, deliveries: [Delivery]) 
 
 // ## What an event changes
 
-pub spec fn Lesson.records_presence(self, before: Lesson, event: Event) -> Bool {
+pub spec fn Lesson.records_presence(self, before: Lesson, event: Event, now: Moment) -> Bool {
   every name: Text {
-    @is_here(name) == match event {
-      :joined(who) if who == name and who != @teacher => true
-      :left(who) if who == name and who != @teacher => false
-      else => before.is_here(name)
+    (@is_here(name), @left_at(name)) == match event {
+      :joined(who) if who == name and who != @teacher => (true, before.left_at(name))
+      :left(who) if who == name and who != @teacher => (false, some(now))
+      else => (before.is_here(name), before.left_at(name))
     }
   }
 }
 
-// A question waits for the pupils who are here as it's asked, and those who join before its first
-// ranking. Each is then waited for until their hand arrives.
+// A question waits for the pupils who were here in the minute before it's asked, and those who join
+// before its first ranking. Each is then waited for until their hand arrives.
 pub spec fn Lesson.records_entrants(self, before: Lesson, event: Event, now: Moment) -> Bool {
   every name: Text {
     (@kept_down(name) is not none)
       == if before.ends_question(event) {
-        event is :requested(_, :ask(_)) and before.is_here(name)
+        event is :requested(_, :ask(_)) and before.was_here_lately(name, now)
       } else if before.kept_down(name) is not none {
         before.new_hand(name, event, now) is none
       } else {

@@ -113,66 +113,75 @@ test "a line that's too long closes the connection, after the replies that are o
   })
 }
 
-fn ask_question(pupils: [Str]) {
+// Returns the question's number.
+fn ask(text: Str) -> Int {
+  [line] = send("kim", "ASK {text}\n") else panic("not one reply")
+  number = line.split(' ').get(1)?.to_int() else panic("no number")
+  expect line == "QUESTION {number} {text}"
+  number
+}
+
+fn ask_question(pupils: [Str]) -> Int {
   for name in pupils { _ = sign_in(name) }
   _ = sign_in("kim")
-  expect send("kim", "ASK What is 7 x 8?\n") == ["QUESTION 1 What is 7 x 8?"]
-  for name in pupils { expect receive(name) == ["QUESTION 1 What is 7 x 8?"] }
+  n = ask("What is 7 x 8?")
+  for name in pupils { expect receive(name) == ["QUESTION {n} What is 7 x 8?"] }
+  n
 }
 
 test "of hands that arrive together, only the quickest gets the floor" with scenarios {
   with_server(() => {
     pupils = ["ann", "bob", "cat"]
     reactions = [400, 200, 300]
-    ask_question(pupils)
+    n = ask_question(pupils)
 
     heard = simulate(only: [], () => {
-      tasks.map_index(3, i => send(pupils[i], "SEEN 1 0\nHAND 1 {reactions[i]}\n"))
+      tasks.map_index(3, i => send(pupils[i], "SEEN {n} 0\nHAND {n} {reactions[i]}\n"))
     })
 
     for i, name in pupils {
-      expect heard[i] + receive(name) == ["RAISED 1 {name} {reactions[i]}", "FLOOR 1 bob"]
+      expect heard[i] + receive(name) == ["RAISED {n} {name} {reactions[i]}", "FLOOR {n} bob"]
     }
 
-    expect receive("kim")[3..] == ["RANKED 1 bob cat ann", "FLOOR 1 bob"]
+    expect receive("kim")[3..] == ["RANKED {n} bob cat ann", "FLOOR {n} bob"]
   })
 }
 
 test "the waiting limit ends the wait by itself" with scenarios {
   with_server(() => {
-    ask_question(["ann", "bob"])
-    expect send("ann", "SEEN 1 0\nHAND 1 200\n") == ["RAISED 1 ann 200"]
+    n = ask_question(["ann", "bob"])
+    expect send("ann", "SEEN {n} 0\nHAND {n} 200\n") == ["RAISED {n} ann 200"]
     wait(2700ms)
     expect receive("ann") == []
     wait(200ms)
-    expect receive("ann") == ["FLOOR 1 ann"]
+    expect receive("ann") == ["FLOOR {n} ann"]
   })
 }
 
 test "--waiting-limit says how long a quiet home is waited for" with scenarios {
   limit = each(1s, 8s)
   with_server(flags: ["--waiting-limit", "{limit}"], () => {
-    ask_question(["ann", "bob"])
-    expect send("ann", "SEEN 1 0\nHAND 1 200\n") == ["RAISED 1 ann 200"]
+    n = ask_question(["ann", "bob"])
+    expect send("ann", "SEEN {n} 0\nHAND {n} 200\n") == ["RAISED {n} ann 200"]
     wait(limit - 300ms)
     expect receive("ann") == []
     wait(200ms)
-    expect receive("ann") == ["FLOOR 1 ann"]
+    expect receive("ann") == ["FLOOR {n} ann"]
   })
 }
 
 test "when everyone blurts at once, only the winner is heard" with scenarios {
   with_server(() => {
     pupils = ["ann", "bob", "cat"]
-    ask_question(pupils)
-    blurt = send("bob", "SEEN 1 0\nHAND 1 100\nSAY 1 too soon\n")
-    expect blurt == ["RAISED 1 bob 100", "ERR not_your_turn"]
-    for name in ["ann", "cat"] { _ = send(name, "SEEN 1 0\nHAND 1 300\n") }
-    for name in ["kim", "ann", "bob"] { expect receive(name).last() == "FLOOR 1 bob" }
+    n = ask_question(pupils)
+    blurt = send("bob", "SEEN {n} 0\nHAND {n} 100\nSAY {n} too soon\n")
+    expect blurt == ["RAISED {n} bob 100", "ERR not_your_turn"]
+    for name in ["ann", "cat"] { _ = send(name, "SEEN {n} 0\nHAND {n} 300\n") }
+    for name in ["kim", "ann", "bob"] { expect receive(name).last() == "FLOOR {n} bob" }
 
-    heard = simulate(only: [], () => tasks.map(pupils, name => send(name, "SAY 1 I'm {name}\n")))
+    heard = simulate(only: [], () => tasks.map(pupils, name => send(name, "SAY {n} I'm {name}\n")))
 
-    answer = "ANSWER 1 bob I'm bob"
+    answer = "ANSWER {n} bob I'm bob"
     expect receive("kim") == [answer]
     for i, name in pupils {
       refusals: List<Text> = if name == "bob" { [] } else { ["ERR not_your_turn"] }
@@ -184,14 +193,17 @@ test "when everyone blurts at once, only the winner is heard" with scenarios {
 // Ann has spoken before, and her hand is quicker than Bob's by `lead` milliseconds.
 fn expect_close_call(flags: [Str], lead: Int, winner: Str) {
   with_server(flags, () => {
-    ask_question(["ann"])
-    expect send("ann", "SEEN 1 0\nHAND 1 100\nSAY 1 56\n").last() == "ANSWER 1 ann 56"
+    n = ask_question(["ann"])
+    expect send("ann", "SEEN {n} 0\nHAND {n} 100\nSAY {n} 56\n").last() == "ANSWER {n} ann 56"
 
     _ = sign_in("bob")
-    _ = send("kim", "ASK And 8 x 8?\n")
+    _ = receive("kim")
+    next = ask("And 8 x 8?")
+    expect next == n + 1
     wait(1s)
-    _ = send("ann", "SEEN 2 1000\nHAND 2 1100\n")
-    expect send("bob", "SEEN 2 1000\nHAND 2 {1100 + lead}\n").last() == "FLOOR 2 {winner}"
+    _ = send("ann", "SEEN {next} 1000\nHAND {next} 1100\n")
+    expect send("bob", "SEEN {next} 1000\nHAND {next} {1100 + lead}\n").last()
+      == "FLOOR {next} {winner}"
   })
 }
 
@@ -223,16 +235,16 @@ fn sign_in_deaf(name: Str) -> net.Conn {
 test "a hand counts while its home's link is too full to take any more" with scenarios {
   with_server(() => {
     bob = sign_in_deaf("bob")
-    ask_question(["ann", "cat"])
-    _ = send("ann", "SEEN 1 0\nHAND 1 100\n")
+    n = ask_question(["ann", "cat"])
+    _ = send("ann", "SEEN {n} 0\nHAND {n} 100\n")
     wait(3s)
     lecture(100, listeners: ["ann", "cat"])
 
     _ = send("kim", "NEXT\n")
-    expect Net.write(bob, "SEEN 1 0\nHAND 1 2000\n") is :sent
-    _ = send("cat", "SEEN 1 0\nHAND 1 3000\n")
+    expect Net.write(bob, "SEEN {n} 0\nHAND {n} 2000\n") is :sent
+    _ = send("cat", "SEEN {n} 0\nHAND {n} 3000\n")
     wait(3s)
-    expect receive("kim").last() == "FLOOR 1 bob"
+    expect receive("kim").last() == "FLOOR {n} bob"
   })
 }
 
@@ -243,12 +255,12 @@ test "all that a home sends counts at once, however far behind it is" (backlogs:
     with scenarios {
   with_server(() => {
     ann = sign_in_deaf("ann")
-    ask_question([])
+    n = ask_question([])
     steps: List<(Str, List<Text>)> = [
-      ("SEEN 1 0\nHAND 1 100\n", ["RAISED 1 ann 100", "RANKED 1 ann", "FLOOR 1 ann"]),
-      ("SAY 1 Is it\nSAY 1 fifty", ["ANSWER 1 ann Is it"]),
-      ("-six?\nROLL\n", ["ANSWER 1 ann fifty-six?"]),
-      ("SAY 1 Yes.\nSAY 1 56.\n", ["ANSWER 1 ann Yes.", "ANSWER 1 ann 56."]),
+      ("SEEN {n} 0\nHAND {n} 100\n", ["RAISED {n} ann 100", "RANKED {n} ann", "FLOOR {n} ann"]),
+      ("SAY {n} Is it\nSAY {n} fifty", ["ANSWER {n} ann Is it"]),
+      ("-six?\nROLL\n", ["ANSWER {n} ann fifty-six?"]),
+      ("SAY {n} Yes.\nSAY {n} 56.\n", ["ANSWER {n} ann Yes.", "ANSWER {n} ann 56."]),
     ]
 
     var unread = 0

@@ -7,7 +7,6 @@ import time
 PORT = int(os.environ["PORT"])
 PUPILS = ["near", "far"] + [f"pupil{i}" for i in range(198)]
 QUESTION = "q" * (1024 - len("ASK "))
-ANSWER = "a" * (1024 - len("SAY 1 "))
 
 
 def token(name):
@@ -52,12 +51,12 @@ class Device:
             assert not line.startswith(("ERR", "BYE", "ANSWER")), f"{self.name} got {line}"
         return line
 
-    async def react(self, seconds):
-        assert await self.next("QUESTION") == f"QUESTION 1 {QUESTION}"
+    async def react(self, n, seconds):
+        assert await self.next("QUESTION") == f"QUESTION {n} {QUESTION}"
         await asyncio.sleep(seconds)
         raised = self.clock()
-        self.send(f"HAND 1 {raised}")
-        assert await self.next("RAISED") == f"RAISED 1 {self.name} {raised - self.seen}"
+        self.send(f"HAND {n} {raised}")
+        assert await self.next("RAISED") == f"RAISED {n} {self.name} {raised - self.seen}"
 
 
 async def carry(wire, deliver):
@@ -75,17 +74,19 @@ async def teach(relay):
 
     # The far hand is a second quicker, and arrives a second later.
     teacher.send(f"ASK {QUESTION}")
-    await asyncio.gather(near.react(1.2), far.react(0.2))
+    n = (await teacher.next("QUESTION")).split()[1]
+    await asyncio.gather(near.react(n, 1.2), far.react(n, 0.2))
     for device in everyone:
-        assert await device.next("FLOOR") == "FLOOR 1 far"
+        assert await device.next("FLOOR") == f"FLOOR {n} far"
 
-    near.send("SAY 1 Me, me!")
+    near.send(f"SAY {n} Me, me!")
     assert await near.next("ERR") == "ERR not_your_turn"
+    answer = "a" * (1024 - len(f"SAY {n} "))
     for _ in range(101):
-        far.send(f"SAY 1 {ANSWER}")
+        far.send(f"SAY {n} {answer}")
     for device in everyone:
         for _ in range(100):
-            assert await device.next("ANSWER") == f"ANSWER 1 far {ANSWER}"
+            assert await device.next("ANSWER") == f"ANSWER {n} far {answer}"
     assert await far.next("ERR") == "ERR said_enough"
 
     teacher.send("ROLL")

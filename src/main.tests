@@ -1,7 +1,9 @@
 // These tests run the real main on a simulated network and clock.
 import net
 import tasks
-import server/scenarios { checkpoint, close, move_clock, send_sigterm, start, wait, write_bytes }
+import server/scenarios {
+  checkpoint, close, kill, move_clock, send_sigterm, start, wait, write_bytes,
+}
 
 fn token(name: Str) -> Text { "{name}-0123456789abcdef" }
 
@@ -283,5 +285,27 @@ test "a home that falls too far behind is told so, and disconnected" with scenar
     reply = write_bytes("ann", "", 10ms)
     expect reply.bytes().ends_with("\nBYE too_far_behind\n") and reply.is_closed()
     expect receive("kim") == ["LEFT ann"]
+  })
+}
+
+fn restart(connections: [Str]) {
+  kill()
+  for name in connections { close(name) }
+  start([])
+}
+
+test "a hand that's repeated after a restart doesn't count for a new question" with scenarios {
+  with_server(() => {
+    earlier = ask_question(["bob"])
+    hand = "SEEN {earlier} 0\nHAND {earlier} 200\n"
+    _ = send("bob", hand)
+    restart(["kim", "bob"])
+
+    n = ask_question(["ann"])
+    _ = send("bob", "HELLO {token("bob")}\n{hand}")
+    wait(500ms)
+    _ = send("ann", "SEEN {n} 0\nHAND {n} 500\n")
+    wait(3s)
+    expect receive("kim").last() == "FLOOR {n} ann"
   })
 }

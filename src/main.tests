@@ -309,3 +309,21 @@ test "a hand that's repeated after a restart doesn't count for a new question" w
     expect receive("kim").last() == "FLOOR {n} ann"
   })
 }
+
+type QuestionCount = Int where 0 <= it <= 10
+
+// The number is all that ties a device's lines to a question.
+test "no two questions share a number, even across restarts" (runs: [QuestionCount; 3])
+    with scenarios {
+  with_server(() => {
+    first_date = Clock.now()
+    var numbers = Set<Int>()
+    for count in runs {
+      _ = sign_in("kim")
+      for _ in 0..count { expect numbers.add(ask("Why?")) }
+
+      move_clock(first_date - Clock.now())  // A machine that loses power may lose the date too.
+      restart(["kim"])
+    }
+  })
+}

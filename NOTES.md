@@ -5,7 +5,6 @@
 - **Can the homes' devices be trusted?** A device that backdates a hand looks exactly like an honest one whose link stalled, and rule 1 says that the honest one must win. So the relay believes a hand's stamp, back as far as that home's last pong, and a tampered device could cheat.
 - **What is "spoken least"?** Here it is the fewest turns in which the child said something, since the relay started. It isn't words or seconds, and a restart forgets it.
 - **How close is "too close to call", and how long is the waiting limit?** Both are settings, 50 ms and 3 s by default. The limit counts from the arrival of the earliest hand that is still waiting.
-- **Should question numbers carry on across a restart?** They begin again at 1. So if a device reconnects after a restart, while the open question has the same number as the last one that it saw, the `SEEN` and `HAND` that it repeats count for the new question.
 - **Are questions and replies text or sound?** Here they are lines of text.
 
 ## Rules that must always hold

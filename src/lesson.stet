@@ -51,21 +51,21 @@ pub type Lesson {
   teacher: Name,
   rules: Rules,
   pupils: Map<Name, Pupil>,
-  questions_asked: Int = 0,
+  last_number: Int,
   question: Question? = none,
 }
   // Every question is judged by the margin and the waiting limit that were set.
   claim if @question is some(question) { question.round.rules == @rules }
 
-// `names` is everyone who may join.
-pub fn Lesson.new(teacher: Name, names: [Name], rules: Rules) -> Lesson {
+// `names` is everyone who may join. The questions are numbered on from `last_number`.
+pub fn Lesson.new(teacher: Name, names: [Name], rules: Rules, last_number: Int = 0) -> Lesson {
   claim result.rules == rules and result.teacher == teacher and result.question is none
   claim every name, _ in result.pupils {
     every error: Duration { result.has_steady_clock(name, error) }
   }
 
   pupils = Map.of(names.filter(name => name != teacher).sorted(), name => (name, Pupil {}))
-  Lesson { teacher, rules, pupils }
+  Lesson { teacher, rules, pupils, last_number }
 }
 
 pub fn Lesson.role(self, name: Name) -> Role {
@@ -228,9 +228,9 @@ fn Lesson.handle(edit self, name: Name, request: Request, now: Moment) -> List<D
 }
 
 fn Lesson.ask(edit self, text: Str, now: Moment) -> List<Delivery> {
-  @questions_asked += 1
-  @question = Question { number: @questions_asked, text, asked: now, round: @new_round(now) }
-  [:to_everyone(:question(@questions_asked, text))]
+  @last_number += 1
+  @question = Question { number: @last_number, text, asked: now, round: @new_round(now) }
+  [:to_everyone(:question(@last_number, text))]
 }
 
 fn Lesson.new_round(self, now: Moment) -> Round {

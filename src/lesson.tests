@@ -340,9 +340,9 @@ test "no stamps, however wild, leave anything due at once" (steps: List<(u8, u8,
     now += Int(pause) * 10ms
     pupil: Name = if pause % 2 == 0 { "ann" } else { "bob" }
     events: List<Event> = [
-      :requested(pupil, :hand(lesson.questions_asked, home)),
+      :requested(pupil, :hand(lesson.last_number, home)),
       :requested(pupil, :pong(sent, home)),
-      :requested(pupil, :seen(lesson.questions_asked, home)),
+      :requested(pupil, :seen(lesson.last_number, home)),
       :requested("kim", :ask("Why?")),
       :requested("kim", :next),
       :requested("kim", :roll),

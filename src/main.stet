@@ -14,6 +14,10 @@ import ./relay { Shared }
 import ./round { Rules, Span }
 import ./talk
 
+// Question numbers start at random below this, which leaves them room in 32 bits. If they started
+// at 1, the hand that a device repeats after the relay restarts could count for a new question.
+const first_number_limit = 1_000_000_000
+
 data Options is cli.Cli {
   listen: net.Address,       // where the class connects
   teacher: Name,             // which name in TOKENS is the teacher's
@@ -27,10 +31,8 @@ fn new_lesson(options: Options, tokens: config.Tokens) -> Lesson {
     Name.of(name) else fail config.exit_error(2, "each name in TOKENS has to be one word")
   })
 
-  Lesson(options.teacher, names, Rules {
-    margin: options.margin,
-    waiting_limit: options.waiting_limit,
-  })
+  rules = Rules { margin: options.margin, waiting_limit: options.waiting_limit }
+  Lesson(options.teacher, names, rules, last_number: Random.below(first_number_limit))
 }
 
 // The exit code is 2 for a bad setting, and 1 for any other failure.

@@ -290,6 +290,19 @@ test "a clock that jumps ahead is noticed even if no ping has been answered" {
     == "ann: RAISED 1 ann 300"
 }
 
+test "a device that restarted before the question still wins through a stall" {
+  var lesson = lesson_with_question()
+  _ = lesson.connect(5000, "bob")  // His clock has begun again from 0.
+  _ = lesson.hear(5800, "bob", "PONG 5000 800")
+
+  _ = lesson.hear(7000, "kim", "ASK And 8 x 8?")
+  _ = lesson.hear(7020, "ann", "SEEN 2 7010")
+  _ = lesson.hear(7720, "ann", "HAND 2 7710")
+  _ = lesson.hear(7800, "bob", "SEEN 2 2800")
+  expect lesson.hear(9000, "bob", "HAND 2 3100")[1..]
+    == ["kim: RAISED 2 bob 300", "kim: RANKED 2 bob ann", "all: FLOOR 2 bob"]
+}
+
 test "a latecomer competes if the hands haven't been ranked" {
   var lesson = lesson_with_question()
   _ = lesson.hear(920, "ann", "HAND 1 910")

@@ -10,6 +10,17 @@ pub const waiting_limit = 3000
 // A stamp: what the home's clock read, when it really was, and when it reached the relay.
 data Reading { clock: Int, made: Int, arrived: Int }
 
+// When a home's clock jumped, and how far.
+data Jump { at: Int, size: Int }
+
+// A smaller jump may pass for a change in the link's delay, or for a clock that has stopped.
+const plain_jump = 60_000
+
+// A plain jump before the question appeared can't matter. Any other may be noticed late.
+fn Jump.may_skew(self, seen: Reading) -> Bool {
+  @at >= seen.made - if @size.abs() >= plain_jump { 0 } else { 120_000 }
+}
+
 // One pupil's part in one question.
 data Entrant {
   name: Name,
@@ -21,15 +32,15 @@ data Entrant {
   announced: Duration = 0s,
 }
 
-// A clock that drifts excuses just its drift. One that has jumped also excuses a change in the
-// link's delay, as NOTES.md says. The jump itself is excused only if it's small.
-fn Entrant.measure(edit self, reading: Reading, has_jumped: Bool) {
+// A clock that drifts excuses just its drift. A jump may also excuse a change in the link's delay,
+// as NOTES.md says. The jump itself is excused only if it's small.
+fn Entrant.measure(edit self, reading: Reading, jumps: [Jump]) {
   seen = @seen else return
   @elapsed = reading.made - seen.made
   clock_skew = (reading.clock - seen.clock - @elapsed).abs()
   link_skew = (reading.arrived - seen.arrived - @elapsed).abs()
-  if clock_skew < 60_000 { @doubt = max(@doubt, clock_skew) }
-  if has_jumped { @doubt = max(@doubt, link_skew) }
+  if clock_skew < plain_jump { @doubt = max(@doubt, clock_skew) }
+  if jumps.any(jump => jump.may_skew(seen)) { @doubt = max(@doubt, link_skew) }
 }
 
 fn Entrant.surely_beats(self, other: Entrant) -> Bool {
@@ -75,13 +86,16 @@ pub type Judge {
   now: Int = 0,
   present: Set<Name> = Set(),
   last_present: Map<Name, Int> = Map(),
-  clocks_that_jumped: Set<Name> = Set(),
+  jumps: Map<Name, List<Jump>>,
   turns_spoken: Map<Name, Int>,
   races: List<Race> = [],  // One for each question so far.
 }
 
 pub fn Judge.new(pupils: [Name]) -> Judge {
-  Judge { turns_spoken: Map.of(pupils, name => (name, 0)) }
+  Judge {
+    jumps: Map.of(pupils, name => (name, List<Jump>())),
+    turns_spoken: Map.of(pupils, name => (name, 0)),
+  }
 }
 
 fn Judge.race(self) -> edit Race { @races[@races.size - 1] }
@@ -121,7 +135,10 @@ fn without_timing(delivery: Delivery) -> Delivery? {
   }
 }
 
-pub fn Judge.note_jump(edit self, name: Name) { @clocks_that_jumped.add(name) }
+pub fn Judge.note_jump(edit self, name: Name, at: Int, size: Int) {
+  @jumps[name].push(Jump { at, size })
+}
+
 pub fn Judge.is_present(self, name: Name) -> Bool { @present.has(name) }
 
 fn Judge.join(edit self, name: Name) -> List<Delivery> {
@@ -200,9 +217,8 @@ fn Judge.reading(self, clock: Moment, made: Int) -> Reading {
 
 fn Judge.hear_pong(edit self, name: Name, reading: Reading) -> List<Delivery> {
   if not @is_open() { return [] }
-  has_jumped = @clocks_that_jumped.has(name)
   edit entrant = @race().entrants.get(name) else return []
-  if entrant.arrived is none { entrant.measure(reading, has_jumped) }
+  if entrant.arrived is none { entrant.measure(reading, @jumps[name]) }
   []
 }
 
@@ -226,7 +242,7 @@ fn Judge.hear_hand(
   // Even if the question has been closed since, this hand may show that a turn was unfair.
   is_first = entrant.arrived is none
   if is_first and entrant.seen is not none {
-    entrant.measure(reading, @clocks_that_jumped.has(name))
+    entrant.measure(reading, @jumps[name])
     entrant.arrived = @now
   }
 

@@ -9,7 +9,15 @@ import ./round { Rules }
 const question_length = 60_000
 
 // What can go wrong in a lesson, besides links that stall and clocks that are set wrong.
-type Trouble = dropped_links | latecomers | blurting | interruptions | drift | jumps | long_breaks
+type Trouble =
+  | dropped_links
+  | latecomers
+  | blurting
+  | interruptions
+  | drift
+  | jumps
+  | resets
+  | long_breaks
 
 // One direction of a link. A line that stalls holds up those behind it, as on TCP.
 data Wire { delay: Int, max_stall: Int, last_arrival: Int = 0 }
@@ -155,7 +163,7 @@ fn School.take_step(edit self, step: Step) {
     :teach(event) => @apply(event)
     :jump(name, size) => {
       @home(name).clock_error += size
-      @judge.note_jump(name)
+      @judge.note_jump(name, @now, size)
     }
     :drop(name, outage) => @drop_link(name, outage)
     :notice_drop(name) => {
@@ -216,6 +224,11 @@ fn School.plan_troubles(edit self) {
     while @has_trouble(:jumps) {
       size = sim.one_of([Sim.below(2000), 3_600_000]) * sim.one_of([-1, 1])
       @plan(Sim.below(4000), :jump(name, size))
+    }
+
+    if @has_trouble(:resets) {
+      days = (1 + Sim.below(10_000)) * sim.one_of([-1, 1])
+      @plan(question_length - Sim.below(sim.one_of([500, 12_000])), :jump(name, days * 86_400_000))
     }
 
     while @has_trouble(:blurting) { @plan(Sim.below(5000), :blurt(name)) }
@@ -309,6 +322,10 @@ test "every rule holds when clocks drift, even through a long break" (size: Clas
 
 test "a clock that jumps skews a reaction no more than NOTES.md allows" (size: ClassSize) {
   play_lesson(size, [:jumps])
+}
+
+test "every rule holds exactly when clocks are reset between questions" (size: ClassSize) {
+  play_lesson(size, [:resets, :dropped_links])
 }
 
 test "every rule holds when troubles come together" (size: ClassSize) {

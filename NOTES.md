@@ -24,7 +24,7 @@
 - A pupil whose link drops keeps their hand, their turn and their count of turns, and is still waited for on that question. The lesson also carries on if the teacher's link drops.
 - Someone who joins during a question is sent it, their own waiting hand (the teacher gets all of them) and who holds the floor, but not the words that they missed.
 - A person's new connection replaces their old one.
-- If a home's clock is seen to jump or stop, its open question, and any that it sees in the next 10 s, is timed by when its SEEN and HAND arrive. A stall on its link can then make the reaction longer or shorter by as much as the stall. A jump that's smaller than the round trip, or a small one just before the hand, may go unnoticed. Until a home has answered a ping, the round trip is counted from when the question was asked.
+- If a home's clock is seen to jump or stop, a question that it had already seen is timed by when its SEEN and HAND arrive. If the clock lost time without running backward, so is any question that it sees in the next 10 s, unless the home had been away for a minute or more. A stall on its link can then make the reaction longer or shorter by as much as the stall. A jump that's smaller than the round trip, or a small one just before the hand, may go unnoticed. Until a home has answered a ping, the round trip is counted from when the question was asked.
 - A clock may drift by a millisecond in each second, even while its home is away, without being taken to have jumped.
 - A turn has at most 100 lines.
 - A connection is closed after a line that isn't a request, or when it falls 256 KB behind. A pupil's is also closed after 60 s of silence.

@@ -303,6 +303,15 @@ test "a device that restarted before the question still wins through a stall" {
     == ["kim: RAISED 2 bob 300", "kim: RANKED 2 bob ann", "all: FLOOR 2 bob"]
 }
 
+test "a device whose clock paused while it slept is timed by that clock" {
+  var lesson = lesson_with_question()
+  _ = lesson.apply(:left("bob"), Moment.from_ms(1000))
+  _ = lesson.hear(600_000, "kim", "ASK And 8 x 8?")
+  _ = lesson.connect(600_000, "bob")
+  for line in ["SEEN 2 92000", "PONG 600000 92000"] { _ = lesson.hear(600_800, "bob", line) }
+  expect lesson.hear(602_000, "bob", "HAND 2 92300")[0] == "bob: RAISED 2 bob 300"
+}
+
 test "a latecomer competes if the hands haven't been ranked" {
   var lesson = lesson_with_question()
   _ = lesson.hear(920, "ann", "HAND 1 910")

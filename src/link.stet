@@ -13,7 +13,8 @@ const max_sample_age = 1m
 const clock_slack = 20ms
 const time_per_drift = 1000
 
-// How long a clock that has jumped has to run steadily before it's believed again.
+// A clock that loses time may have stopped, which would make any hand look instant. So it has to
+// run steadily for this long before it's believed again.
 const probation = 10s
 
 // A reading of the home's clock, and the relay's time when it arrived.
@@ -44,9 +45,10 @@ pub data Estimate {
 
 pub type Link {
   samples: List<Sample> = [],
-  sighting: Sample? = none,  // From the asking of a question to its SEEN.
+  sighting: Sample? = none,  // From the asking of a question to its SEEN. A jump clears it.
   latest_reading: Moment? = none,
   jumped_at: Moment? = none,
+  lost_time_at: Moment? = none,
 }
 
 pub fn Link.new() -> Link {
@@ -58,6 +60,7 @@ pub fn Link.new() -> Link {
 // Everything so far fits a clock that has always been ahead by `error`.
 pub spec fn Link.is_steady(self, error: Duration) -> Bool {
   @jumped_at is none
+    and @lost_time_at is none
     and (if @sighting is some(sighting) { error <= sighting.high })
     and every sample in @samples { sample.low <= error <= sample.high }
 }
@@ -94,8 +97,7 @@ pub fn Link.record_round_trip(edit self, sent: Moment, stamp: Stamp) {
 
   @record_stamp(stamp)
   latest = Sample.of(sent, stamp)
-  fell_behind = @samples.any(sample => latest.high + sample.slack(stamp.arrived) < sample.low)
-  if fell_behind { @record_jump(stamp.arrived) }
+  @notice_lost_time(latest, stamp.arrived)
 
   @samples.retain(sample => sent - sample.sent <= max_sample_age)
   if @samples.size >= max_samples { _ = @samples.remove(0) }
@@ -112,7 +114,17 @@ pub fn Link.record_sighting(edit self, asked: Moment, stamp: Stamp) {
   }
 
   @record_stamp(stamp)
-  @sighting = Sample.of(asked, stamp)
+  sighting = Sample.of(asked, stamp)
+  @notice_lost_time(sighting, stamp.arrived)
+  @sighting = sighting
+}
+
+fn Link.notice_lost_time(edit self, latest: Sample, now: Moment) {
+  earlier = @samples.last_where(sample => latest.high + sample.slack(now) < sample.low) else return
+  @record_jump(now)
+
+  // A clock may well pause while its device is away and asleep, so then it just starts afresh.
+  if now - earlier.sent < max_sample_age { @lost_time_at = now }
 }
 
 fn Link.record_jump(edit self, now: Moment) {
@@ -121,9 +133,9 @@ fn Link.record_jump(edit self, now: Moment) {
   @jumped_at = now
 }
 
-// The time that passed at home between two stamps that have been recorded. The home's own clock
-// measures it best, since its error cancels out and the link plays no part. If that clock has been
-// jumping, the gap between the stamps' arrivals is used instead.
+// The time that passed at home from its latest sighting to a later stamp that has been recorded.
+// The home's own clock measures it best, since its error cancels out and the link plays no part. If
+// that clock has jumped since the sighting, or may have stopped, the stamps' arrivals are used.
 pub fn Link.elapsed(self, from: Stamp, to: Stamp) -> Duration {
   claim every error: Duration {
     if @is_steady(error) { result == to.home - from.home }
@@ -131,8 +143,9 @@ pub fn Link.elapsed(self, from: Stamp, to: Stamp) -> Duration {
 
   claim result == to.home - from.home or result == to.arrived - from.arrived
 
-  is_on_probation = @jumped_at is some(jumped_at) and from.arrived < jumped_at + probation
-  if is_on_probation { to.arrived - from.arrived } else { to.home - from.home }
+  has_jumped_since = @jumped_at is not none and @sighting is none
+  is_on_probation = @lost_time_at is some(lost_time_at) and from.arrived < lost_time_at + probation
+  if has_jumped_since or is_on_probation { to.arrived - from.arrived } else { to.home - from.home }
 }
 
 fn Link.error_bounds(self) -> Bounds? {

@@ -9,8 +9,9 @@ fn Link.ping(edit self, sent: Duration, down: Duration, up: Duration, error: Dur
   @record_round_trip(at(sent), stamp(sent + down, up, error))
 }
 
+// Times a question that was asked a few seconds before `from` arrived.
 fn Link.time(edit self, from: Stamp, to: Stamp) -> Duration {
-  @record_stamp(from)
+  @record_sighting(from.arrived - 3s, from)
   @record_stamp(to)
   @elapsed(from, to)
 }
@@ -46,6 +47,7 @@ test "a clock that drifted while its home was away is still believed" {
   var link = Link()
   link.ping(0s, 10ms, 10ms, 0s)
   link.ping(1h, 10ms, 10ms, drift)
+  expect link.jumped_at is none
   expect link.estimate() == Estimate { delay: 10ms, clock_error: drift }
   expect link.time(stamp(1h + 1s, 10ms, drift), stamp(1h + 1300ms, 2s, drift)) == 300ms
 }
@@ -83,6 +85,14 @@ test "a stopped clock doesn't make for an instant reaction" {
   delay = each(10ms, 1500ms)
   for second in 0..30 { link.ping(second * 1s, delay, delay, -(second * 1s + delay)) }
   expect link.time(stamp(31s, delay, -31s), stamp(31_400ms, delay, -31_400ms)) == 400ms
+}
+
+test "a clock that lost time within a minute is believed again only after 10 s" {
+  var link = Link()
+  link.ping(5s, 300ms, 300ms, 0s)
+  link.ping(60s, 300ms, 300ms, -50s)
+  (seen, reaction) = each((70_299ms, 2200ms), (70_300ms, 500ms))
+  expect link.time(stamp(seen, 300ms, -50s), stamp(seen + 500ms, 2s, -50s)) == reaction
 }
 
 test "a clock is believed again once it has run steadily" {

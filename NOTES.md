@@ -3,6 +3,8 @@
 ## Open questions
 - **How long should questions wait for a pupil whose link has dropped?** Today it's any question asked within a minute of their leaving. So after a real departure, each question in that minute takes the whole waiting limit. A pupil who has been away for longer, or has never joined, isn't waited for. If they join after the ranking they get `ERR joined_late`, however quick they are. Covering them too would mean waiting the whole limit whenever anyone is absent.
 - **Can the homes' devices be trusted?** A device that backdates a hand looks exactly like an honest one whose link stalled, and rule 1 says that the honest one must win. So the relay believes a hand's stamp, back as far as that home's last pong, and a tampered device could cheat.
+- **Should an impossibly quick hand count?** Today a reaction of 0 ms wins. A child who is already pressing the button can get one. So can a clock that has stopped unnoticed, or one that jumps during the question while its link stalls, and then a child who really was quicker loses. The alternatives are a shortest reaction, as for false starts in a race, or putting a hand last when its clock has jumped. Either would sometimes cost an honest child a turn.
+- **Does rule 3 cover later turns?** Today it covers the first ranking. A home that stalls past the waiting limit can get the question and the first answer together, and its hand can then take the second turn from a child who hadn't heard the answer. The alternative is to put such a hand behind those already up, which would count against slow links.
 - **What is "spoken least"?** Here it is the fewest turns in which the child said something, since the relay started. It isn't words or seconds, and a restart forgets it.
 - **How close is "too close to call", and how long is the waiting limit?** Both are settings, 50 ms and 3 s by default. The limit counts from the arrival of the earliest hand that is still waiting.
 - **Are questions and replies text or sound?** Here they are lines of text.

@@ -342,7 +342,6 @@ test "a pupil whose link dropped just before the question wins with the quicker 
   expect lesson.hear(1320, "bob", "HAND 1 300").last() == "all: FLOOR 1 bob"
 }
 
-// This is an open question in NOTES.md.
 test "a pupil who is back from a long absence only after the ranking can't compete" {
   var lesson = lesson_with(["ann", "bob"])
   _ = lesson.apply(:left("bob"), Moment.epoch())

@@ -161,11 +161,11 @@ test "the teacher's ranking settles close calls for later turns too" {
   _ = lesson.tick(3920)
   _ = lesson.hear(4000, "ann", "SAY 1 56")
 
-  // Cat takes 100 ms, Ann 900 and Bob 950.
+  // Cat takes 200 ms, Ann 900 and Bob 950.
   _ = lesson.connect(4000, "cat")
   _ = lesson.hear(5000, "kim", "ASK And 8 x 8?")
   _ = lesson.hear(5020, "ann", "SEEN 2 5010")
-  for line in ["SEEN 2 0", "HAND 2 100"] { _ = lesson.hear(5120, "cat", line) }
+  for line in ["SEEN 2 0", "HAND 2 200"] { _ = lesson.hear(5220, "cat", line) }
   _ = lesson.hear(5800, "bob", "SEEN 2 95400")
   _ = lesson.hear(5920, "ann", "HAND 2 5910")
   expect lesson.hear(6750, "bob", "HAND 2 96350")[2] == "kim: RANKED 2 cat bob ann"

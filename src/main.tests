@@ -176,8 +176,8 @@ test "when everyone blurts at once, only the winner is heard" with scenarios {
   with_server(() => {
     pupils = ["ann", "bob", "cat"]
     n = ask_question(pupils)
-    blurt = send("bob", "SEEN {n} 0\nHAND {n} 100\nSAY {n} too soon\n")
-    expect blurt == ["RAISED {n} bob 100", "ERR not_your_turn"]
+    blurt = send("bob", "SEEN {n} 0\nHAND {n} 200\nSAY {n} too soon\n")
+    expect blurt == ["RAISED {n} bob 200", "ERR not_your_turn"]
     for name in ["ann", "cat"] { _ = send(name, "SEEN {n} 0\nHAND {n} 300\n") }
     for name in ["kim", "ann", "bob"] { expect receive(name).last() == "FLOOR {n} bob" }
 
@@ -196,15 +196,15 @@ test "when everyone blurts at once, only the winner is heard" with scenarios {
 fn expect_close_call(flags: [Str], lead: Int, winner: Str) {
   with_server(flags, () => {
     n = ask_question(["ann"])
-    expect send("ann", "SEEN {n} 0\nHAND {n} 100\nSAY {n} 56\n").last() == "ANSWER {n} ann 56"
+    expect send("ann", "SEEN {n} 0\nHAND {n} 200\nSAY {n} 56\n").last() == "ANSWER {n} ann 56"
 
     _ = sign_in("bob")
     _ = receive("kim")
     next = ask("And 8 x 8?")
     expect next == n + 1
     wait(1s)
-    _ = send("ann", "SEEN {next} 1000\nHAND {next} 1100\n")
-    expect send("bob", "SEEN {next} 1000\nHAND {next} {1100 + lead}\n").last()
+    _ = send("ann", "SEEN {next} 1000\nHAND {next} 1200\n")
+    expect send("bob", "SEEN {next} 1000\nHAND {next} {1200 + lead}\n").last()
       == "FLOOR {next} {winner}"
   })
 }
@@ -238,7 +238,7 @@ test "a hand counts while its home's link is too full to take any more" with sce
   with_server(() => {
     bob = sign_in_deaf("bob")
     n = ask_question(["ann", "cat"])
-    _ = send("ann", "SEEN {n} 0\nHAND {n} 100\n")
+    _ = send("ann", "SEEN {n} 0\nHAND {n} 200\n")
     wait(3s)
     lecture(100, listeners: ["ann", "cat"])
 
@@ -258,8 +258,9 @@ test "all that a home sends counts at once, however far behind it is" (backlogs:
   with_server(() => {
     ann = sign_in_deaf("ann")
     n = ask_question([])
+    wait(200ms)
     steps: List<(Str, List<Text>)> = [
-      ("SEEN {n} 0\nHAND {n} 100\n", ["RAISED {n} ann 100", "RANKED {n} ann", "FLOOR {n} ann"]),
+      ("SEEN {n} 0\nHAND {n} 200\n", ["RAISED {n} ann 200", "RANKED {n} ann", "FLOOR {n} ann"]),
       ("SAY {n} Is it\nSAY {n} fifty", ["ANSWER {n} ann Is it"]),
       ("-six?\nROLL\n", ["ANSWER {n} ann fifty-six?"]),
       ("SAY {n} Yes.\nSAY {n} 56.\n", ["ANSWER {n} ann Yes.", "ANSWER {n} ann 56."]),

@@ -3,6 +3,7 @@
 import os
 import socket
 import subprocess
+import time
 
 PORT = int(os.environ["PORT"])
 STALLED = [f"pupil{i}" for i in range(199)]
@@ -38,7 +39,8 @@ def teach():
     teacher, ann, *_stalled = [Device(name) for name in ["kim", "ann"] + STALLED]
     teacher.send("ASK Why?")
     number = ann.next("QUESTION").split()[1]
-    ann.send(f"SEEN {number} 0\nHAND {number} 0")
+    time.sleep(0.2)
+    ann.send(f"SEEN {number} 0\nHAND {number} 200")
     ann.next("FLOOR")
 
     answer = "a" * (1024 - len(f"SAY {number} "))

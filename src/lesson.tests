@@ -374,3 +374,20 @@ test "no stamps, however wild, leave anything due at once" (steps: List<(u8, u8,
     expect lesson.next_due() is some(due) and due > now
   }
 }
+
+test "a child who is already pressing the button doesn't beat one who reacts" {
+  var lesson = lesson_with_question()
+  _ = lesson.hear(800, "ann", "HAND 1 13")
+  expect lesson.hear(1200, "bob", "HAND 1 90800").last() == "all: FLOOR 1 bob"
+}
+
+test "a clock that stops as the question appears doesn't beat an honest hand" {
+  var lesson = lesson_with(["ann", "bob"])
+  _ = lesson.hear(0, "kim", "ASK What is 7 x 8?")
+  _ = lesson.hear(20, "bob", "SEEN 1 10")
+  _ = lesson.hear(325, "bob", "HAND 1 315")
+
+  // Ann's round trip is 1.4 s, and she takes 900 ms.
+  for line in ["PONG 0 700", "SEEN 1 700"] { _ = lesson.hear(1400, "ann", line) }
+  expect lesson.hear(2300, "ann", "HAND 1 700").last() == "all: FLOOR 1 bob"
+}

@@ -10,6 +10,7 @@
 4. Only one pupil holds the floor at a time, and no other pupil is heard.
 5. The class waits only while a hand that was quick enough could still be on its way, and never past the waiting limit.
 6. A clock at home that is set wrong neither helps nor hurts me.
+7. A false start never gets the floor, and never holds up another child. Rules 1 and 2 are about the other hands.
 
 ## Other rules
 - "Spoken least" is the fewest turns with words in them, since the relay started.

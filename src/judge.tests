@@ -6,6 +6,7 @@ import ./protocol { Name, Notice, Refusal, Request }
 // All times are in milliseconds, on the relay's clock unless they're in a request.
 pub const margin = 50
 pub const waiting_limit = 3000
+pub const shortest_reaction = 150
 
 // A stamp: what the home's clock read, when it really was, and when it reached the relay.
 data Reading { clock: Int, made: Int, arrived: Int }
@@ -58,6 +59,7 @@ data Race {
   text: Text,
   entrants: Map<Name, Entrant> = Map(),
   raised: List<Name> = [],
+  early: List<Name> = [],  // These are out of the race.
   awards: List<Award> = [],
   holder: Name? = none,
   has_holder_spoken: Bool = false,
@@ -148,6 +150,10 @@ fn Judge.join(edit self, name: Name) -> List<Delivery> {
     notices.push(:question(number, race.text))
     for hand in race.waiting().filter(hand => name == "kim" or name == hand.name) {
       notices.push(:raised(number, hand.name, hand.announced))
+    }
+
+    for pupil in race.early.filter(pupil => name == "kim" or name == pupil) {
+      notices.push(:early(number, pupil, race.entrants[pupil].announced))
     }
 
     if race.holder is some(holder) { notices.push(:floor(number, holder)) }
@@ -248,13 +254,22 @@ fn Judge.hear_hand(
 
   if not race.is_open { fail Refusal.not_open }
   if not is_first { fail Refusal.already_raised }
-  race.raised.push(name)
 
   // Rule 6.
-  [:to(_, :raised(_, _, reaction)), ..] = replies else panic("a fair hand was refused")
+  [:to(_, :raised(_, _, reaction) | :early(_, _, reaction)), ..] =
+    replies else panic("a fair hand was refused")
   expect (reaction.ms() - entrant.elapsed).abs() <= entrant.doubt
   entrant.announced = reaction
-  notice = Notice.raised(number, name, reaction)
+
+  // Rule 7.
+  is_early = reaction.ms() < shortest_reaction
+  if is_early { race.early.push(name) } else { race.raised.push(name) }
+  notice: Notice = if is_early {
+    :early(number, name, reaction)
+  } else {
+    :raised(number, name, reaction)
+  }
+
   [:to(name, notice), :to("kim", notice)]
 }
 
@@ -289,7 +304,7 @@ fn Judge.award(edit self, deliveries: [Delivery]) -> List<Delivery> {
 // Rules 1 and 2.
 pub fn Judge.check_winners(self) {
   for race in @races {
-    var unheard = race.entrants.values()
+    var unheard = race.entrants.values().filter(hand => not race.early.has(hand.name))
     for Award { winner: name, deadline, received } in race.awards {
       // A hand that would arrive within the limit counts, even if the relay didn't wait for it.
       counted = unheard.filter(hand => {

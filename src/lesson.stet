@@ -54,7 +54,7 @@ pub type Lesson {
   last_number: Int,
   question: Question? = none,
 }
-  // Every question is judged by the margin and the waiting limit that were set.
+  // Every question is judged by the rules that were set.
   claim if @question is some(question) { question.round.rules == @rules }
 
 // `names` is everyone who may join. The questions are numbered on from `last_number`.

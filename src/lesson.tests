@@ -9,8 +9,8 @@ fn shown(deliveries: [Delivery]) -> List<Text> {
 }
 
 fn lesson_with(present: [Name]) -> Lesson {
-  var lesson =
-    Lesson("kim", ["kim", "cat", "bob", "ann"], Rules { margin: 50ms, waiting_limit: 3s })
+  rules = Rules { margin: 50ms, waiting_limit: 3s, shortest_reaction: 150ms }
+  var lesson = Lesson("kim", ["kim", "cat", "bob", "ann"], rules)
   for name in present { _ = lesson.apply(:joined(name), Moment.epoch()) }
   lesson
 }

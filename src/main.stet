@@ -1,4 +1,5 @@
 // fair-hands --listen HOST:PORT --teacher NAME [--margin 50ms] [--waiting-limit 3s]
+//   [--shortest-reaction 150ms]
 //
 // A classroom relay that gives the floor to the child who reacted first. TOKENS lists the class, as
 // NAME:TOKEN pairs with commas between them. README.md describes the protocol.
@@ -19,10 +20,11 @@ import ./talk
 const first_number_limit = 1_000_000_000
 
 data Options is cli.Cli {
-  listen: net.Address,       // where the class connects
-  teacher: Name,             // which name in TOKENS is the teacher's
-  margin: Span = 50ms,       // reactions this close are too close to call
-  waiting_limit: Span = 3s,  // the longest that a hand waits for slower links
+  listen: net.Address,              // where the class connects
+  teacher: Name,                    // which name in TOKENS is the teacher's
+  margin: Span = 50ms,              // reactions this close are too close to call
+  waiting_limit: Span = 3s,         // the longest that a hand waits for slower links
+  shortest_reaction: Span = 150ms,  // a quicker hand is a false start
 }
 
 fn new_lesson(options: Options, tokens: config.Tokens) -> Lesson {
@@ -31,7 +33,8 @@ fn new_lesson(options: Options, tokens: config.Tokens) -> Lesson {
     Name.of(name) else fail config.exit_error(2, "each name in TOKENS has to be one word")
   })
 
-  rules = Rules { margin: options.margin, waiting_limit: options.waiting_limit }
+  Options { margin, waiting_limit, shortest_reaction, .. } = options
+  rules = Rules { margin, waiting_limit, shortest_reaction }
   Lesson(options.teacher, names, rules, last_number: Random.below(first_number_limit))
 }
 

@@ -75,6 +75,7 @@ pub type Notice =
   | ping(Moment)
   | question(number: Int, text: Text)
   | raised(question: Int, name: Name, reaction: Duration)
+  | early(question: Int, name: Name, reaction: Duration)
   | ranked(question: Int, names: List<Name>)
   | floor(question: Int, name: Name)
   | answer(question: Int, name: Name, text: Text)
@@ -94,6 +95,7 @@ pub fn Notice.line(self) -> Text {
     :ping(now) => "PING {now.ms()}\n"
     :question(number, text) => "QUESTION {number} {text}\n"
     :raised(question, name, reaction) => "RAISED {question} {name} {reaction.ms()}\n"
+    :early(question, name, reaction) => "EARLY {question} {name} {reaction.ms()}\n"
     :ranked(question, names) => "RANKED {question} {names.join(" ")}\n"
     :floor(question, name) => "FLOOR {question} {name}\n"
     :answer(question, name, text) => "ANSWER {question} {name} {text}\n"

@@ -1,7 +1,9 @@
 // These tests call the relay as the connections' tasks do, in orders that a scene can't force.
 import ./round { Rules }
 
-with Shared = new(Lesson("kim", ["kim", "ann"], Rules { margin: 50ms, waiting_limit: 3s }))
+const usual_rules = Rules { margin: 50ms, waiting_limit: 3s, shortest_reaction: 150ms }
+
+with Shared = new(Lesson("kim", ["kim", "ann"], usual_rules))
 
 // The lines that are waiting for a connection, apart from pings.
 fn lines_for(session: Session) -> List<Text> {
@@ -35,7 +37,7 @@ type Backlog = Int where 0 <= it <= 300
 // An event is handled within the memory limit of the connection that it came from.
 test "no event needs much memory, however far behind the others are" (backlog: Backlog) {
   others: List<Name> = List.filled_by(20, i => Name("pupil{i}"))
-  rules = Rules { margin: 50ms, waiting_limit: 0s }
+  rules = Rules { margin: 50ms, waiting_limit: 0s, shortest_reaction: 0s }
   with Shared = new(Lesson("kim", others + ["ann"], rules)) {
     for name in others { _ = join(name) }
     lecturer = join("kim")

@@ -9,8 +9,9 @@ import ./ranking { Hand, is_clearly_quicker, is_unbeaten }
 pub type Span = Duration where it >= 0s
 
 pub data Rules {
-  margin: Span,         // Reactions that are this close are too close to call.
-  waiting_limit: Span,  // The longest that a hand is kept waiting for slower links.
+  margin: Span,             // Reactions that are this close are too close to call.
+  waiting_limit: Span,      // The longest that a hand is kept waiting for slower links.
+  shortest_reaction: Span,  // Any hand that's quicker is a false start.
 }
 
 // `deadline` is when the turn's waiting limit ran out, or would have.
@@ -40,6 +41,10 @@ pub type Round {
     turn.began >= turn.deadline
       or every _, kept_down in @thinking { kept_down > turn.hand.reaction }
   }
+
+  // **False starts.** No hand that's quicker than a child could be is ranked, or has the floor.
+  claim every hand in @waiting { hand.reaction >= @rules.shortest_reaction }
+  claim every turn in @turns { turn.hand.reaction >= @rules.shortest_reaction }
 
   // Only the winner of the latest turn can hold the floor.
   claim if @floor is some(holder) { @turns.last() is some(turn) and turn.hand.name == holder }

@@ -1,7 +1,7 @@
 fn at(time: Duration) -> Moment { Moment.epoch() + time }
 
 fn round_of(names: [Name]) -> Round {
-  var round = Round(Rules { margin: 50ms, waiting_limit: 3s })
+  var round = Round(Rules { margin: 50ms, waiting_limit: 3s, shortest_reaction: 150ms })
   for name in names { round.enter(name) }
   round
 }

@@ -1,6 +1,6 @@
 // Plays lessons over made-up links, while the judge watches.
 import sim { Sim }
-import ./judge { Judge, margin, waiting_limit }
+import ./judge { Judge, margin, shortest_reaction, waiting_limit }
 import ./lesson { Event, Lesson }
 import ./protocol { Name, Notice, Request }
 import ./round { Rules }
@@ -12,6 +12,7 @@ const question_length = 60_000
 type Trouble =
   | dropped_links
   | latecomers
+  | false_starts
   | blurting
   | interruptions
   | drift
@@ -82,7 +83,12 @@ fn School.new(pupil_count: Size, max_stall: Int, troubles: [Trouble] = []) -> Sc
     (name, Home { down: random_wire(max_stall), up: random_wire(max_stall), clock_error })
   })
 
-  rules = Rules { margin: margin * 1ms, waiting_limit: waiting_limit * 1ms }
+  rules = Rules {
+    margin: margin * 1ms,
+    waiting_limit: waiting_limit * 1ms,
+    shortest_reaction: shortest_reaction * 1ms,
+  }
+
   var school = School { lesson: Lesson("kim", names, rules), homes, troubles, judge: Judge(names) }
   for name in names {
     if school.has_trouble(:drift) { school.home(name).drift = Sim.below(1001) - 500 }
@@ -180,7 +186,12 @@ fn School.show_question(edit self, name: Name, number: Int) {
   @home(name).last_seen = line
   @send_up(name, line)
 
-  reaction = 300 + 10 * Sim.below(sim.one_of([12, 200]))
+  reaction = if @has_trouble(:false_starts) {
+    sim.one_of([Sim.below(300), shortest_reaction - Sim.below(2)])
+  } else {
+    300 + 10 * Sim.below(sim.one_of([12, 200]))
+  }
+
   if Sim.below(4) > 0 { @plan(reaction, :press(name, number)) }
 }
 
@@ -310,6 +321,10 @@ fn play_lesson(size: ClassSize, troubles: [Trouble]) {
 
 test "every rule holds when links drop and come back, and pupils join late" (size: ClassSize) {
   play_lesson(size, [:dropped_links, :latecomers])
+}
+
+test "every rule holds when pupils start early, even if they then reconnect" (size: ClassSize) {
+  play_lesson(size, [:false_starts, :dropped_links])
 }
 
 test "every rule holds when pupils blurt, and the teacher interrupts the race" (size: ClassSize) {

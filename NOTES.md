@@ -1,7 +1,7 @@
 # Notes
 
 ## Open questions
-- **Should an impossibly quick hand count?** Today a reaction of 0 ms wins. A child who is already pressing the button can get one. So can a clock that has stopped unnoticed, or one that jumps during the question while its link stalls, and then a child who really was quicker loses. The alternatives are a shortest reaction, as for false starts in a race, or putting a hand last when its clock has jumped. Either would sometimes cost an honest child a turn.
+None.
 
 ## Rules that must always hold
 1. If my hand was clearly quicker, and it arrived within the waiting limit, I never lose to someone on a faster link.
@@ -18,13 +18,15 @@
 - Devices are trusted. A backdated hand looks just like an honest one whose link stalled, so its stamp is believed, back as far as that home's last pong.
 - Between children who have spoken equally, a close call goes to the quicker hand, and a dead heat to the first name in order.
 - Each pupil has one hand for each question, and can't lower it. A hand that goes up after the ranking, or misses the limit, competes for the next turn.
+- A false start uses up that hand, even across a reconnection, so another gets `ERR already_raised`. It doesn't start the waiting limit or count as a turn, and the pupil still listens.
+- If everyone starts early, nothing is ranked, and the question stays open until the teacher closes it or asks another.
 - Only the teacher ends a turn. The whole class hears each answer.
 - The teacher can't speak between a question and its first ranking, except by closing it or asking another.
 - A home that stalls past the limit keeps its own reaction for later turns, even if it got the question and the first answer together. Putting it last would punish slow links.
 - A question waits for anyone who left in the minute before it. So after a real departure, each question in that minute takes the whole waiting limit.
 - A pupil who was away for longer, or has never joined, isn't waited for. If they join after a question's ranking they listen, but their hand gets `ERR joined_late` until the next one.
 - A pupil whose link drops keeps their hand, their turn and their count of turns, and is still waited for on that question. The lesson also carries on if the teacher's link drops.
-- Someone who joins during a question is sent it, their own waiting hand (the teacher gets all of them) and who holds the floor, but not the words that they missed.
+- Someone who joins during a question is sent it, their own waiting hand, their own false start and who holds the floor, in that order, but not the words that they missed. The teacher gets all of the waiting hands and then all of the false starts, each in the order they arrived.
 - A person's new connection replaces their old one.
 - If a home's clock is seen to jump or stop, a question that it had already seen is timed by when its SEEN and HAND arrive. If the clock lost time without running backward, so is any question that it sees in the next 10 s, unless the home had been away for a minute or more. A stall on its link can then make the reaction longer or shorter by as much as the stall. A jump that's smaller than the round trip, or a small one just before the hand, may go unnoticed. Until a home has answered a ping, the round trip is counted from when the question was asked.
 - A clock may drift by a millisecond in each second, even while its home is away, without being taken to have jumped.

@@ -191,9 +191,9 @@ fn Lesson.catch_up(self, name: Name) -> List<Delivery> {
 
   Question { number, text, round, .. } = @question else return []
   var notices: List<Notice> = [:question(number, text)]
-  for hand in round.waiting {
+  for hand in round.waiting + round.false_starts {
     if name == @teacher or name == hand.name {
-      notices.push(:raised(number, hand.name, hand.reaction))
+      notices.push(@notice_of_hand(number, hand.name, hand.reaction))
     }
   }
 
@@ -235,7 +235,7 @@ fn Lesson.ask(edit self, text: Str, now: Moment) -> List<Delivery> {
 
 fn Lesson.new_round(self, now: Moment) -> Round {
   claim result.rules == @rules and result.floor is none
-  claim result.waiting.is_empty() and result.turns.is_empty()
+  claim result.waiting.is_empty() and result.false_starts.is_empty() and result.turns.is_empty()
   claim every name: Text {
     result.thinking.get(name) == if @was_here_lately(name, now) { some(0s) } else { none }
   }
@@ -315,8 +315,16 @@ fn Lesson.raise_hand(edit self, name: Name, number: Int, stamp: Stamp) -> List<D
     arrived: stamp.arrived,
   })
 
-  notice = Notice.raised(number, name, reaction)
+  notice = @notice_of_hand(number, name, reaction)
   [:to(name, notice), :to(@teacher, notice)]
+}
+
+fn Lesson.notice_of_hand(self, number: Int, name: Name, reaction: Duration) -> Notice {
+  if @rules.is_false_start(reaction) {
+    :early(number, name, reaction)
+  } else {
+    :raised(number, name, reaction)
+  }
 }
 
 fn Lesson.say(edit self, name: Name, number: Int, text: Str) -> List<Delivery> {

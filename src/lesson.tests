@@ -381,6 +381,19 @@ test "a child who is already pressing the button doesn't beat one who reacts" {
   expect lesson.hear(1200, "bob", "HAND 1 90800").last() == "all: FLOOR 1 bob"
 }
 
+test "false starts are told after the waiting hands, and before the floor" {
+  var lesson = lesson_with_question()
+  _ = lesson.connect(800, "cat")
+  for line in ["SEEN 1 0", "HAND 1 20"] { _ = lesson.hear(820, "cat", line) }
+  _ = lesson.hear(920, "ann", "HAND 1 910")
+  _ = lesson.hear(1400, "bob", "HAND 1 91000")
+
+  expect lesson.connect(1600, "kim")[2..]
+    == ["kim: RAISED 1 ann 900", "kim: EARLY 1 cat 20", "kim: FLOOR 1 bob"]
+  expect lesson.connect(1600, "cat")[2..4] == ["cat: EARLY 1 cat 20", "cat: FLOOR 1 bob"]
+  expect lesson.connect(1600, "ann")[2..4] == ["ann: RAISED 1 ann 900", "ann: FLOOR 1 bob"]
+}
+
 test "a clock that stops as the question appears doesn't beat an honest hand" {
   var lesson = lesson_with(["ann", "bob"])
   _ = lesson.hear(0, "kim", "ASK What is 7 x 8?")

@@ -14,6 +14,8 @@ pub data Rules {
   shortest_reaction: Span,  // Any hand that's quicker is a false start.
 }
 
+pub fn Rules.is_false_start(self, reaction: Duration) -> Bool { reaction < @shortest_reaction }
+
 // `deadline` is when the turn's waiting limit ran out, or would have.
 pub data Turn { hand: Hand, began: Moment, deadline: Moment }
 
@@ -23,6 +25,7 @@ pub type Round {
   // The pupils who may still raise a hand, and how long each is known to have kept it down.
   pub readonly thinking: Map<Text, Duration> = Map(),
   pub readonly waiting: List<Hand> = [],
+  pub readonly false_starts: List<Hand> = [],  // In the order of their arrival.
   pub readonly turns: List<Turn> = [],
   pub readonly floor: Name? = none,
 }
@@ -46,6 +49,18 @@ pub type Round {
   claim every hand in @waiting { hand.reaction >= @rules.shortest_reaction }
   claim every turn in @turns { turn.hand.reaction >= @rules.shortest_reaction }
 
+  // Only such a hand is set aside. Its pupil never holds the floor, and nobody waits for them.
+  claim every early in @false_starts {
+    early.reaction < @rules.shortest_reaction
+      and @floor != early.name
+      and not @thinking.has(early.name)
+      and every hand in @waiting { hand.name != early.name }
+  }
+
+  // A pupil who has had a hand ranked can't raise another, so can't start early with it.
+  claim every hand in @waiting { not @thinking.has(hand.name) }
+  claim every turn in @turns { not @thinking.has(turn.hand.name) }
+
   // Only the winner of the latest turn can hold the floor.
   claim if @floor is some(holder) { @turns.last() is some(turn) and turn.hand.name == holder }
 
@@ -68,11 +83,13 @@ pub fn Round.is_racing(self, name: Str) -> Bool { @floor is none and @thinking.h
 pub fn Round.has_raised(self, name: Str) -> Bool {
   claim result == any hand: Hand { @has_hand(hand) and hand.name == name }
 
-  @waiting.any(hand => hand.name == name) or @turns.any(turn => turn.hand.name == name)
+  @waiting.any(hand => hand.name == name)
+    or @false_starts.any(hand => hand.name == name)
+    or @turns.any(turn => turn.hand.name == name)
 }
 
 pub spec fn Round.has_hand(self, hand: Hand) -> Bool {
-  @waiting.has(hand) or any turn in @turns { turn.hand == hand }
+  @waiting.has(hand) or @false_starts.has(hand) or any turn in @turns { turn.hand == hand }
 }
 
 // Lets a pupil compete, unless the floor has already been given without waiting for them.
@@ -94,11 +111,18 @@ pub fn Round.raise(edit self, hand: Hand) -> Duration {
 
   claim (old @thinking).get(hand.name) is some(kept_down)
     and result == max(hand.reaction, kept_down)
-  claim @waiting == old @waiting + [Hand { ..hand, reaction: result }]
+  claim if result < @rules.shortest_reaction {
+    @false_starts == old @false_starts + [Hand { ..hand, reaction: result }]
+      and @waiting == old @waiting
+  } else {
+    @waiting == old @waiting + [Hand { ..hand, reaction: result }]
+      and @false_starts == old @false_starts
+  }
 
   kept_down = @thinking.swap_remove(hand.name) else panic("the pupil is thinking")
   reaction = max(hand.reaction, kept_down)
-  @waiting.push(Hand { ..hand, reaction })
+  edit hands = if @rules.is_false_start(reaction) { @false_starts } else { @waiting }
+  hands.push(Hand { ..hand, reaction })
   reaction
 }
 

@@ -62,6 +62,14 @@ test "a hand can't be backdated, even by entering again" {
   expect round.waiting[0].reaction == 2s
 }
 
+test "a hand that's backdated to a false start counts from when it was last down" {
+  var round = round_of(["ann"])
+  (kept_down, winner) = each<(Duration, Name?)>((149ms, none), (150ms, "ann"))
+  round.record_hand_down("ann", kept_down)
+  round.receive("ann", 0ms, arrived: 200ms)
+  expect round.winner_at(1h) == winner
+}
+
 test "nobody gets a second hand, or enters after the floor has been given" {
   var round = round_of(["ann"])
   expect round.winner_at(1h) is none

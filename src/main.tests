@@ -423,3 +423,45 @@ test "no two questions share a number, even across restarts" (runs: [QuestionCou
     }
   })
 }
+
+// Ann holds the floor, and Bob's hand is next. Returns the question's number.
+fn give_ann_the_floor() -> Int {
+  n = ask_question(["ann", "bob"])
+  _ = react("ann", n, 300)
+  _ = react("bob", n, 700)
+  for name in ["kim", "ann"] { expect receive(name).last() == "FLOOR {n} ann" }
+  n
+}
+
+test "a tab or a mark that changes direction doesn't cut the speaker off" with scenarios {
+  with_server(() => {
+    n = give_ann_the_floor()
+    for (typed, heard) in [("7\t8", "7 8"), ("\u{200f}56", "56")] {
+      answer = "ANSWER {n} ann {heard}"
+      expect send("ann", "SAY {n} {typed}\n") == [answer]
+      for name in ["kim", "bob"] { expect receive(name) == [answer] }
+    }
+
+    expect send("ann", "SAY {n} \u{200f}\n") == ["ERR bad_line"]
+  })
+}
+
+test "mistyped lines are refused in order, and the speaker carries on" with scenarios {
+  with_server(() => {
+    n = give_ann_the_floor()
+    tail = " SAY {n} 99"
+    long = "SAY {n} ".pad_end(1025 - tail.size, 'a') + tail
+    answer = "ANSWER {n} ann 56"
+    expect send("ann", "SAY {n}\nSAY {n} 5\u{1b}6\n{long}\nSAY {n} 56\n")
+      == ["ERR bad_line", "ERR bad_line", "ERR too_long", answer]
+    for name in ["kim", "bob"] { expect receive(name) == [answer] }
+  })
+}
+
+test "a teacher who mistypes a request can try again" with scenarios {
+  with_server(() => {
+    n = give_ann_the_floor()
+    expect send("kim", "next\n") == ["ERR bad_line"]
+    expect send("kim", "NEXT\n").first() == "FREE {n}"
+  })
+}

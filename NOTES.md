@@ -11,6 +11,8 @@ None.
 5. The class waits only while a hand that was quick enough could still be on its way, and never past the waiting limit.
 6. A clock at home that is set wrong neither helps nor hurts me.
 7. A false start never gets the floor, and never holds up another child. Rules 1 and 2 are about the other hands.
+8. A mistyped line of up to 65,536 bytes never costs me my connection, my hand or my turn.
+9. No line that the relay sends contains a control character or a mark that changes direction, apart from its ending.
 
 ## Other rules
 - "Spoken least" is the fewest turns with words in them, since the relay started.

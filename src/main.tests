@@ -1,5 +1,6 @@
 // These tests run the real main on a simulated network and clock.
 import net
+import sim
 import tasks
 import server/scenarios {
   checkpoint, close, kill, move_clock, send_sigterm, start, wait, write_bytes,
@@ -16,12 +17,12 @@ fn with_server(flags: [Str] = [], scenario: fn()) {
 }
 
 // Sends text on the named connection, which stays open, and returns the lines that soon arrive.
-fn exchange(connection: Str, text: Str) -> List<Text> {
+fn exchange(connection: Str, text: [u8]) -> List<Text> {
   write_bytes(connection, text, 10ms).bytes().utf8_lossy().lines().map(line => copy line)
 }
 
 // The same, without the pings.
-fn send(connection: Str, text: Str) -> List<Text> {
+fn send(connection: Str, text: [u8]) -> List<Text> {
   exchange(connection, text).filter(line => not line.starts_with("PING "))
 }
 
@@ -463,5 +464,67 @@ test "a teacher who mistypes a request can try again" with scenarios {
     n = give_ann_the_floor()
     expect send("kim", "next\n") == ["ERR bad_line"]
     expect send("kim", "NEXT\n").first() == "FREE {n}"
+  })
+}
+
+type ControlByte = u8 where (it < 0x20 and it != '\t' and it != '\n') or it == 0x7f
+type StrayByte = u8 where it >= 0x80
+type LongSize = Int where 1024 < it <= 65_536
+
+// What can happen to a request as it's typed.
+type Slip =
+  | tabs
+  | mark(at: u8)
+  | control(at: u8, byte: ControlByte)
+  | stray(at: u8, byte: StrayByte)
+  | cut_off(at: u8)
+  | too_long(size: LongSize, filler: u8)
+
+// Returns the line as it's sent, and the reason if it should be refused.
+fn Slip.apply(self, request: Str) -> (List<u8>, Str?) {
+  match self {
+    :tabs => (request.replace(" ", "\t").into_bytes(), none)
+    :mark(at) => (insert_into(request, at, "\u{202e}"), none)
+    :control(at, byte) => (insert_into(request, at, [byte]), "bad_line")
+    :stray(at, byte) => (insert_into(request, at, [byte]), "bad_line")
+    :cut_off(at) => (copy request.bytes[..at % 5], "bad_line")
+    :too_long(size, filler) => {
+      padding = List.filled(size - 2 * request.size, if filler == '\n' { ' ' } else { filler })
+      (concat([request, padding, request]), "too_long")
+    }
+  }
+}
+
+fn insert_into(request: Str, at: Int, extra: [u8]) -> List<u8> {
+  cut = at % request.size
+  concat([request[..cut], extra, request[cut..]])
+}
+
+test "no slip costs anyone their connection, their hand or their turn" (slips: [Slip; 4])
+    with scenarios {
+  with_server(() => {
+    n = give_ann_the_floor()
+    typists: List<(Str, Text, Text)> = [
+      ("kim", "TELL 7 8", "TEACHER 7 8"),
+      ("ann", "SAY {n} 7 8", "ANSWER {n} ann 7 8"),
+      ("bob", "SAY {n} 7 8", "ERR not_your_turn"),
+    ]
+
+    for (name, request, reply) in typists {
+      var lines = List<u8>(), replies = List<Text>()
+      for slip in slips {
+        (line, refusal) = slip.apply(request)
+        lines.append(concat([line, sim.one_of(["\n", "\r\n"])]))
+        replies.push(refusal.map(reason => "ERR {reason}") else reply)
+      }
+
+      expect send(name, lines) == replies
+      speech = replies.filter(line => not line.starts_with("ERR"))
+      for (other, _, _) in typists {
+        expect receive(other) == if other == name { [] } else { speech }
+      }
+    }
+
+    expect send("kim", "NEXT\n") == ["FREE {n}", "RANKED {n} bob", "FLOOR {n} bob"]
   })
 }

@@ -52,6 +52,14 @@ fn converse(edit connection: listener.Connection, session: Session) {
 
 // Reads until there's nothing more to act on, and returns any goodbye that's called for.
 fn read_requests(edit connection: listener.Connection, session: Session) -> Farewell? {
+  // Nothing that a line says ends the reading. It ends only if the link has closed, the session is
+  // over, or a line runs past 65,536 bytes.
+  claim if succeeds {
+    listener.Connection.read_line_or(max_bytes: 65_536) failed :closed | :too_long
+      or last listener.Connection.read_line_or returned none
+      or last relay.is_current(session) returned false
+  }
+
   while relay.is_current(session) {
     connection.mark_idle()
     line = connection.read_line_or(

@@ -1,7 +1,7 @@
 # Notes
 
 ## Open questions
-None.
+- **Should a flood of mistyped lines be able to cost a connection?** Each refusal is a line to send, so it counts toward the 256 KB that a connection may fall behind. Some 20,000 that go unread would reach that, as would one when the link is already at the limit. The alternatives are to drop refusals, or to stop reading that home, which could lose its hand.
 
 ## Rules that must always hold
 1. If my hand was clearly quicker, and it arrived within the waiting limit, I never lose to someone on a faster link.
@@ -32,5 +32,6 @@ None.
 - A person's new connection replaces their old one.
 - If a home's clock is seen to jump or stop, a question that it had already seen is timed by when its SEEN and HAND arrive. If the clock lost time without running backward, so is any question that it sees in the next 10 s, unless the home had been away for a minute or more. A stall on its link can then make the reaction longer or shorter by as much as the stall. A jump that's smaller than the round trip, or a small one just before the hand, may go unnoticed. Until a home has answered a ping, the round trip is counted from when the question was asked.
 - A clock may drift by a millisecond in each second, even while its home is away, without being taken to have jumped.
-- A turn has at most 100 lines.
-- A connection is closed after a line that isn't a request, or when it falls 256 KB behind. A pupil's is also closed after 60 s of silence.
+- A turn has at most 100 lines, and refused lines don't count.
+- A line or paragraph separator (U+2028, U+2029) is refused like a control character, and so is a private-use character from U+10FE80 to U+10FEFF.
+- A connection is closed when it falls 256 KB behind. A pupil's is also closed after 60 s of silence.

@@ -43,7 +43,12 @@ test "a token says who is connecting" with scenarios {
 
 test "a stranger is turned away" with scenarios {
   with_server(() => {
-    for (line, farewell) in [("HELLO kim", "bad_token"), ("ASK Why?", "bad_line")] {
+    for (line, farewell) in [
+      ("HELLO kim", "bad_token"),
+      ("ASK Why?", "bad_line"),
+      ("HELLO\t{token("kim")}", "bad_line"),
+      ("\u{200f}HELLO {token("kim")}", "bad_line"),
+    ] {
       reply = write_bytes(line, "{line}\n", 1s)
       expect reply.bytes() == "BYE {farewell}\n"
       expect reply.is_closed()
@@ -100,19 +105,30 @@ test "the teacher is told who comes and goes, and a silent home is dropped" with
   })
 }
 
-test "a refused request keeps the connection, and a bad line closes it" with scenarios {
+test "a refused request keeps the connection, and so does a bad line" with scenarios {
   with_server(() => {
     _ = sign_in("ann")
-    expect send("ann", "ROLL\nPONG 1\nROLL\n") == ["ERR not_allowed", "BYE bad_line"]
+    expect send("ann", "ROLL\nPONG 1\nROLL\n")
+      == ["ERR not_allowed", "ERR bad_line", "ERR not_allowed"]
   })
 }
 
-test "a line that's too long closes the connection, after the replies that are owed"
+test "a line past 65,536 bytes closes the connection, after the replies that are owed"
     with scenarios {
   with_server(() => {
     _ = sign_in("ann")
-    reply = write_bytes("ann", "ROLL\nSAY 1 {"a".repeat(1024)}\n", 10ms)
+    reply = write_bytes("ann", "ROLL\n{"SAY 1 ".pad_end(65_537, 'a')}\n", 10ms)
     expect reply.bytes() == "ERR not_allowed\nBYE bad_line\n" and reply.is_closed()
+  })
+}
+
+test "a line is measured as it's sent, without its ending, however it's split" with scenarios {
+  (size, reply) = each((1024, "TEACHER 56"), (1025, "ERR too_long"), (65_536, "ERR too_long"))
+  (first, rest) = each(("", "\n"), ("", "\r\n"), ("\r", "\n"))
+  with_server(() => {
+    _ = sign_in("kim")
+    expect send("kim", "TELL \u{200f}56{" ".repeat(size - 10)}{first}") == []
+    expect send("kim", "{rest}NEXT\n") == [reply, "ERR not_open"]
   })
 }
 
@@ -456,6 +472,20 @@ test "mistyped lines are refused in order, and the speaker carries on" with scen
     expect send("ann", "SAY {n}\nSAY {n} 5\u{1b}6\n{long}\nSAY {n} 56\n")
       == ["ERR bad_line", "ERR bad_line", "ERR too_long", answer]
     for name in ["kim", "bob"] { expect receive(name) == [answer] }
+  })
+}
+
+test "refused lines don't count toward a turn's hundred" with scenarios {
+  with_server(() => {
+    n = give_ann_the_floor()
+    slips = "\nSAY {n} \u{1b}\nSAY {n} {"a".repeat(1024)}\n"
+    for _ in 0..100 {
+      expect send("ann", "{slips}SAY {n} 56\n")
+        == ["ERR bad_line", "ERR bad_line", "ERR too_long", "ANSWER {n} ann 56"]
+      for name in ["kim", "bob"] { expect receive(name) == ["ANSWER {n} ann 56"] }
+    }
+
+    expect send("ann", "SAY {n} 56\n") == ["ERR said_enough"]
   })
 }
 

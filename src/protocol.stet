@@ -3,6 +3,9 @@ import ./link { Estimate }
 
 pub const max_line_size = 1024
 
+// Once a person has signed in, a longer line is only refused, unless it's longer than this too.
+pub const max_refused_line_size = 65_536
+
 // A name is one word, so that it can't be taken for another part of a line.
 pub type Name = Text where is_name(it)
 
@@ -30,7 +33,7 @@ pub type Request =
   | say(question: Int, text: Text)
 
 pub fn parse_request(line: [u8]) -> Request? {
-  text = try line.utf8()
+  text = tidy(try line.utf8())
   if not is_printable(text) { return none }
 
   rest = after_first_word(text)
@@ -48,6 +51,20 @@ pub fn parse_request(line: [u8]) -> Request? {
   }
 }
 
+// Turns tabs into spaces, and leaves out the marks that change the direction of text.
+fn tidy(typed: Str) -> Text {
+  var text = ""
+  for char in typed.chars {
+    match Int(char) {
+      0x09 => text.push(' ')
+      0x61c | 0x200e | 0x200f | 0x202a..=0x202e | 0x2066..=0x2069 => {}
+      else => text.push_char(char)
+    }
+  }
+
+  text
+}
+
 fn after_first_word(text: Str) -> Str { (text.trim().cut(' ').1 else "").trim() }
 
 fn parse_time(word: Str) -> Moment? { Moment.checked_from_ms(try word.to_int()) }
@@ -56,6 +73,8 @@ pub type Role = teacher | pupil
 
 // Why a request changed nothing.
 pub type Refusal =
+  | bad_line        // The line isn't a request.
+  | too_long        // The line has more than 1,024 bytes.
   | not_allowed     // It's a request for the other role.
   | no_such_ping    // The PONG is for a ping that hasn't been sent.
   | not_open        // The question isn't open.

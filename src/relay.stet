@@ -4,7 +4,7 @@ import shared_state { SharedState, Tx, Visitor }
 import tasks
 import ./lesson { Event, Lesson }
 import ./outboxes { Outboxes, Output, Session }
-import ./protocol { Farewell, Name, Request, Role }
+import ./protocol { Farewell, Name, Refusal, Request, Role }
 
 const lesson_changed = tasks.Notify.new()
 
@@ -72,6 +72,17 @@ pub fn handle(session: Session, request: Request) {
   shared_state.change(Shared, (relay, tx) => {
     if not relay.outboxes.is_current(session) { return }
     relay.apply(edit tx, :requested(session.name, request))
+  })
+}
+
+// Replies to a line that isn't a request. The reply takes its place in the outbox like any other.
+pub fn refuse(session: Session, refusal: Refusal) {
+  // The lesson never hears of it.
+  claim Lesson.apply never called
+
+  shared_state.change(Shared, (relay, tx) => {
+    if not relay.outboxes.is_current(session) { return }
+    relay.outboxes.post(edit tx, session.name, :refused(refusal))
   })
 }
 

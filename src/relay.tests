@@ -15,6 +15,7 @@ test "a request from a connection that has been replaced is ignored" {
   replaced = join("kim")
   current = join("kim")
   handle(replaced, :ask("What is 7 x 8?"))
+  refuse(replaced, :bad_line)
   handle(current, :ask("And 8 x 8?"))
   expect lines_for(current) == ["WELCOME kim teacher", "QUESTION 1 And 8 x 8?"]
   expect lines_for(replaced) == ["BYE replaced"]

@@ -5,13 +5,14 @@ import server/auth_throttle
 import server/config
 import server/listener
 import ./outboxes { Session }
-import ./protocol { Farewell, Notice, max_line_size }
+import ./protocol { Farewell, Notice, max_line_size, max_refused_line_size }
 import ./relay
 
 pub const options: listener.Options = listener.Options {
   shutdown_timeout: 4s,
   files_per_connection: 0,
-  memory_per_connection: 2 * outboxes.max_outbox_size,  // One outbox fills while the last is sent.
+  // One outbox fills while the last is sent, and a line is being read.
+  memory_per_connection: 2 * outboxes.max_outbox_size + max_refused_line_size,
   limits: tasks.Limits { cpu: :per_slice(10s), memory: 16 << 20 },
 }
 
@@ -22,6 +23,7 @@ pub fn handle_connection(edit connection: listener.Connection, tokens: config.To
   // A connection joins as the owner of its token, and only ever acts as that person.
   claim before relay.join(name) { last auth_throttle.verify_token_text returned :valid(name) }
   claim before relay.handle(session, _) { last relay.join returned session }
+  claim before relay.refuse(session, _) { last relay.join returned session }
   claim before relay.take_output(session) { last relay.join returned session }
 
   connection.mark_idle()
@@ -60,10 +62,13 @@ fn read_requests(edit connection: listener.Connection, session: Session) -> Fare
       or last relay.is_current(session) returned false
   }
 
+  claim if fails { listener.Connection.read_line_or failed }
+  claim outboxes.Outboxes.hang_up never called and outboxes.Outboxes.close never called
+
   while relay.is_current(session) {
     connection.mark_idle()
-    line = connection.read_line_or(
-      max_line_size,
+    next = connection.read_line_or(
+      max_refused_line_size,
       outboxes.changed(session.name),
       () => not relay.is_current(session),
     ) catch reason {
@@ -74,8 +79,14 @@ fn read_requests(edit connection: listener.Connection, session: Session) -> Fare
       }
     }
 
-    request = protocol.parse_request(try line) else return :bad_line
-    relay.handle(session, request)
+    line = try next
+    if line.size > max_line_size {
+      relay.refuse(session, :too_long)
+    } else if protocol.parse_request(line) is some(request) {
+      relay.handle(session, request)
+    } else {
+      relay.refuse(session, :bad_line)
+    }
   }
 
   none

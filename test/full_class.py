@@ -79,6 +79,12 @@ async def teach(relay):
     for device in everyone:
         assert await device.next("FLOOR") == f"FLOOR {n} far"
 
+    # Everyone pastes the longest line that's only refused, all at once.
+    for device in everyone:
+        device.send(f"SAY {n} ".ljust(65_536, "a"))
+    for device in everyone:
+        assert await device.next("ERR") == "ERR too_long"
+
     near.send(f"SAY {n} Me, me!")
     assert await near.next("ERR") == "ERR not_your_turn"
     answer = "a" * (1024 - len(f"SAY {n} "))

@@ -1,7 +1,7 @@
 # Notes
 
 ## Open questions
-- **Should a flood of mistyped lines be able to cost a connection?** Each refusal is a line to send, so it counts toward the 256 KB that a connection may fall behind. Some 20,000 that go unread would reach that, as would one when the link is already at the limit. The alternatives are to drop refusals, or to stop reading that home, which could lose its hand.
+- **May a ping pass a line that's waiting for the disk?** A slow disk must never reorder what's sent, and must never cost anyone their place. A ping that waited would measure the disk as well as the link, and after a minute its pupil would be dropped as silent. So pings go on, and every other line keeps its order.
 
 ## Rules that must always hold
 1. If my hand was clearly quicker, and it arrived within the waiting limit, I never lose to someone on a faster link.
@@ -11,11 +11,14 @@
 5. The class waits only while a hand that was quick enough could still be on its way, and never past the waiting limit.
 6. A clock at home that is set wrong neither helps nor hurts me.
 7. A false start never gets the floor, and never holds up another child. Rules 1 and 2 are about the other hands.
-8. A mistyped line of up to 65,536 bytes never costs me my connection, my hand or my turn.
+8. A mistyped line of up to 65,536 bytes never costs me my connection, my hand or my turn. The one exception is that refusals count toward the 256 KB that a connection may fall behind, and so do recaps.
 9. No line that the relay sends contains a control character or a mark that changes direction, apart from its ending.
+10. If anyone heard it, I can get it word for word, under the same number, while it's among the latest 10,000. With `--record`, that's so even after a crash or a power cut.
+11. A recap never tells me something that the class wasn't allowed to hear.
+12. Neither a slow disk nor someone else's recap ever costs me my place.
 
 ## Other rules
-- "Spoken least" is the fewest turns with words in them, since the relay started.
+- "Spoken least" is the fewest turns with words in them, since the record began. Counts go by name, so a new pupil starts at 0, and one who returns to the class list has their count again. After a crash, a turn counts only if its first words were saved.
 - The waiting limit counts from the arrival of the earliest hand that is still waiting.
 - Devices are trusted. A backdated hand looks just like an honest one whose link stalled, so its stamp is believed, back as far as that home's last pong.
 - Between children who have spoken equally, a close call goes to the quicker hand, and a dead heat to the first name in order.
@@ -28,10 +31,15 @@
 - A question waits for anyone who left in the minute before it. So after a real departure, each question in that minute takes the whole waiting limit.
 - A pupil who was away for longer, or has never joined, isn't waited for. If they join after a question's ranking they listen, but their hand gets `ERR joined_late` until the next one.
 - A pupil whose link drops keeps their hand, their turn and their count of turns, and is still waited for on that question. The lesson also carries on if the teacher's link drops.
-- Someone who joins during a question is sent it, their own waiting hand, their own false start and who holds the floor, in that order, but not the words that they missed. The teacher gets all of the waiting hands and then all of the false starts, each in the order they arrived.
+- Someone who joins during a question is sent it, their own waiting hand, their own false start and who holds the floor, in that order, but gets the words that they missed only by `RECAP`. The teacher gets all of the waiting hands and then all of the false starts, each in the order they arrived.
 - A person's new connection replaces their old one.
 - If a home's clock is seen to jump or stop, a question that it had already seen is timed by when its SEEN and HAND arrive. If the clock lost time without running backward, so is any question that it sees in the next 10 s, unless the home had been away for a minute or more. A stall on its link can then make the reaction longer or shorter by as much as the stall. A jump that's smaller than the round trip, or a small one just before the hand, may go unnoticed. Until a home has answered a ping, the round trip is counted from when the question was asked.
 - A clock may drift by a millisecond in each second, even while its home is away, without being taken to have jumped.
 - A turn has at most 100 lines, and refused lines don't count.
 - A line or paragraph separator (U+2028, U+2029) is refused like a control character, and so is a private-use character from U+10FE80 to U+10FEFF.
-- A connection is closed when it falls 256 KB behind. A pupil's is also closed after 60 s of silence.
+- `RECAP` takes only digits, and any number of them.
+- A line waits for the disk if it shows an entry that isn't saved yet, as the question that's repeated to someone who joins may, or if it's behind such a line on its connection.
+- While 200 entries are waiting for the disk, the teacher's next request waits too. A pupil's never does.
+- A shutdown saves the entries that are still waiting, and exits with status 1 if that takes over 5 s.
+- A record is damaged if a file of it that's still needed has been changed, cut short or removed. A folder with none of its files begins a new record.
+- A connection is closed when it falls 256 KB behind. If the disk has held entries back, it's allowed that much more until it has caught up. A pupil's is also closed after 60 s of silence.

@@ -72,6 +72,13 @@ pub fn Lesson.role(self, name: Name) -> Role {
   if name == @teacher { :teacher } else { :pupil }
 }
 
+// Between a question and its first ranking, only the teacher may look at the record.
+pub fn Lesson.may_recap(self, name: Name) -> Bool { name == @teacher or not @awaits_ranking() }
+
+fn Lesson.awaits_ranking(self) -> Bool {
+  @question is some(question) and not question.round.is_ranked()
+}
+
 fn Lesson.pupil(self, name: Name) -> edit Pupil {
   @pupils.get(name) else panic("only the class can sign in")
 }
@@ -250,7 +257,7 @@ fn Lesson.new_round(self, now: Moment) -> Round {
 
 // The relay can't tell a remark from an answer, so the teacher waits for the ranking too.
 fn Lesson.tell(self, text: Str) -> List<Delivery> {
-  if @question is some(question) and not question.round.is_ranked() { fail Refusal.not_ranked }
+  if @awaits_ranking() { fail Refusal.not_ranked }
   [:to_everyone(:remark(text))]
 }
 

@@ -11,6 +11,7 @@ import server/config
 import server/listener
 import ./lesson { Lesson }
 import ./protocol { Name }
+import ./record { Record }
 import ./relay { Shared }
 import ./round { Rules, Span }
 import ./talk
@@ -42,7 +43,7 @@ fn new_lesson(options: Options, tokens: config.Tokens) -> Lesson {
 fn main() {
   options = cli.read<Options>("fair-hands")
   tokens = config.tokens_from_env("TOKENS")
-  with Shared = relay.new(new_lesson(options, tokens)) {
+  with Shared = relay.new(new_lesson(options, tokens), Record(record.new_id())) {
     has_listened = listener.serve(
       options.listen.host,
       options.listen.port,

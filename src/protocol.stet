@@ -31,6 +31,7 @@ pub type Request =
   | seen(question: Int, home: Moment)
   | hand(question: Int, home: Moment)
   | say(question: Int, text: Text)
+  | recap(after: Int)
 
 pub fn parse_request(line: [u8]) -> Request? {
   text = tidy(try line.utf8())
@@ -47,6 +48,7 @@ pub fn parse_request(line: [u8]) -> Request? {
     ["SEEN", question, home] => :seen(try question.to_int(), try parse_time(home))
     ["HAND", question, home] => :hand(try question.to_int(), try parse_time(home))
     ["SAY", question, _, ..] => :say(try question.to_int(), after_first_word(rest))
+    ["RECAP", after] => :recap(try parse_entry_number(after))
     else => none
   }
 }
@@ -69,6 +71,12 @@ fn after_first_word(text: Str) -> Str { (text.trim().cut(' ').1 else "").trim() 
 
 fn parse_time(word: Str) -> Moment? { Moment.checked_from_ms(try word.to_int()) }
 
+// A number that's too large for an Int is past the end of any record, just as the largest Int is.
+fn parse_entry_number(word: Str) -> Int? {
+  if not word.bytes.all(byte => byte.is_digit()) { return none }
+  word.to_int() else Int.max_value()
+}
+
 pub type Role = teacher | pupil
 
 // Why a request changed nothing.
@@ -82,12 +90,15 @@ pub type Refusal =
   | already_raised  // Each pupil has one hand for each question.
   | joined_late     // The pupil joined after the floor was first given.
   | floor_is_free   // There's no turn to end.
-  | not_ranked      // Nobody speaks between a question and the ranking of its hands.
+  | not_ranked      // Until a question's hands are ranked, nobody speaks and no pupil recaps.
   | not_your_turn   // The pupil doesn't hold the floor.
   | said_enough     // The turn has had all of its lines.
 
 // Why the relay is closing a connection.
 pub type Farewell = bad_line | bad_token | try_later | replaced | too_far_behind | silent | stopping
+
+// A line that the class was sent, with its ending.
+pub data Entry { number: Int, line: Text }
 
 pub type Notice =
   | welcome(name: Name, role: Role)
@@ -105,6 +116,7 @@ pub type Notice =
   | left(Name)
   | pupil(name: Name, is_here: Bool, turns_spoken: Int, estimate: Estimate?)
   | end_of_roll
+  | recap(id: Int, total: Int, entries: List<Entry>)  // One notice, so nothing can split its lines.
   | refused(Refusal)
   | bye(Farewell)
 
@@ -129,6 +141,10 @@ pub fn Notice.line(self) -> Text {
       "PUPIL {name} {presence} {turns_spoken} {timing}\n"
     }
     :end_of_roll => "END\n"
+    :recap(id, total, entries) => {
+      lines = entries.map(entry => "ENTRY {entry.number} {entry.line}")
+      "RECORD {id} {total}\n{lines.join("")}END\n"
+    }
     :refused(refusal) => "ERR {refusal.name}\n"
     :bye(farewell) => "BYE {farewell.name}\n"
   }

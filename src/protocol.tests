@@ -6,6 +6,13 @@ test "a line that isn't a request is rejected" {
   expect parse_request(line) is none
 }
 
+test "a recap takes a whole number from 0 up, and nothing else" {
+  expect parse_request("RECAP\t007 ") == :recap(7)
+  expect parse_request("RECAP {"9".repeat(30)}") == :recap(Int.max_value())
+  expect parse_request("RECAP {each("", "-1", "-0", "+1", "1.0", "1_0", "1 2", "one", "٣")}")
+    is none
+}
+
 test "a time that's out of range is rejected" {
   expect parse_request("HAND 1 {each(Int.max_value(), Int.min_value())}") is none
 }

@@ -1,10 +1,12 @@
-// The state that all connections share: the lesson, its clock and the outboxes. A change runs on a
-// draft, so if it fails or panics, the state stays as it was and the other connections carry on.
+// The state that all connections share: the lesson, its clock, the record and the outboxes. A
+// change runs on a draft, so if it fails or panics, the state stays as it was and the other
+// connections carry on.
 import shared_state { SharedState, Tx, Visitor }
 import tasks
 import ./lesson { Event, Lesson }
 import ./outboxes { Outboxes, Output, Session }
 import ./protocol { Farewell, Name, Refusal, Request, Role }
+import ./record { Record }
 
 const lesson_changed = tasks.Notify.new()
 
@@ -12,15 +14,19 @@ pub shared port Shared = SharedState<Relay>
 
 pub type Relay {
   lesson: Lesson,
+  record: Record,
   outboxes: Outboxes = Outboxes(),
   start_date: Moment,
   started: MonotonicTime,
 }
 
-fn Relay.visit_tables(edit self, edit visitor: Visitor) { @outboxes.visit_tables(edit visitor) }
+fn Relay.visit_tables(edit self, edit visitor: Visitor) {
+  @record.visit_tables(edit visitor)
+  @outboxes.visit_tables(edit visitor)
+}
 
-pub fn new(take lesson: Lesson) -> SharedState<Relay> {
-  relay = Relay { lesson, start_date: Clock.now(), started: Clock.monotonic() }
+pub fn new(take lesson: Lesson, take record: Record) -> SharedState<Relay> {
+  relay = Relay { lesson, record, start_date: Clock.now(), started: Clock.monotonic() }
   shared_state.new(relay, Relay.visit_tables)
 }
 
@@ -33,7 +39,10 @@ fn Relay.apply(edit self, edit tx: Tx, event: Event) {
   for delivery in @lesson.apply(event, @now()) {
     match delivery {
       :to(name, notice) => @outboxes.post(edit tx, name, notice)
-      :to_everyone(notice) => @outboxes.post_to_everyone(edit tx, notice)
+      :to_everyone(notice) => {
+        @record.note(notice)
+        @outboxes.post_to_everyone(edit tx, notice)
+      }
     }
   }
 
@@ -83,6 +92,20 @@ pub fn refuse(session: Session, refusal: Refusal) {
   shared_state.change(Shared, (relay, tx) => {
     if not relay.outboxes.is_current(session) { return }
     relay.outboxes.post(edit tx, session.name, :refused(refusal))
+  })
+}
+
+// Replies to a RECAP. Each entry that it counts has been posted already, so the next that this
+// connection is sent is the one after `total`.
+pub fn recap(session: Session, after: Int) {
+  // The lesson never hears of it.
+  claim Lesson.apply never called
+
+  shared_state.change(Shared, (relay, tx) => {
+    if not relay.outboxes.is_current(session) { return }
+    may_recap = relay.lesson.may_recap(session.name)
+    reply = if may_recap { relay.record.recap(after) } else { :refused(:not_ranked) }
+    relay.outboxes.post(edit tx, session.name, reply)
   })
 }
 

@@ -3,7 +3,7 @@ import ./round { Rules }
 
 const usual_rules = Rules { margin: 50ms, waiting_limit: 3s, shortest_reaction: 150ms }
 
-with Shared = new(Lesson("kim", ["kim", "ann"], usual_rules))
+with Shared = new(Lesson("kim", ["kim", "ann"], usual_rules), Record(7))
 
 // The lines that are waiting for a connection, apart from pings.
 fn lines_for(session: Session) -> List<Text> {
@@ -16,6 +16,7 @@ test "a request from a connection that has been replaced is ignored" {
   current = join("kim")
   handle(replaced, :ask("What is 7 x 8?"))
   refuse(replaced, :bad_line)
+  recap(replaced, 0)
   handle(current, :ask("And 8 x 8?"))
   expect lines_for(current) == ["WELCOME kim teacher", "QUESTION 1 And 8 x 8?"]
   expect lines_for(replaced) == ["BYE replaced"]
@@ -39,7 +40,7 @@ type Backlog = Int where 0 <= it <= 300
 test "no event needs much memory, however far behind the others are" (backlog: Backlog) {
   others: List<Name> = List.filled_by(20, i => Name("pupil{i}"))
   rules = Rules { margin: 50ms, waiting_limit: 0s, shortest_reaction: 0s }
-  with Shared = new(Lesson("kim", others + ["ann"], rules)) {
+  with Shared = new(Lesson("kim", others + ["ann"], rules), Record(7)) {
     for name in others { _ = join(name) }
     lecturer = join("kim")
     for _ in 0..backlog { handle(lecturer, :tell("a".repeat(1000))) }
@@ -57,4 +58,14 @@ test "no event needs much memory, however far behind the others are" (backlog: B
       expect lines_for(kim).has("ANSWER 1 ann Because.")
     })
   }
+}
+
+test "recaps count toward how far a connection may fall behind, and none is cut short" {
+  (kim, ann) = (join("kim"), join("ann"))
+  for _ in 0..20 { handle(kim, :tell("a".repeat(1000))) }
+  _ = take_output(ann)
+  for _ in 0..13 { recap(ann, 0) }
+  lines = lines_for(ann)
+  expect lines.size == 12 * 22 + 1 and lines.last_items(2) == ["END", "BYE too_far_behind"]
+  expect not take_output(kim).is_last
 }

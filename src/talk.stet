@@ -24,6 +24,7 @@ pub fn handle_connection(edit connection: listener.Connection, tokens: config.To
   claim before relay.join(name) { last auth_throttle.verify_token_text returned :valid(name) }
   claim before relay.handle(session, _) { last relay.join returned session }
   claim before relay.refuse(session, _) { last relay.join returned session }
+  claim before relay.recap(session, _) { last relay.join returned session }
   claim before relay.take_output(session) { last relay.join returned session }
 
   connection.mark_idle()
@@ -82,10 +83,13 @@ fn read_requests(edit connection: listener.Connection, session: Session) -> Fare
     line = try next
     if line.size > max_line_size {
       relay.refuse(session, :too_long)
-    } else if protocol.parse_request(line) is some(request) {
-      relay.handle(session, request)
-    } else {
-      relay.refuse(session, :bad_line)
+      continue
+    }
+
+    match protocol.parse_request(line) {
+      some(:recap(after)) => relay.recap(session, after)
+      some(request) => relay.handle(session, request)
+      none => relay.refuse(session, :bad_line)
     }
   }
 

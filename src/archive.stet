@@ -33,16 +33,30 @@ fn page_number(name: Str) -> Int? {
 pub type Damaged { file: Text }
 
 pub Damaged is Shown {
-  fn text(self) -> LogLine { "it's damaged: {@file} is missing or has been changed" }
+  fn text(self) -> LogLine {
+    "it's damaged: its file {@file} is missing or has been changed"
+  }
 }
 
-// Only one may be open on a folder, so hold the folder's lock.
+pub type InUse {}
+
+pub InUse is Shown {
+  fn text(self) -> LogLine { "another relay is using it" }
+}
+
+// Creates the folder if need be, and keeps other relays out until the result is dropped.
+pub fn lock(folder: Path) -> io.Lock {
+  io.make_folders(folder)
+  io.lock("{folder}/", 0s) catch io.Error { reason: :busy, .. } { fail InUse {} }
+}
+
 pub type Archive { folder: Path, head: Page }
 
 // What a folder holds. `skipped` is how many entries come before its lines.
 pub data Contents { id: Int, skipped: Size, lines: List<Text>, turns: Map<Text, Int> }
 
-// Reads the record in a folder, or begins one. All that it returns would survive a power cut.
+// Reads the record in a folder that's locked, or begins one. All that it returns would survive a
+// power cut.
 pub fn open(folder: Path) -> (Archive, Contents) {
   head = read_head(folder)
   if head.lines.size >= page_size { fail Damaged { file: head_name } }

@@ -57,19 +57,36 @@ pub type Lesson {
   // Every question is judged by the rules that were set.
   claim if @question is some(question) { question.round.rules == @rules }
 
-// `names` is everyone who may join. The questions are numbered on from `last_number`.
-pub fn Lesson.new(teacher: Name, names: [Name], rules: Rules, last_number: Int = 0) -> Lesson {
+// `names` is everyone who may join. The questions are numbered on from `last_number`, and `turns`
+// has the counts from earlier lessons.
+pub fn Lesson.new(
+  teacher: Name,
+  names: [Name],
+  rules: Rules,
+  last_number: Int = 0,
+  turns: Map<Text, Int> = Map(),
+) -> Lesson {
   claim result.rules == rules and result.teacher == teacher and result.question is none
   claim every name, _ in result.pupils {
     every error: Duration { result.has_steady_clock(name, error) }
   }
 
-  pupils = Map.of(names.filter(name => name != teacher).sorted(), name => (name, Pupil {}))
+  pupils = Map.of(names.filter(name => name != teacher).sorted(), name => {
+    (name, Pupil { turns_spoken: turns.get(name) else 0 })
+  })
+
   Lesson { teacher, rules, pupils, last_number }
 }
 
 pub fn Lesson.role(self, name: Name) -> Role {
   if name == @teacher { :teacher } else { :pupil }
+}
+
+// Each pupil's count of turns.
+pub fn Lesson.turns(self) -> Map<Text, Int> {
+  var turns = Map<Text, Int>()
+  for name, pupil in @pupils { turns[name] = pupil.turns_spoken }
+  turns
 }
 
 // Between a question and its first ranking, only the teacher may look at the record.

@@ -1,14 +1,17 @@
 // fair-hands --listen HOST:PORT --teacher NAME [--margin 50ms] [--waiting-limit 3s]
-//   [--shortest-reaction 150ms]
+//   [--shortest-reaction 150ms] [--record FOLDER]
 //
 // A classroom relay that gives the floor to the child who reacted first. TOKENS lists the class, as
 // NAME:TOKEN pairs with commas between them. README.md describes the protocol.
 
 import cli
+import error
+import io
 import net
 import tasks
 import server/config
 import server/listener
+import ./archive { Archive, Contents }
 import ./lesson { Lesson }
 import ./protocol { Name }
 import ./record { Record }
@@ -26,24 +29,59 @@ data Options is cli.Cli {
   margin: Span = 50ms,              // reactions this close are too close to call
   waiting_limit: Span = 3s,         // the longest that a hand waits for slower links
   shortest_reaction: Span = 150ms,  // a quicker hand is a false start
+  record: cli.File?,                // the folder that keeps the record across restarts
 }
 
-fn new_lesson(options: Options, tokens: config.Tokens) -> Lesson {
-  if not tokens.has(options.teacher) { fail config.exit_error(2, "the teacher isn't in TOKENS") }
-  names = tokens.names().map(name => {
+fn class_list(teacher: Name, tokens: config.Tokens) -> List<Name> {
+  if not tokens.has(teacher) { fail config.exit_error(2, "the teacher isn't in TOKENS") }
+  tokens.names().map(name => {
     Name.of(name) else fail config.exit_error(2, "each name in TOKENS has to be one word")
   })
+}
 
+fn new_lesson(options: Options, names: [Name], turns: Map<Text, Int>) -> Lesson {
   Options { margin, waiting_limit, shortest_reaction, .. } = options
   rules = Rules { margin, waiting_limit, shortest_reaction }
-  Lesson(options.teacher, names, rules, last_number: Random.below(first_number_limit))
+  Lesson(options.teacher, names, rules, Random.below(first_number_limit), turns)
 }
 
 // The exit code is 2 for a bad setting, and 1 for any other failure.
 fn main() {
   options = cli.read<Options>("fair-hands")
   tokens = config.tokens_from_env("TOKENS")
-  with Shared = relay.new(new_lesson(options, tokens), Record(record.new_id())) {
+  names = class_list(options.teacher, tokens)
+  folder = options.record?.path() else return serve(
+    options,
+    tokens,
+    new_lesson(options, names, Map()),
+    Record(record.new_id()),
+    none,
+  )
+
+  _lock = archive.lock(folder) catch e { fail unusable("{e}") }
+  (opened, contents) = archive.open(folder) catch e { fail unusable("{e}") }
+  Contents { id, skipped, lines, turns } = take contents
+  serve(
+    options,
+    tokens,
+    new_lesson(options, names, turns),
+    Record.resume(id, skipped, lines),
+    opened,
+  )
+}
+
+fn unusable(reason: LogLine) -> error.Error {
+  config.exit_error(1, "can't use the record: {reason}")
+}
+
+fn serve(
+  options: Options,
+  tokens: config.Tokens,
+  take lesson: Lesson,
+  take record: Record,
+  archive: Archive?,
+) {
+  with Shared = relay.new(lesson, record) {
     has_listened = listener.serve(
       options.listen.host,
       options.listen.port,
@@ -51,8 +89,14 @@ fn main() {
       port => Console.line("listening on {options.listen.line_with_port(port)}"),
       connection => talk.handle_connection(edit connection, tokens),
       talk.send_goodbye,
-      background: relay.keep_time,
+      background: () => { _ = tasks.all(relay.keep_time, () => save_or_quit(archive)) },
     )
     if not has_listened { tasks.quit(1) }
+  }
+}
+
+fn save_or_quit(archive: Archive?) {
+  relay.keep_saving(archive else return) catch e {
+    tasks.quit(io.report(1, "can't save the record: {e}"))
   }
 }

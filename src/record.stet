@@ -1,5 +1,5 @@
 // The numbered record of what the class has been told, for those who missed it.
-import shared_state { Table, Visitor }
+import shared_state { Queue, Table, Visitor }
 import ./protocol { Entry, Notice }
 
 pub const max_entries = 10_000
@@ -12,20 +12,68 @@ pub fn new_id() -> Int { Random.below(id_limit) }
 
 pub type Record {
   pub readonly id: Int,
+  is_on_disk: Bool = false,
   pub readonly total: Size = 0,       // The latest entry's number.
+  pub readonly saved: Size = 0,       // The latest that may be sent. With no disk, that's any.
+  latest_question: Size = 0,          // The number of its entry.
   lines: Table<Int, Text> = Table(),  // By number, each with its ending.
+  unsaved: Queue<Text> = Queue(),
 }
 
+// Begins a record that's only in memory.
 pub fn Record.new(id: Int) -> Record { Record { id } }
 
-pub fn Record.visit_tables(edit self, edit visitor: Visitor) { @lines.visit(edit visitor) }
+// Carries on with a record that's on disk. `skipped` is how many entries come before `lines`.
+pub fn Record.resume(id: Int, skipped: Size, lines: [Text]) -> Record {
+  var record = Record { id, total: skipped, saved: skipped }
+  for line in lines { record.add(line) }
+  record.is_on_disk = true
+  record
+}
+
+pub fn Record.visit_tables(edit self, edit visitor: Visitor) {
+  @lines.visit(edit visitor)
+  @unsaved.visit(edit visitor)
+}
 
 // Takes in a notice that's going to the whole class.
 pub fn Record.note(edit self, notice: Notice) {
   if notice is not :question(_, _) | :answer(_, _, _) | :remark(_) { return }
+  @add(notice.line())
+  if notice is :question(_, _) { @latest_question = @total }
+}
+
+fn Record.add(edit self, line: Str) {
   @total += 1
-  @lines.put(@total, notice.line())
+  @lines.put(@total, line)
   @lines.remove(@total - max_entries)
+  if @is_on_disk { @unsaved.push_back(line) } else { @saved = @total }
+}
+
+// The entry that has to be saved before anyone is sent this notice, which has just been made. A
+// question that's repeated to someone who joins needn't wait for what has been said since.
+pub fn Record.entry_shown_by(self, notice: Notice) -> Size {
+  match notice {
+    :question(_, _) => @latest_question
+    :answer(_, _, _) | :remark(_) | :recap(_, _, _) => @total
+    else => 0
+  }
+}
+
+// The entries after `saved`.
+pub fn Record.unsaved_lines(self) -> List<Text> {
+  var lines = List<Text>()
+  @unsaved.each(line => lines.push(line))
+  lines
+}
+
+// Records that the first `count` of them would now survive a power cut.
+pub fn Record.mark_saved(edit self, count: Size) {
+  for _ in 0..count {
+    _ = @unsaved.pop_front() else panic("only unsaved entries are saved")
+  }
+
+  @saved += count
 }
 
 // The reply to `RECAP after`.

@@ -1,14 +1,17 @@
 // The state that all connections share: the lesson, its clock, the record and the outboxes. A
 // change runs on a draft, so if it fails or panics, the state stays as it was and the other
 // connections carry on.
+import cores
 import shared_state { SharedState, Tx, Visitor }
 import tasks
+import ./archive { Archive }
 import ./lesson { Event, Lesson }
 import ./outboxes { Outboxes, Output, Session }
 import ./protocol { Farewell, Name, Refusal, Request, Role }
 import ./record { Record }
 
 const lesson_changed = tasks.Notify.new()
+const entry_added = tasks.Notify.new()
 
 pub shared port Shared = SharedState<Relay>
 
@@ -38,15 +41,16 @@ fn Relay.now(self) -> Moment {
 fn Relay.apply(edit self, edit tx: Tx, event: Event) {
   for delivery in @lesson.apply(event, @now()) {
     match delivery {
-      :to(name, notice) => @outboxes.post(edit tx, name, notice)
+      :to(name, notice) => @outboxes.post(edit tx, name, notice, @record)
       :to_everyone(notice) => {
         @record.note(notice)
-        @outboxes.post_to_everyone(edit tx, notice)
+        @outboxes.post_to_everyone(edit tx, notice, @record)
       }
     }
   }
 
   tx.wake_all(lesson_changed)
+  if @record.saved < @record.total { tx.wake_all(entry_added) }
 }
 
 pub fn join(name: Name) -> Session {
@@ -91,7 +95,7 @@ pub fn refuse(session: Session, refusal: Refusal) {
 
   shared_state.change(Shared, (relay, tx) => {
     if not relay.outboxes.is_current(session) { return }
-    relay.outboxes.post(edit tx, session.name, :refused(refusal))
+    relay.outboxes.post(edit tx, session.name, :refused(refusal), relay.record)
   })
 }
 
@@ -105,7 +109,7 @@ pub fn recap(session: Session, after: Int) {
     if not relay.outboxes.is_current(session) { return }
     may_recap = relay.lesson.may_recap(session.name)
     reply = if may_recap { relay.record.recap(after) } else { :refused(:not_ranked) }
-    relay.outboxes.post(edit tx, session.name, reply)
+    relay.outboxes.post(edit tx, session.name, reply, relay.record)
   })
 }
 
@@ -116,15 +120,18 @@ pub fn is_current(session: Session) -> Bool {
 }
 
 pub fn hang_up(session: Session, farewell: Farewell?) {
-  shared_state.change(Shared, (relay, tx) => relay.outboxes.hang_up(edit tx, session, farewell))
+  shared_state.change(
+    Shared,
+    (relay, tx) => relay.outboxes.hang_up(edit tx, session, farewell, relay.record),
+  )
 }
 
 pub fn has_output(session: Session) -> Bool {
-  shared_state.read(Shared, relay => relay.outboxes.has_output(session))
+  shared_state.read(Shared, relay => relay.outboxes.has_output(session, relay.record))
 }
 
 pub fn take_output(session: Session) -> Output {
-  shared_state.change(Shared, (relay, _) => relay.outboxes.take_output(session))
+  shared_state.change(Shared, (relay, _) => relay.outboxes.take_output(session, relay.record))
 }
 
 // Advances the lesson whenever something is due, until the task is canceled.
@@ -140,4 +147,34 @@ pub fn keep_time() {
       shared_state.change(Shared, (relay, tx) => relay.apply(edit tx, :time_passed))
     }
   }
+}
+
+// Saves entries as they're added, which lets them be sent. Once the task is canceled, it saves
+// those that are left and returns.
+pub fn keep_saving(take archive: Archive) {
+  while entry_added.wait_until(forever, has_unsaved) or has_unsaved() {
+    // The counts are read with the lines, so each turn that they count has its first words there.
+    (lines, turns) =
+      shared_state.read(Shared, relay => { (relay.record.unsaved_lines(), relay.lesson.turns()) })
+
+    // Other threads make the calls, so hands are still read while the disk doesn't answer.
+    archive = as_cleanup(() => cores.without_blocking(() => {
+      var saving = copy archive
+      saving.save(lines, turns)
+      saving
+    }))
+
+    mark_saved(lines.size)
+  }
+}
+
+fn has_unsaved() -> Bool {
+  shared_state.read(Shared, relay => relay.record.saved < relay.record.total)
+}
+
+fn mark_saved(count: Size) {
+  shared_state.change(Shared, (relay, tx) => {
+    relay.record.mark_saved(count)
+    relay.outboxes.wake_everyone(edit tx)
+  })
 }

@@ -625,8 +625,12 @@ test "a teacher whose link dropped gets the answer that she missed" with scenari
 
 // Each remark is its own number.
 fn make_remarks(first: Int, last: Int) {
-  lines = List.filled_by(last - first + 1, i => "TELL {first + i}\n")
-  for batch in lines.chunks(1000) { expect send("kim", batch.join("")).size == batch.size }
+  for batch in List.filled_by(last - first + 1, i => first + i).chunks(1000) {
+    requests = batch.map(number => "TELL {number}\n").join("")
+    heard = requests.replace("TELL", "TEACHER")
+    reply = scenarios.write_bytes_until("kim", requests, 5s, each => each.bytes() == heard)
+    expect reply.bytes() == heard
+  }
 }
 
 fn expect_remarks(id: Int, total: Int, after: Int, first: Int, last: Int) {
@@ -942,5 +946,56 @@ test "someone who joins doesn't see a question before the rest of the class" wit
     free_disk()
     [question] = receive("ann") else panic("not one line")
     expect question.starts_with("QUESTION") and receive("bob") == [question]
+  })
+}
+
+test "pings go on while the disk stalls, so nobody seems to have gone silent" with scenarios {
+  with_record(() => {
+    n = give_ann_the_floor()
+    stall_disk()
+    _ = send("ann", "SAY {n} 56\n")
+    for _ in 0..70 {
+      wait(1s)
+      for name in ["ann", "bob"] {
+        sent = ping_times(exchange(name, "")).last() else panic("no ping")
+        expect send(name, "PONG {sent} {sent}\n") == []
+      }
+    }
+
+    free_disk()
+    for name in ["kim", "ann", "bob"] { expect receive(name) == ["ANSWER {n} ann 56"] }
+  })
+}
+
+test "hands are taken while the disk stalls, and what it held back cuts nobody off" with scenarios {
+  with_record(() => {
+    n = ask_question(["ann", "bob", "cat"])
+    _ = react("ann", n, 300)
+    wait(3s)
+    for name in ["kim", "ann", "bob", "cat"] { expect receive(name).last() == "FLOOR {n} ann" }
+
+    // Together, these are more than a connection may fall behind.
+    stall_disk()
+    words = "a".repeat(1000)
+    expect send("kim", "TELL {words}\n".repeat(190)) == []
+    expect send("ann", "SAY {n} {words}\n".repeat(100)) == []
+
+    // The teacher's request waits for the disk, and the hands don't.
+    expect send("kim", "NEXT\n") == []
+    expect react("cat", n, 4000) + react("bob", n, 3900) == []
+    wait(10s)
+
+    free_disk()
+    wait(1s)
+    speech = List.filled(190, "TEACHER {words}") + List.filled(100, "ANSWER {n} ann {words}")
+    expect receive("ann") == speech + ["FREE {n}", "FLOOR {n} bob"]
+    expect receive("kim")
+      == speech + [
+        "RAISED {n} cat 4000",
+        "RAISED {n} bob 3900",
+        "FREE {n}",
+        "RANKED {n} bob cat",
+        "FLOOR {n} bob",
+      ]
   })
 }

@@ -5,7 +5,7 @@ import tasks
 import ./protocol { Farewell, Name, Notice }
 import ./record { Record }
 
-// Anyone who falls further behind than this is disconnected.
+// Anyone who falls further behind than this is disconnected, unless it's the disk's doing.
 pub const max_outbox_size = 256 << 10
 
 const outbox_changed = tasks.Notify.new()
@@ -18,22 +18,39 @@ pub data Session { name: Name, number: Int }
 pub data Output { text: Text, is_last: Bool }
 
 // `entry` has to be saved before the text is sent.
-data Line { text: Text, entry: Int }
+data HeldLine { text: Text, entry: Int }
 
+// A change copies each row that it edits, apart from its queues.
 data Outbox {
   session_number: Int,
-  lines: Queue<Line> = Queue(),  // A change copies each row that it edits, apart from its queues.
+  ready: Queue<Text> = Queue(),
+  held: Queue<HeldLine> = Queue(),  // Lines that had to wait for the disk, or behind one that did.
   byte_count: Int = 0,
+  excused: Int = 0,  // How much of that may be the disk's doing, and not the link's.
   is_last: Bool = false,
 }
 
-fn Outbox.visit_tables(edit self, edit visitor: Visitor) { @lines.visit(edit visitor) }
-
-fn Outbox.has_line_to_send(self, record: Record) -> Bool {
-  @lines.first() is some(line) and line.entry <= record.saved
+fn Outbox.visit_tables(edit self, edit visitor: Visitor) {
+  @ready.visit(edit visitor)
+  @held.visit(edit visitor)
 }
 
-fn Outbox.is_finished(self) -> Bool { @is_last and @lines.is_empty() }
+fn Outbox.push(edit self, notice: Notice, take text: Text, record: Record) {
+  entry = record.entry_shown_by(notice)
+
+  // A ping that waited would measure the disk, and its pupil would seem to have gone silent.
+  if notice is :ping(_) or (entry <= record.saved and @held.is_empty()) {
+    @ready.push_back(text)
+  } else {
+    @held.push_back(HeldLine { text, entry })
+  }
+}
+
+fn Outbox.may_release(self, record: Record) -> Bool {
+  @held.first() is some(line) and line.entry <= record.saved
+}
+
+fn Outbox.is_finished(self) -> Bool { @is_last and @ready.is_empty() and @held.is_empty() }
 
 pub type Outboxes { by_name: Table<Text, Outbox> = Table(), sessions_opened: Int = 0 }
 
@@ -89,12 +106,17 @@ pub fn Outboxes.post(edit self, edit tx: Tx, name: Str, notice: Notice, record: 
   edit outbox = @by_name.get_to_edit(name) else return
   if outbox.is_last { return }
 
-  line = Line { text: notice.line(), entry: record.entry_shown_by(notice) }
-  outbox.byte_count += line.text.size
-  outbox.is_last = outbox.byte_count > max_outbox_size
-  outbox.lines.push_back(
-    if outbox.is_last { Line { text: Notice.bye(:too_far_behind).line(), entry: 0 } } else { line }
-  )
+  line = notice.line()
+  outbox.byte_count += line.size
+  outbox.excused = max(outbox.excused, record.unsaved_bytes)
+  outbox.is_last = outbox.byte_count > max_outbox_size + outbox.excused
+  if outbox.is_last {
+    goodbye = Notice.bye(:too_far_behind)
+    outbox.push(goodbye, goodbye.line(), record)
+  } else {
+    outbox.push(notice, line, record)
+  }
+
   tx.wake_all(changed(name))
 }
 
@@ -109,7 +131,7 @@ pub fn Outboxes.wake_everyone(self, edit tx: Tx) {
 pub fn Outboxes.has_output(self, session: Session, record: Record) -> Bool {
   if not @is_current(session) { return true }
   outbox = @by_name.at(session.name)
-  outbox.is_finished() or outbox.has_line_to_send(record)
+  not outbox.ready.is_empty() or outbox.may_release(record) or outbox.is_finished()
 }
 
 pub fn Outboxes.take_output(edit self, session: Session, record: Record) -> Output {
@@ -119,10 +141,11 @@ pub fn Outboxes.take_output(edit self, session: Session, record: Record) -> Outp
 
   edit outbox = @by_name.at_to_edit(session.name)
   var text = ""
-  while outbox.has_line_to_send(record) and outbox.lines.pop_front() is some(line) {
-    text.add(line.text)
-  }
+  while outbox.ready.pop_front() is some(line) { text.add(line) }
+  while outbox.may_release(record) and outbox.held.pop_front() is some(line) { text.add(line.text) }
 
+  // The excuse runs out as the link catches up, and not while it's still sending what was held.
+  outbox.excused = min(outbox.excused, outbox.byte_count)
   outbox.byte_count -= text.size
   Output { text, is_last: outbox.is_finished() }
 }

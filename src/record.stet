@@ -18,6 +18,7 @@ pub type Record {
   latest_question: Size = 0,          // The number of its entry.
   lines: Table<Int, Text> = Table(),  // By number, each with its ending.
   unsaved: Queue<Text> = Queue(),
+  pub readonly unsaved_bytes: Int = 0,
 }
 
 // Begins a record that's only in memory.
@@ -47,7 +48,12 @@ fn Record.add(edit self, line: Str) {
   @total += 1
   @lines.put(@total, line)
   @lines.remove(@total - max_entries)
-  if @is_on_disk { @unsaved.push_back(line) } else { @saved = @total }
+  if @is_on_disk {
+    @unsaved.push_back(line)
+    @unsaved_bytes += line.size
+  } else {
+    @saved = @total
+  }
 }
 
 // The entry that has to be saved before anyone is sent this notice, which has just been made. A
@@ -60,6 +66,8 @@ pub fn Record.entry_shown_by(self, notice: Notice) -> Size {
   }
 }
 
+pub fn Record.unsaved_count(self) -> Int { @total - @saved }
+
 // The entries after `saved`.
 pub fn Record.unsaved_lines(self) -> List<Text> {
   var lines = List<Text>()
@@ -70,7 +78,8 @@ pub fn Record.unsaved_lines(self) -> List<Text> {
 // Records that the first `count` of them would now survive a power cut.
 pub fn Record.mark_saved(edit self, count: Size) {
   for _ in 0..count {
-    _ = @unsaved.pop_front() else panic("only unsaved entries are saved")
+    line = @unsaved.pop_front() else panic("only unsaved entries are saved")
+    @unsaved_bytes -= line.size
   }
 
   @saved += count

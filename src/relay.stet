@@ -10,6 +10,10 @@ import ./outboxes { Outboxes, Output, Session }
 import ./protocol { Farewell, Name, Refusal, Request, Role }
 import ./record { Record }
 
+// Each entry that's waiting for the disk has a copy in every outbox, so the teacher can only get
+// this far ahead of it. That limits the pupils too, since only the teacher ends a turn.
+const max_unsaved = 200
+
 const lesson_changed = tasks.Notify.new()
 const entry_added = tasks.Notify.new()
 
@@ -50,7 +54,7 @@ fn Relay.apply(edit self, edit tx: Tx, event: Event) {
   }
 
   tx.wake_all(lesson_changed)
-  if @record.saved < @record.total { tx.wake_all(entry_added) }
+  if @record.unsaved_count() > 0 { tx.wake_all(entry_added) }
 }
 
 pub fn join(name: Name) -> Session {
@@ -113,6 +117,15 @@ pub fn recap(session: Session, after: Int) {
   })
 }
 
+// Waits until the session's next request may be handled. A pupil never waits, so no hand does.
+pub fn wait_for_disk(session: Session) {
+  _ = outboxes.changed(session.name).wait_until(forever, () => shared_state.read(Shared, relay => {
+    relay.lesson.role(session.name) is :pupil
+      or relay.record.unsaved_count() < max_unsaved
+      or not relay.outboxes.is_current(session)
+  }))
+}
+
 pub fn role(name: Name) -> Role { shared_state.read(Shared, relay => relay.lesson.role(name)) }
 
 pub fn is_current(session: Session) -> Bool {
@@ -169,7 +182,7 @@ pub fn keep_saving(take archive: Archive) {
 }
 
 fn has_unsaved() -> Bool {
-  shared_state.read(Shared, relay => relay.record.saved < relay.record.total)
+  shared_state.read(Shared, relay => relay.record.unsaved_count() > 0)
 }
 
 fn mark_saved(count: Size) {

@@ -69,3 +69,26 @@ test "recaps count toward how far a connection may fall behind, and none is cut 
   expect lines.size == 12 * 22 + 1 and lines.last_items(2) == ["END", "BYE too_far_behind"]
   expect not take_output(kim).is_last
 }
+
+test "only the teacher waits for the disk, and only while it's 200 entries behind" {
+  with Shared = new(Lesson("kim", ["kim", "ann"], usual_rules), Record.resume(7, 0, [])) {
+    (kim, ann) = (join("kim"), join("ann"))
+    for _ in 0..199 { handle(kim, :tell("Hello")) }
+    expect tasks.within(1s, () => wait_for_disk(kim)) is :whole(_)
+    handle(kim, :tell("Hello"))
+    expect tasks.within(1s, () => wait_for_disk(kim)) is :cut_short(_)
+    expect tasks.within(1s, () => wait_for_disk(ann)) is :whole(_)
+
+    // The wait also ends if her connection is replaced.
+    is_replaced = each(true, false)
+    (wait, _) = tasks.all(
+      () => tasks.within(1s, () => wait_for_disk(kim)),
+      () => {
+        _ = tasks.sleep(500ms)
+        if is_replaced { _ = join("kim") } else { mark_saved(1) }
+      },
+    )
+
+    expect wait is :whole(_)
+  }
+}

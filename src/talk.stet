@@ -86,6 +86,7 @@ fn read_requests(edit connection: listener.Connection, session: Session) -> Fare
       continue
     }
 
+    relay.wait_for_disk(session)
     match protocol.parse_request(line) {
       some(:recap(after)) => relay.recap(session, after)
       some(request) => relay.handle(session, request)

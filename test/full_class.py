@@ -100,13 +100,14 @@ async def teach(relay):
     assert delay >= 1000 and abs(clock_error + 3_600_000) <= delay, (delay, clock_error)
 
 
-async def main():
+async def main(*flags):
     tokens = ",".join(f"{name}:{token(name)}" for name in ["kim"] + PUPILS)
 
     # The limit outlasts this script, so the floor can only be given on the evidence of pongs.
     relay = await asyncio.create_subprocess_exec(
         os.environ["PROGRAM"],
         *f"--listen 127.0.0.1:{PORT} --teacher kim --waiting-limit 10m".split(),
+        *flags,
         env={**os.environ, "TOKENS": tokens},
         stdout=asyncio.subprocess.PIPE,
     )
@@ -119,3 +120,4 @@ async def main():
 
 
 asyncio.run(main())
+asyncio.run(main("--record", "class"))

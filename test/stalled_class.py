@@ -57,11 +57,11 @@ def teach():
             assert device.next("TEACHER") == f"TEACHER {remark}"
 
 
-def main():
+def main(*more_flags):
     tokens = ",".join(f"{name}:{token(name)}" for name in ["kim", "ann"] + STALLED)
     flags = f"--listen 127.0.0.1:{PORT} --teacher kim --waiting-limit 100ms".split()
     relay = subprocess.Popen(
-        [os.environ["PROGRAM"], *flags],
+        [os.environ["PROGRAM"], *flags, *more_flags],
         env={**os.environ, "TOKENS": tokens},
         stdout=subprocess.PIPE,
     )
@@ -75,3 +75,4 @@ def main():
 
 
 main()
+main("--record", "class")

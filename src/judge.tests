@@ -326,3 +326,8 @@ pub fn Judge.has_heard_every_hand(self) -> Bool { @race().waiting().is_empty() }
 pub fn Judge.quickest_reaction(self) -> Int? {
   @race().entrants.filter_map((_, each) => each.arrived.map(_ => each.elapsed)).min()
 }
+
+// From a question until its first ranking, only the teacher gets a recap.
+pub fn Judge.allows_recap(self, name: Name) -> Bool {
+  name == "kim" or not @is_open() or not @race().awards.is_empty()
+}

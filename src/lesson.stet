@@ -67,6 +67,7 @@ pub fn Lesson.new(
   turns: Map<Text, Int> = Map(),
 ) -> Lesson {
   claim result.rules == rules and result.teacher == teacher and result.question is none
+  claim every name, pupil in result.pupils { pupil.turns_spoken == (turns.get(name) else 0) }
   claim every name, _ in result.pupils {
     every error: Duration { result.has_steady_clock(name, error) }
   }
@@ -84,13 +85,19 @@ pub fn Lesson.role(self, name: Name) -> Role {
 
 // Each pupil's count of turns.
 pub fn Lesson.turns(self) -> Map<Text, Int> {
+  claim every name: Text { result.get(name) == @turns_spoken(name) }
+
   var turns = Map<Text, Int>()
   for name, pupil in @pupils { turns[name] = pupil.turns_spoken }
   turns
 }
 
 // Between a question and its first ranking, only the teacher may look at the record.
-pub fn Lesson.may_recap(self, name: Name) -> Bool { name == @teacher or not @awaits_ranking() }
+pub fn Lesson.may_recap(self, name: Name) -> Bool {
+  claim result == (name == @teacher or @question is none or @question?.round.turns.size != 0)
+
+  name == @teacher or not @awaits_ranking()
+}
 
 fn Lesson.awaits_ranking(self) -> Bool {
   @question is some(question) and not question.round.is_ranked()
@@ -116,6 +123,11 @@ pub fn Lesson.apply(edit self, event: Event, now: Moment) -> List<Delivery> {
 
   claim every delivery in result {
     if delivery.notice() is :remark(text) { event == :requested(old @teacher, :tell(text)) }
+  }
+
+  // Nobody is told any speech in private, where the record would miss it.
+  claim every delivery in result {
+    if delivery.is_speech() { delivery is :to_everyone(_) }
   }
 
   // The holder's words do reach the class.

@@ -21,6 +21,8 @@ pub type Record {
   pub readonly unsaved_bytes: Int = 0,
 }
 
+pub spec fn Record.line(self, number: Int) -> Text? { @lines.get(number) }
+
 // Begins a record that's only in memory.
 pub fn Record.new(id: Int) -> Record { Record { id } }
 
@@ -39,6 +41,18 @@ pub fn Record.visit_tables(edit self, edit visitor: Visitor) {
 
 // Takes in a notice that's going to the whole class.
 pub fn Record.note(edit self, notice: Notice) {
+  // Each question, answer and remark is the next entry, word for word, and nothing else is one.
+  claim if notice is :question(_, _) | :answer(_, _, _) | :remark(_) {
+    @total == old @total + 1 and @line(@total) == notice.line()
+  } else {
+    identical(self, old self)
+  }
+
+  // No other entry changes while it's among the latest 10,000.
+  claim every number: Int {
+    if @total - 10_000 < number <= old @total { @line(number) == (old self).line(number) }
+  }
+
   if notice is not :question(_, _) | :answer(_, _, _) | :remark(_) { return }
   @add(notice.line())
   if notice is :question(_, _) { @latest_question = @total }
@@ -87,6 +101,16 @@ pub fn Record.mark_saved(edit self, count: Size) {
 
 // The reply to `RECAP after`.
 pub fn Record.recap(self, after: Int) -> Notice {
+  // It has the first 20 of the latest 10,000 entries that come after that one, or all of those.
+  claim result is :recap(id, total, entries)
+    and id == @id
+    and total == @total
+    and entries.size == min(20, max(0, total - max(max(after, 0), total - 10_000)))
+    and every i in 0..entries.size {
+      entries[i].number == max(max(after, 0), total - 10_000) + 1 + i
+        and @line(entries[i].number) == entries[i].line
+    }
+
   dropped = max(@total - max_entries, 0)
   skipped = after.clamp(dropped, @total)
   entries = List.filled_by(min(@total - skipped, recap_size), i => {

@@ -43,6 +43,12 @@ fn Relay.now(self) -> Moment {
 }
 
 fn Relay.apply(edit self, edit tx: Tx, event: Event) {
+  // All that goes to the class is offered to the record first, and nothing else is.
+  claim before Outboxes.post_to_everyone(_, _, notice, _) { last Record.note(_, notice) returned _ }
+  claim before Record.note(_, notice) {
+    any Lesson.apply returned deliveries { deliveries.has(:to_everyone(notice)) }
+  }
+
   for delivery in @lesson.apply(event, @now()) {
     match delivery {
       :to(name, notice) => @outboxes.post(edit tx, name, notice, @record)
@@ -106,8 +112,9 @@ pub fn refuse(session: Session, refusal: Refusal) {
 // Replies to a RECAP. Each entry that it counts has been posted already, so the next that this
 // connection is sent is the one after `total`.
 pub fn recap(session: Session, after: Int) {
-  // The lesson never hears of it.
+  // The lesson never hears of it, but decides who may have one.
   claim Lesson.apply never called
+  claim before Record.recap(_, _) { last Lesson.may_recap(_, session.name) returned true }
 
   shared_state.change(Shared, (relay, tx) => {
     if not relay.outboxes.is_current(session) { return }
@@ -165,6 +172,10 @@ pub fn keep_time() {
 // Saves entries as they're added, which lets them be sent. Once the task is canceled, it saves
 // those that are left and returns.
 pub fn keep_saving(take archive: Archive) {
+  claim before mark_saved(count) {
+    any Archive.save(_, lines, _) returned _ { lines.size == count }
+  }
+
   while entry_added.wait_until(forever, has_unsaved) or has_unsaved() {
     // The counts are read with the lines, so each turn that they count has its first words there.
     (lines, turns) =

@@ -112,6 +112,8 @@ fn School.plan(edit self, delay: Int, take step: Step) { @agenda.push((@now + de
 fn School.apply(edit self, event: Event, made: Int = 0) {
   deliveries = @lesson.apply(event, Moment.from_ms(@now))
   @judge.observe(event, made, @now, deliveries)
+  if event is :requested(name, _) { expect @lesson.may_recap(name) == @judge.allows_recap(name) }
+
   for delivery in deliveries {
     match delivery {
       :to(name, notice) => @send_home(name, notice)

@@ -41,5 +41,5 @@
 - A line waits for the disk if it shows an entry that isn't saved yet, as the question that's repeated to someone who joins may, or if it's behind such a line on its connection.
 - While 200 entries are waiting for the disk, the teacher's next request waits too. A pupil's never does. What she sent meanwhile then arrives together, as after a stall on her link.
 - A shutdown saves the entries that are still waiting, and exits with status 1 if that takes over 5 s.
-- A record is damaged if a file of it that's still needed has been changed, cut short or removed. A folder with none of its files begins a new record.
+- A record is damaged if a file of it that's still needed has been changed, cut short or removed. But a folder with none of its files begins a new record, and other files there are left alone.
 - A connection is closed when it falls 256 KB behind. If the disk has held entries back, it's allowed that much more until it has caught up. A pupil's is also closed after 60 s of silence.

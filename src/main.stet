@@ -23,6 +23,10 @@ import ./talk
 // at 1, the hand that a device repeats after the relay restarts could count for a new question.
 const first_number_limit = 1_000_000_000
 
+// There's no other way into the record or out of it, so the claims on these two cover every use.
+claim never uses Record.note except [relay.Relay.apply]
+claim never uses Record.recap except [relay.recap]
+
 data Options is cli.Cli {
   listen: net.Address,              // where the class connects
   teacher: Name,                    // which name in TOKENS is the teacher's

@@ -914,6 +914,18 @@ test "a shutdown saves what was still waiting for the disk" with scenarios {
 fn stall_disk() { scenarios.set_disk_fault(:stalled("lessons/year-3")) }
 fn free_disk() { scenarios.set_disk_fault(:ok) }
 
+test "a shutdown gives up on a disk that doesn't answer" with scenarios {
+  with_record(() => {
+    _ = sign_in("kim")
+    since = checkpoint()
+    stall_disk()
+    _ = send("kim", "TELL One\n")
+    send_sigterm()
+    expect since.exit_codes() == [1] and since.was_logged("can't save the record")
+    expect receive("kim") == ["BYE stopping"]
+  })
+}
+
 test "an entry waits for the disk, live or in a recap, and so does all that's behind it"
     with scenarios {
   with_record(() => {

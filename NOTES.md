@@ -1,21 +1,24 @@
 # Notes
 
 ## Open questions
-- **May a ping pass a line that's waiting for the disk?** A slow disk must never reorder what's sent, and must never cost anyone their place. A ping that waited would measure the disk as well as the link, and after a minute its pupil would be dropped as silent. So pings go on, and every other line keeps its order.
+- **May the teacher call on a pupil who made a false start?** The ticket's examples of `cannot_call` don't say. Rule 7 keeps that pupil from the floor for the rest of the question, so she gets `ERR cannot_call`. If everyone starts early, she can still only close the question or ask another.
+- **Should a call wait for a hand that's still on its way?** It doesn't, since the ticket refuses a call only for a hand that's waiting. So a call that's made within a slow home's round trip can go ahead of that home's hand, which then competes for the next turn.
 
 ## Rules that must always hold
 1. If my hand was clearly quicker, and it arrived within the waiting limit, I never lose to someone on a faster link.
 2. When it's too close to call, the child who has spoken least goes first.
-3. No pupil hears an answer before the hands are first ranked.
+3. No pupil hears an answer before the hands are first ranked. A call counts as a ranking.
 4. Only one pupil holds the floor at a time, and no other pupil is heard.
 5. The class waits only while a hand that was quick enough could still be on its way, and never past the waiting limit.
 6. A clock at home that is set wrong neither helps nor hurts me.
-7. A false start never gets the floor, and never holds up another child. Rules 1 and 2 are about the other hands.
+7. A false start never gets the floor, even by a call, and never holds up another child. Rules 1 and 2 are about the other hands.
 8. A mistyped line of up to 65,536 bytes never costs me my connection, my hand or my turn. The one exception is that refusals count toward the 256 KB that a connection may fall behind, and so do recaps.
 9. No line that the relay sends contains a control character or a mark that changes direction, apart from its ending.
 10. If anyone heard it, I can get it word for word, under the same number, while it's among the latest 10,000. With `--record`, that's so even after a crash or a power cut.
 11. A recap never tells me something that the class wasn't allowed to hear.
 12. Neither a slow disk nor someone else's recap ever costs me my place.
+13. Only the teacher can call on a pupil.
+14. A call never takes the floor from the child who holds it, or from a hand that's waiting for it.
 
 ## Other rules
 - "Spoken least" is the fewest turns with words in them, since the record began. Counts go by name, so a new pupil starts at 0, and one who returns to the class list has their count again. After a crash, a turn counts only if its first words were saved.
@@ -25,11 +28,13 @@
 - Each pupil has one hand for each question, and can't lower it. A hand that goes up after the ranking, or misses the limit, competes for the next turn.
 - A false start uses up that hand, even across a reconnection, so another gets `ERR already_raised`. It doesn't start the waiting limit or count as a turn, and the pupil still listens.
 - If everyone starts early, nothing is ranked, and the question stays open until the teacher closes it or asks another.
+- A call uses up the pupil's hand, even if they say nothing. Any `HAND` of theirs that arrives afterward gets `ERR already_raised`, even one that was on its way or that has no `SEEN`.
+- A pupil can be called on before their `SEEN` has arrived, and even if the relay hasn't yet noticed that their link has dropped.
 - Only the teacher ends a turn. The whole class hears each answer.
-- The teacher can't speak between a question and its first ranking, except by closing it or asking another.
+- The teacher can't speak between a question and its first ranking, except by closing it or asking another. To give a hint, she calls on someone first.
 - A home that stalls past the limit keeps its own reaction for later turns, even if it got the question and the first answer together. Putting it last would punish slow links.
 - A question waits for anyone who left in the minute before it. So after a real departure, each question in that minute takes the whole waiting limit.
-- A pupil who was away for longer, or has never joined, isn't waited for. If they join after a question's ranking they listen, but their hand gets `ERR joined_late` until the next one.
+- A pupil who was away for longer, or has never joined, isn't waited for. If they join after a question's first ranking or call they listen, but until the next question their hand gets `ERR joined_late`, and they can't be called on.
 - A pupil whose link drops keeps their hand, their turn and their count of turns, and is still waited for on that question. The lesson also carries on if the teacher's link drops.
 - Someone who joins during a question is sent it, their own waiting hand, their own false start and who holds the floor, in that order, but gets the words that they missed only by `RECAP`. The teacher gets all of the waiting hands and then all of the false starts, each in the order they arrived.
 - A person's new connection replaces their old one.
@@ -38,7 +43,7 @@
 - A turn has at most 100 lines, and refused lines don't count.
 - A line or paragraph separator (U+2028, U+2029) is refused like a control character, and so is a private-use character from U+10FE80 to U+10FEFF.
 - `RECAP` takes only digits, and any number of them.
-- A line waits for the disk if it shows an entry that isn't saved yet, as the question that's repeated to someone who joins may, or if it's behind such a line on its connection.
+- A line waits for the disk if it shows an entry that isn't saved yet, as the question that's repeated to someone who joins may, or if it's behind such a line on its connection. Only a ping passes the lines that are waiting.
 - While 200 entries are waiting for the disk, the teacher's next request waits too. A pupil's never does. What she sent meanwhile then arrives together, as after a stall on her link.
 - A shutdown saves the entries that are still waiting, and exits with status 1 if that takes over 5 s.
 - A record is damaged if a file of it that's still needed has been changed, cut short or removed. But a folder with none of its files begins a new record, and other files there are left alone.

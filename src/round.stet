@@ -2,7 +2,8 @@
 //
 // A guess at a link's delay would fail whenever the link stalled. So the floor is given early only
 // on evidence: every pupil has either raised a hand, or is known to have kept it down for too long
-// to win. Each turn is decided in this way, so second place is as fair as first.
+// to win. Each turn is decided in this way, so second place is as fair as first. While no hand is
+// waiting, the teacher may call on a pupil instead.
 import ./protocol { Name }
 import ./ranking { Hand, is_clearly_quicker, is_unbeaten }
 
@@ -16,8 +17,17 @@ pub data Rules {
 
 pub fn Rules.is_false_start(self, reaction: Duration) -> Bool { reaction < @shortest_reaction }
 
-// `deadline` is when the turn's waiting limit ran out, or would have.
-pub data Turn { hand: Hand, began: Moment, deadline: Moment }
+// How a pupil got the floor. `deadline` is when the turn's waiting limit ran out, or would have.
+pub type Origin = won(hand: Hand, deadline: Moment) | called(name: Name)
+
+pub data Turn { origin: Origin, began: Moment }
+
+fn Turn.holder(self) -> Name {
+  match @origin {
+    :won(hand, _) => hand.name
+    :called(name) => name
+  }
+}
 
 pub type Round {
   pub readonly rules: Rules,
@@ -32,22 +42,27 @@ pub type Round {
   // **Fairness.** A hand that is waiting, though it was clearly quicker than one that has had the
   // floor, missed that turn's waiting limit.
   claim every turn in @turns {
-    every hand in @waiting {
-      if is_clearly_quicker(hand.reaction, turn.hand.reaction, @rules.margin) {
-        hand.arrived >= turn.deadline
+    if turn.origin is :won(winner, deadline) {
+      every hand in @waiting {
+        if is_clearly_quicker(hand.reaction, winner.reaction, @rules.margin) {
+          hand.arrived >= deadline
+        }
       }
     }
   }
 
-  // If a turn began early, any hand that is yet to come will be slower.
+  // If a turn was won early, any hand that is yet to come will be slower.
   claim every turn in @turns {
-    turn.began >= turn.deadline
-      or every _, kept_down in @thinking { kept_down > turn.hand.reaction }
+    if turn.origin is :won(winner, deadline) {
+      turn.began >= deadline or every _, kept_down in @thinking { kept_down > winner.reaction }
+    }
   }
 
   // **False starts.** No hand that's quicker than a child could be is ranked, or has the floor.
   claim every hand in @waiting { hand.reaction >= @rules.shortest_reaction }
-  claim every turn in @turns { turn.hand.reaction >= @rules.shortest_reaction }
+  claim every turn in @turns {
+    if turn.origin is :won(winner, _) { winner.reaction >= @rules.shortest_reaction }
+  }
 
   // Only such a hand is set aside. Its pupil never holds the floor, and nobody waits for them.
   claim every early in @false_starts {
@@ -57,17 +72,21 @@ pub type Round {
       and every hand in @waiting { hand.name != early.name }
   }
 
-  // A pupil who has had a hand ranked can't raise another, so can't start early with it.
+  // A pupil who is waiting or has had a turn can't raise another hand, so can't start early with
+  // it.
   claim every hand in @waiting { not @thinking.has(hand.name) }
-  claim every turn in @turns { not @thinking.has(turn.hand.name) }
+  claim every turn in @turns { not @thinking.has(turn.holder()) }
 
-  // Only the winner of the latest turn can hold the floor.
-  claim if @floor is some(holder) { @turns.last() is some(turn) and turn.hand.name == holder }
+  // Only the pupil whose turn is the latest can hold the floor.
+  claim if @floor is some(holder) { @turns.last() is some(turn) and turn.holder() == holder }
 
   // A hand only stops waiting by being given the floor.
   claim every method except [give_floor] {
-    @turns == old @turns and every hand in old @waiting { @waiting.has(hand) }
+    every hand in old @waiting { @waiting.has(hand) }
   }
+
+  // A turn only begins by being won, or by a call.
+  claim every method except [give_floor, call_on] { @turns == old @turns }
 
   // The floor can't be taken from a pupil whose turn hasn't been ended.
   claim every method except [end_turn] {
@@ -80,16 +99,23 @@ pub fn Round.is_ranked(self) -> Bool { not @turns.is_empty() }
 
 pub fn Round.is_racing(self, name: Str) -> Bool { @floor is none and @thinking.has(name) }
 
+// A call uses up the pupil's hand, just as if they had raised it.
 pub fn Round.has_raised(self, name: Str) -> Bool {
-  claim result == any hand: Hand { @has_hand(hand) and hand.name == name }
+  claim result == (@was_called(name) or any hand: Hand { @has_hand(hand) and hand.name == name })
 
   @waiting.any(hand => hand.name == name)
     or @false_starts.any(hand => hand.name == name)
-    or @turns.any(turn => turn.hand.name == name)
+    or @turns.any(turn => turn.holder() == name)
 }
 
 pub spec fn Round.has_hand(self, hand: Hand) -> Bool {
-  @waiting.has(hand) or @false_starts.has(hand) or any turn in @turns { turn.hand == hand }
+  @waiting.has(hand)
+    or @false_starts.has(hand)
+    or any turn in @turns { turn.origin is :won(winner, _) and winner == hand }
+}
+
+pub spec fn Round.was_called(self, name: Str) -> Bool {
+  any turn in @turns { turn.origin is :called(pupil) and pupil == name }
 }
 
 // Lets a pupil compete, unless the floor has already been given without waiting for them.
@@ -176,18 +202,28 @@ pub fn Round.give_floor(edit self, now: Moment) -> Hand? {
   claim if result is some(winner) {
     @turns.last() is some(turn)
       and @turns == old @turns + [turn]
-      and turn.hand == winner
+      and turn.origin is :won(first, deadline)
+      and first == winner
       and turn.began == now
-      and any hand in old @waiting { turn.deadline == hand.arrived + @rules.waiting_limit }
+      and any hand in old @waiting { deadline == hand.arrived + @rules.waiting_limit }
   }
 
   Contest { cutoff, deadline } = try @contest()
   if now < deadline and @thinking.any((_, kept_down) => kept_down <= cutoff) { return none }
 
   winner = @waiting.remove(try ranking.find_first(@waiting, @rules.margin))
-  @turns.push(Turn { hand: winner, began: now, deadline })
+  @turns.push(Turn { origin: :won(winner, deadline), began: now })
   @floor = winner.name
   winner
+}
+
+// Gives the floor to a pupil whose hand is still down, and stops waiting for that hand.
+pub fn Round.call_on(edit self, name: Name, now: Moment) {
+  require @floor is none and @waiting.is_empty() and @thinking.has(name)
+
+  _ = @thinking.swap_remove(name)
+  @turns.push(Turn { origin: :called(name), began: now })
+  @floor = name
 }
 
 pub fn Round.end_turn(edit self) { @floor = none }

@@ -79,3 +79,23 @@ test "nobody gets a second hand, or enters after the floor has been given" {
   round.enter("bob")
   expect round.thinking.is_empty()
 }
+
+test "a call counts as a ranking, and uses up the pupil's hand" {
+  var round = round_of(["ann", "bob"])
+  round.call_on("bob", at(2s))
+  expect round.floor == "bob" and round.is_ranked()
+  expect round.has_raised("bob") and not round.has_raised("ann")
+
+  round.end_turn()
+  for name in ["bob", "cat"] { round.enter(name) }
+  expect round.thinking.keys() == ["ann"]
+}
+
+test "a hand that arrives in a called turn is next, and doesn't wait for that turn's pupil" {
+  var round = round_of(["ann", "bob"])
+  round.call_on("bob", at(200ms))
+  round.receive("ann", 150ms, arrived: 900ms)
+  expect round.winner_at(1s) is none
+  round.end_turn()
+  expect round.winner_at(1s) == "ann"
+}

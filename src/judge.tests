@@ -214,6 +214,7 @@ fn Judge.hear(
     :seen(number, clock) => @hear_seen(name, number, @reading(clock, made))
     :hand(number, clock) => @hear_hand(name, number, @reading(clock, made), replies)
     :say(number, text) => @hear_answer(name, number, text)
+    :call(_) => panic("no generated lesson has a call")
     :recap(_) => panic("the relay answers a recap without the lesson")
   }
 }

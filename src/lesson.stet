@@ -252,6 +252,7 @@ fn Lesson.handle(edit self, name: Name, request: Request, now: Moment) -> List<D
   match (@role(name), request) {
     (:teacher, :ask(text)) => @ask(text, now)
     (:teacher, :tell(text)) => @tell(text)
+    (:teacher, :call(pupil)) => @call_on(pupil, now)
     (:teacher, :next) => @end_turn()
     (:teacher, :close) => @close_question()
     (:teacher, :roll) => @call_roll()
@@ -288,6 +289,18 @@ fn Lesson.new_round(self, now: Moment) -> Round {
 fn Lesson.tell(self, text: Str) -> List<Delivery> {
   if @awaits_ranking() { fail Refusal.not_ranked }
   [:to_everyone(:remark(text))]
+}
+
+fn Lesson.call_on(edit self, name: Name, now: Moment) -> List<Delivery> {
+  edit question = @question else fail Refusal.not_open
+  if question.round.floor is not none { fail Refusal.floor_is_taken }
+  if not question.round.waiting.is_empty() { fail Refusal.hands_are_up }
+
+  pupil = @pupils.get(name) else fail Refusal.cannot_call
+  if not pupil.is_here or not question.round.thinking.has(name) { fail Refusal.cannot_call }
+
+  question.round.call_on(name, now)
+  [:to(@teacher, :ranked(question.number, [name])), :to_everyone(:floor(question.number, name))]
 }
 
 fn Lesson.end_turn(edit self) -> List<Delivery> {
@@ -336,8 +349,8 @@ fn Lesson.record_seen(edit self, name: Name, number: Int, stamp: Stamp) -> List<
 fn Lesson.raise_hand(edit self, name: Name, number: Int, stamp: Stamp) -> List<Delivery> {
   edit question = @question else fail Refusal.not_open
   if question.number != number { fail Refusal.not_open }
-  seen = question.seen.get(name) else fail Refusal.not_seen
   if question.round.has_raised(name) { fail Refusal.already_raised }
+  seen = question.seen.get(name) else fail Refusal.not_seen
   if not question.round.thinking.has(name) { fail Refusal.joined_late }
 
   edit pupil = @pupils.get(name) else panic("only pupils compete")

@@ -112,7 +112,7 @@ test "only the first SEEN and the first HAND count" {
 
 test "a pupil can't run the lesson, and the teacher can't compete" {
   var lesson = lesson_with_question()
-  for line in ["ASK Why?", "NEXT", "CLOSE"] {
+  for line in ["ASK Why?", "CALL ann", "CALL bob", "NEXT", "CLOSE"] {
     expect lesson.hear(900, "ann", line) fails :not_allowed
   }
 
@@ -403,4 +403,61 @@ test "a clock that stops as the question appears doesn't beat an honest hand" {
   // Ann's round trip is 1.4 s, and she takes 900 ms.
   for line in ["PONG 0 700", "SEEN 1 700"] { _ = lesson.hear(1400, "ann", line) }
   expect lesson.hear(2300, "ann", "HAND 1 700").last() == "all: FLOOR 1 bob"
+}
+
+test "a refused call gets the first reason that applies" {
+  var lesson = lesson_with(["ann", "bob"])
+  expect lesson.hear(0, "ann", "CALL dan") fails :not_allowed
+  expect lesson.hear(0, "kim", "CALL dan") fails :not_open
+
+  lesson = lesson_with_question()
+  _ = lesson.hear(920, "ann", "HAND 1 910")
+  expect lesson.hear(920, "kim", "CALL dan") fails :hands_are_up
+  _ = lesson.hear(1400, "bob", "HAND 1 91000")
+  expect lesson.hear(1400, "kim", "CALL dan") fails :floor_is_taken
+  for _ in 0..2 { _ = lesson.hear(1500, "kim", "NEXT") }
+  expect lesson.hear(1500, "kim", "CALL dan") fails :cannot_call
+}
+
+test "a false start neither holds up a call, nor gets the floor by one" {
+  var lesson = lesson_with_question()
+  expect lesson.hear(800, "ann", "HAND 1 13")[0] == "ann: EARLY 1 ann 3"
+  expect lesson.hear(900, "kim", "CALL ann") fails :cannot_call
+  expect lesson.hear(900, "kim", "CALL bob") == ["kim: RANKED 1 bob", "all: FLOOR 1 bob"]
+}
+
+test "a latecomer can be called on only if they joined before the first call" {
+  var lesson = lesson_with_question()
+  is_in_time = each(true, false)
+  if is_in_time { _ = lesson.connect(900, "cat") }
+  _ = lesson.hear(900, "kim", "CALL bob")
+  _ = lesson.connect(900, "cat")
+  _ = lesson.hear(900, "cat", "SEEN 1 0")
+  _ = lesson.hear(1500, "kim", "NEXT")
+  if is_in_time {
+    expect lesson.hear(1500, "kim", "CALL cat").last() == "all: FLOOR 1 cat"
+  } else {
+    expect lesson.hear(1500, "kim", "CALL cat") fails :cannot_call
+    expect lesson.hear(1500, "cat", "HAND 1 600") fails :joined_late
+  }
+}
+
+test "a call uses up a hand that's on its way, even before its SEEN, for that question alone" {
+  var lesson = lesson_with(["ann", "bob"])
+  _ = lesson.hear(0, "kim", "ASK What is 7 x 8?")
+  _ = lesson.hear(0, "kim", "CALL bob")
+  if each(true, false) { _ = lesson.hear(800, "bob", "SEEN 1 400") }
+  expect lesson.hear(1100, "bob", "HAND 1 700") fails :already_raised
+
+  _ = lesson.hear(2000, "kim", "ASK And 8 x 8?")
+  _ = lesson.hear(2800, "bob", "SEEN 2 2400")
+  expect lesson.hear(3100, "bob", "HAND 2 2700")[0] == "bob: RAISED 2 bob 300"
+}
+
+test "a called turn has a hundred lines, and counts once" {
+  var lesson = lesson_with_question()
+  _ = lesson.hear(900, "kim", "CALL ann")
+  for _ in 0..100 { _ = lesson.hear(1000, "ann", "SAY 1 56") }
+  expect lesson.hear(1000, "ann", "SAY 1 56") fails :said_enough
+  expect lesson.hear(1000, "kim", "ROLL")[0] == "kim: PUPIL ann here 1 10 0"
 }

@@ -24,6 +24,7 @@ pub fn parse_hello(line: [u8]) -> Str? { (try line.utf8()).strip_prefix("HELLO "
 pub type Request =
   | ask(text: Text)
   | tell(text: Text)
+  | call(name: Name)
   | next
   | close
   | roll
@@ -41,6 +42,7 @@ pub fn parse_request(line: [u8]) -> Request? {
   match text.words().list() {
     ["ASK", _, ..] => :ask(rest)
     ["TELL", _, ..] => :tell(rest)
+    ["CALL", name] => :call(try Name.of(name))
     ["NEXT"] => :next
     ["CLOSE"] => :close
     ["ROLL"] => :roll
@@ -90,6 +92,9 @@ pub type Refusal =
   | already_raised  // Each pupil has one hand for each question.
   | joined_late     // The pupil joined after the floor was first given.
   | floor_is_free   // There's no turn to end.
+  | floor_is_taken  // A call can't interrupt a turn.
+  | hands_are_up    // A call can't pass over a hand that's waiting.
+  | cannot_call     // Only a pupil who is here, and could still raise a hand, can be called on.
   | not_ranked      // Until a question's hands are ranked, nobody speaks and no pupil recaps.
   | not_your_turn   // The pupil doesn't hold the floor.
   | said_enough     // The turn has had all of its lines.

@@ -13,6 +13,11 @@ test "a recap takes a whole number from 0 up, and nothing else" {
     is none
 }
 
+test "a call takes exactly one word" {
+  expect parse_request(" CALL\t\u{200f}zoë ") == :call("zoë")
+  expect parse_request(each("CALL", "CALL \u{200f}", "CALL ann bob", "CALL ann\tbob")) is none
+}
+
 test "a time that's out of range is rejected" {
   expect parse_request("HAND 1 {each(Int.max_value(), Int.min_value())}") is none
 }

@@ -59,12 +59,19 @@ data Race {
   text: Text,
   entrants: Map<Name, Entrant> = Map(),
   raised: List<Name> = [],
-  early: List<Name> = [],  // These are out of the race.
+  early: List<Name> = [],   // These are out of the race.
+  called: List<Name> = [],  // So are these, once they've been called on.
   awards: List<Award> = [],
   holder: Name? = none,
   has_holder_spoken: Bool = false,
   free_since: Int,
   is_open: Bool = true,
+}
+
+fn Race.is_ranked(self) -> Bool { not @awards.is_empty() or not @called.is_empty() }
+
+fn Race.is_down(self, entrant: Entrant) -> Bool {
+  entrant.arrived is none and not @called.has(entrant.name)
 }
 
 fn Race.has_won(self, name: Name) -> Bool { @awards.any(award => award.winner == name) }
@@ -81,7 +88,7 @@ fn Race.deadline(self) -> Int? {
 // Whether every hand that's still down has been beaten.
 fn Race.is_settled(self, beats: fn(Entrant, Entrant) -> Bool) -> Bool {
   hands = @waiting()
-  @entrants.all((_, each) => each.arrived is not none or hands.any(hand => beats(hand, each)))
+  @entrants.all((_, each) => not @is_down(each) or hands.any(hand => beats(hand, each)))
 }
 
 pub type Judge {
@@ -116,9 +123,8 @@ pub fn Judge.observe(edit self, event: Event, made: Int, now: Int, deliveries: [
     :time_passed => []
   }
 
-  if deliveries.any(delivery => delivery is :to_everyone(:floor(_, _))) {
-    expected.append(@award(deliveries))
-  }
+  // Any floor that a call doesn't account for has to have been won.
+  if deliveries.count(is_floor) > expected.count(is_floor) { expected.append(@award(deliveries)) }
 
   expect deliveries.filter_map(without_timing) == expected
 
@@ -127,6 +133,8 @@ pub fn Judge.observe(edit self, event: Event, made: Int, now: Int, deliveries: [
     expect now < deadline and not @race().is_settled(Entrant.surely_beats)
   }
 }
+
+fn is_floor(delivery: Delivery) -> Bool { delivery is :to_everyone(:floor(_, _)) }
 
 // The rules don't say when to ping, or what the estimates should be.
 fn without_timing(delivery: Delivery) -> Delivery? {
@@ -162,7 +170,7 @@ fn Judge.join(edit self, name: Name) -> List<Delivery> {
   deliveries = notices.map(notice => Delivery.to(name, notice))
   if name == "kim" { return deliveries }
   @present.add(name)
-  if @is_open() and @race().awards.is_empty() { @enter(name) }
+  if @is_open() and not @race().is_ranked() { @enter(name) }
   deliveries + [:to("kim", :joined(name))]
 }
 
@@ -178,9 +186,9 @@ fn Judge.hear(
   made: Int,
   replies: [Delivery],
 ) -> List<Delivery> {
-  is_teachers = request is :ask(_) | :tell(_) | :next | :close | :roll
+  is_teachers = request is :ask(_) | :tell(_) | :call(_) | :next | :close | :roll
   if is_teachers != (name == "kim") { fail Refusal.not_allowed }
-  if request is :next | :close and not @is_open() { fail Refusal.not_open }
+  if request is :call(_) | :next | :close and not @is_open() { fail Refusal.not_open }
 
   match request {
     :ask(text) => {
@@ -192,6 +200,7 @@ fn Judge.hear(
 
       [:to_everyone(:question(@races.size, text))]
     }
+    :call(pupil) => @hear_call(pupil)
     :next => {
       if @race().holder is none { fail Refusal.floor_is_free }
       @race().holder = none
@@ -199,7 +208,7 @@ fn Judge.hear(
       [:to_everyone(:free(@races.size))]
     }
     :tell(text) => {
-      if @is_open() and @race().awards.is_empty() { fail Refusal.not_ranked }  // Rule 3.
+      if @is_open() and not @race().is_ranked() { fail Refusal.not_ranked }  // Rule 3.
       [:to_everyone(:remark(text))]
     }
     :close => {
@@ -214,9 +223,20 @@ fn Judge.hear(
     :seen(number, clock) => @hear_seen(name, number, @reading(clock, made))
     :hand(number, clock) => @hear_hand(name, number, @reading(clock, made), replies)
     :say(number, text) => @hear_answer(name, number, text)
-    :call(_) => panic("no generated lesson has a call")
     :recap(_) => panic("the relay answers a recap without the lesson")
   }
+}
+
+fn Judge.hear_call(edit self, name: Name) -> List<Delivery> {
+  edit race = @races[@races.size - 1]
+  if race.holder is not none { fail Refusal.floor_is_taken }  // Rule 14.
+  if not race.waiting().is_empty() { fail Refusal.hands_are_up }
+  if not @present.has(name) or not race.entrants.has(name) { fail Refusal.cannot_call }
+  if race.has_won(name) or race.called.has(name) { fail Refusal.cannot_call }
+  if race.early.has(name) { fail Refusal.cannot_call }  // Rule 7.
+
+  race.called.push(name)
+  @begin_turn([name])
 }
 
 fn Judge.reading(self, clock: Moment, made: Int) -> Reading {
@@ -248,7 +268,7 @@ fn Judge.hear_hand(
   edit entrant = race.entrants.get(name) else fail refusal
 
   // Even if the question has been closed since, this hand may show that a turn was unfair.
-  is_first = entrant.arrived is none
+  is_first = entrant.arrived is none and not race.called.has(name)
   if is_first and entrant.seen is not none {
     entrant.measure(reading, @jumps[name])
     entrant.arrived = @now
@@ -298,8 +318,12 @@ fn Judge.award(edit self, deliveries: [Delivery]) -> List<Delivery> {
   expect @now >= deadline or race.is_settled(Entrant.may_beat)
 
   race.awards.push(Award { winner: names[0], deadline, received })
-  race.holder = names[0]
-  race.has_holder_spoken = false
+  @begin_turn(names)
+}
+
+fn Judge.begin_turn(edit self, names: [Name]) -> List<Delivery> {
+  @race().holder = names[0]
+  @race().has_holder_spoken = false
   [:to("kim", :ranked(@races.size, names)), :to_everyone(:floor(@races.size, names[0]))]
 }
 
@@ -330,5 +354,5 @@ pub fn Judge.quickest_reaction(self) -> Int? {
 
 // From a question until its first ranking, only the teacher gets a recap.
 pub fn Judge.allows_recap(self, name: Name) -> Bool {
-  name == "kim" or not @is_open() or not @race().awards.is_empty()
+  name == "kim" or not @is_open() or @race().is_ranked()
 }

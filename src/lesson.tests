@@ -365,6 +365,7 @@ test "no stamps, however wild, leave anything due at once" (steps: List<(u8, u8,
       :requested(pupil, :pong(sent, home)),
       :requested(pupil, :seen(lesson.last_number, home)),
       :requested("kim", :ask("Why?")),
+      :requested("kim", :call(pupil)),
       :requested("kim", :next),
       :requested("kim", :roll),
       :joined(pupil),

@@ -15,6 +15,7 @@ type Trouble =
   | false_starts
   | blurting
   | interruptions
+  | calls
   | drift
   | jumps
   | resets
@@ -165,7 +166,14 @@ fn School.take_step(edit self, step: Step) {
     :press(name, number) => @press(name, number)
     :blurt(name) => {
       answer = Request.say(@home(name).showing, "Me, me!")
-      @send_up(name, @line(sim.one_of([answer, answer, :tell("It's 56."), :next, :close])))
+      @send_up(name, @line(sim.one_of([
+        answer,
+        answer,
+        :tell("It's 56."),
+        :call(name),
+        :next,
+        :close,
+      ])))
     }
     :reach_relay(name, line) => @apply(:requested(name, line.request), line.made)
     :teach(event) => @apply(event)
@@ -194,7 +202,9 @@ fn School.show_question(edit self, name: Name, number: Int) {
     300 + 10 * Sim.below(sim.one_of([12, 200]))
   }
 
-  if Sim.below(4) > 0 { @plan(reaction, :press(name, number)) }
+  // A teacher who calls on pupils has a class that's slow to volunteer.
+  is_shy = @has_trouble(:calls)
+  if not is_shy and Sim.below(4) > 0 { @plan(reaction, :press(name, number)) }
 }
 
 fn School.press(edit self, name: Name, number: Int) {
@@ -250,6 +260,13 @@ fn School.plan_troubles(edit self) {
   while @has_trouble(:interruptions) {
     request = sim.one_of([Request.ask("And 8 x 8?"), :close, :next, :tell("Think hard."), :roll])
     @plan(Sim.below(4000), :teach(:requested("kim", request)))
+  }
+
+  // The teacher calls on anyone, as the hands race or after they've all had their turns.
+  for _ in 0..12 {
+    if not @has_trouble(:calls) { continue }
+    name = sim.one_of(@homes.keys() + ["kim", "stranger"])
+    @plan(Sim.below(sim.one_of([500, 4000, 20_000])), :teach(:requested("kim", :call(name))))
   }
 
   if @has_trouble(:dropped_links) {
@@ -331,6 +348,10 @@ test "every rule holds when pupils start early, even if they then reconnect" (si
 
 test "every rule holds when pupils blurt, and the teacher interrupts the race" (size: ClassSize) {
   play_lesson(size, [:blurting, :interruptions])
+}
+
+test "every rule holds when the teacher calls on pupils, whoever and whenever" (size: ClassSize) {
+  play_lesson(size, [:calls, :false_starts, :dropped_links, :latecomers])
 }
 
 test "every rule holds when clocks drift, even through a long break" (size: ClassSize) {

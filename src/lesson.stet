@@ -142,6 +142,13 @@ pub fn Lesson.apply(edit self, event: Event, now: Moment) -> List<Delivery> {
     @holder() == (old self).holder()
   }
 
+  // **Calls.** A pupil is called on just when the teacher asks and may, and then has the floor.
+  claim @records_calls(old self, event)
+  claim @grants_call(old self, event, result)
+
+  // Nobody else gets the floor without raising a hand, and no call passes over one that's waiting.
+  claim @has_rightful_holder(old self, event)
+
   // **Waiting.** No hand is left waiting for a floor that's due, and none gets it before then.
   claim not @is_floor_due(now)
   claim @dates_turn(old self, now)
@@ -167,7 +174,9 @@ pub fn Lesson.apply(edit self, event: Event, now: Moment) -> List<Delivery> {
 
 fn Lesson.respond(edit self, event: Event, now: Moment) -> List<Delivery> {
   claim every delivery in result { @agrees_on_floor(delivery) }
-  claim @holder() == (old self).holder() or (@holder() is none and (old self).moves_on(event))
+  claim @holder() == (old self).holder()
+    or (@holder() is none and (old self).moves_on(event))
+    or (old self).new_call(event) is not none
   claim @records_sightings(old self, event, now)
   claim @records_hands_down(old self, event, now)
   claim @records_hands(old self, event, now)
@@ -177,6 +186,13 @@ fn Lesson.respond(edit self, event: Event, now: Moment) -> List<Delivery> {
   claim @records_entrants(old self, event, now)
   claim @records_turns(old self, event)
   claim (old self).passes_on_answer(event, result)
+  claim @records_calls(old self, event)
+  claim @grants_call(old self, event, result)
+  claim every delivery in result {
+    if delivery.notice() is :answer(number, speaker, text) {
+      event == :requested(speaker, :say(number, text))
+    }
+  }
 
   match event {
     :joined(name) => @join(name, now)
@@ -292,6 +308,8 @@ fn Lesson.tell(self, text: Str) -> List<Delivery> {
 }
 
 fn Lesson.call_on(edit self, name: Name, now: Moment) -> List<Delivery> {
+  claim if fails { identical(self, old self) }
+
   edit question = @question else fail Refusal.not_open
   if question.round.floor is not none { fail Refusal.floor_is_taken }
   if not question.round.waiting.is_empty() { fail Refusal.hands_are_up }

@@ -65,6 +65,14 @@ pub spec fn Lesson.dates_turn(self, before: Lesson, now: Moment) -> Bool {
   }
 }
 
+// A new holder has raised a hand, or else the teacher has just called on them, with none waiting.
+pub spec fn Lesson.has_rightful_holder(self, before: Lesson, event: Event) -> Bool {
+  if @holder() is some((_, name)) and @holder() != before.holder() {
+    (any hand: Hand { @has_hand(hand) and hand.name == name })
+      or (event == :requested(@teacher, :call(name)) and before.question?.round.waiting.size == 0)
+  }
+}
+
 // ## What's on record
 
 pub spec fn Lesson.is_open(self, number: Int) -> Bool { @question?.number == number }
@@ -88,6 +96,10 @@ pub spec fn Lesson.has_hand(self, hand: Hand) -> Bool {
   @question is some(question) and question.round.has_hand(hand)
 }
 
+pub spec fn Lesson.was_called(self, name: Text) -> Bool {
+  @question is some(question) and question.round.was_called(name)
+}
+
 pub spec fn Lesson.time_since_seen(self, name: Text, stamp: Stamp) -> Duration? {
   (try @pupils.get(name)).link.elapsed(try @seen(name), stamp)
 }
@@ -108,6 +120,7 @@ spec fn Lesson.has_same_records(self, before: Lesson) -> Bool {
     and (every name: Text { @seen(name) == before.seen(name) })
     and (every name: Text { @kept_down(name) == before.kept_down(name) })
     and (every name: Text { @lines_said(name) == before.lines_said(name) })
+    and (every name: Text { @was_called(name) == before.was_called(name) })
     and (every hand: Hand { @has_hand(hand) == before.has_hand(hand) })
 }
 
@@ -149,6 +162,15 @@ pub spec fn Lesson.new_hand(self, name: Text, event: Event, now: Moment) -> Stam
   }
 }
 
+// Whom the teacher calls on, if that's what the event is, the floor is free, no hand is waiting,
+// and that pupil is here and still competing.
+pub spec fn Lesson.new_call(self, event: Event) -> Name? {
+  :requested(caller, :call(name)) = event else return none
+  round = (try @question).round
+  may_call = caller == @teacher and round.floor is none and round.waiting.is_empty()
+  if may_call and @is_here(name) and @kept_down(name) is not none { name } else { none }
+}
+
 // Whether the event is a line from this pupil, who holds the floor and has lines left.
 pub spec fn Lesson.is_answer_of(self, name: Text, event: Event) -> Bool {
   @request_of(name, event) is some(:say(number, _))
@@ -161,6 +183,13 @@ pub spec fn Lesson.is_answer_of(self, name: Text, event: Event) -> Bool {
 pub spec fn Lesson.passes_on_answer(self, event: Event, deliveries: [Delivery]) -> Bool {
   if event is :requested(name, :say(number, text)) and @is_answer_of(name, event) {
     deliveries.has(:to_everyone(:answer(number, name, text)))
+  }
+}
+
+pub spec fn Lesson.grants_call(self, before: Lesson, event: Event, deliveries: [Delivery]) -> Bool {
+  if before.new_call(event) is some(name) and before.question is some(question) {
+    @holder() == (question.number, name)
+      and deliveries.has(:to_everyone(:floor(question.number, name)))
   }
 }
 
@@ -177,14 +206,14 @@ pub spec fn Lesson.records_presence(self, before: Lesson, event: Event, now: Mom
 }
 
 // A question waits for the pupils who were here in the minute before it's asked, and those who join
-// before its first ranking. Each is then waited for until their hand arrives.
+// before its first ranking. Each is then waited for until their hand arrives or they're called on.
 pub spec fn Lesson.records_entrants(self, before: Lesson, event: Event, now: Moment) -> Bool {
   every name: Text {
     (@kept_down(name) is not none)
       == if before.ends_question(event) {
         event is :requested(_, :ask(_)) and before.was_here_lately(name, now)
       } else if before.kept_down(name) is not none {
-        before.new_hand(name, event, now) is none
+        before.new_hand(name, event, now) is none and before.new_call(event) != name
       } else {
         event is :joined(who)
           and who == name
@@ -193,6 +222,17 @@ pub spec fn Lesson.records_entrants(self, before: Lesson, event: Event, now: Mom
           and question.round.turns.is_empty()
           and not question.round.has_raised(name)
       }
+  }
+}
+
+// A call is remembered until the question ends.
+pub spec fn Lesson.records_calls(self, before: Lesson, event: Event) -> Bool {
+  every name: Text {
+    if before.ends_question(event) {
+      not @was_called(name)
+    } else {
+      @was_called(name) == (before.was_called(name) or before.new_call(event) == name)
+    }
   }
 }
 

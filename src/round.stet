@@ -72,8 +72,7 @@ pub type Round {
       and every hand in @waiting { hand.name != early.name }
   }
 
-  // A pupil who is waiting or has had a turn can't raise another hand, so can't start early with
-  // it.
+  // A pupil who is waiting or has had a turn can't start early, or be called on.
   claim every hand in @waiting { not @thinking.has(hand.name) }
   claim every turn in @turns { not @thinking.has(turn.holder()) }
 
@@ -219,7 +218,7 @@ pub fn Round.give_floor(edit self, now: Moment) -> Hand? {
 
 // Gives the floor to a pupil whose hand is still down, and stops waiting for that hand.
 pub fn Round.call_on(edit self, name: Name, now: Moment) {
-  require @floor is none and @waiting.is_empty() and @thinking.has(name)
+  proved require @floor is none and @waiting.is_empty() and @thinking.has(name)
 
   _ = @thinking.swap_remove(name)
   @turns.push(Turn { origin: :called(name), began: now })

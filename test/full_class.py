@@ -1,5 +1,5 @@
 #!/usr/bin/env python3
-"""Runs the built relay with 200 pupils on real sockets, with the longest lines and a full turn."""
+"""Runs the built relay with 200 pupils on real sockets, with the longest lines, a full turn and calls."""
 import asyncio
 import os
 import time
@@ -98,9 +98,31 @@ async def teach(relay):
     teacher.send("ROLL")
     delay, clock_error = map(int, (await teacher.next("PUPIL far here 1 ")).split()[4:])
     assert delay >= 1000 and abs(clock_error + 3_600_000) <= delay, (delay, clock_error)
+    return n, everyone
 
 
-async def main(*flags):
+async def call_on_the_rest(n, everyone):
+    """After the near hand's turn, the teacher calls on each pupil who didn't raise one."""
+    teacher = everyone[0]
+    teacher.send("NEXT")
+    for device in everyone:
+        assert await device.next("FLOOR") == f"FLOOR {n} near"
+    for name in PUPILS[2:]:
+        teacher.send(f"NEXT\nCALL {name}")
+    for device in everyone:
+        for name in PUPILS[2:]:
+            assert await device.next("FLOOR") == f"FLOOR {n} {name}"
+    everyone[-1].send(f"SAY {n} 56")
+    for device in everyone:
+        assert await device.next("ANSWER") == f"ANSWER {n} {PUPILS[-1]} 56"
+
+    teacher.send("NEXT")
+    for name in PUPILS + ["n" * (1024 - len("CALL "))]:
+        teacher.send(f"CALL {name}")
+        assert await teacher.next("ERR") == "ERR cannot_call"
+
+
+async def main(*flags, with_calls=False):
     tokens = ",".join(f"{name}:{token(name)}" for name in ["kim"] + PUPILS)
 
     # The limit outlasts this script, so the floor can only be given on the evidence of pongs.
@@ -112,7 +134,9 @@ async def main(*flags):
         stdout=asyncio.subprocess.PIPE,
     )
     try:
-        await asyncio.wait_for(teach(relay), 50)
+        n, everyone = await asyncio.wait_for(teach(relay), 50)
+        if with_calls:
+            await asyncio.wait_for(call_on_the_rest(n, everyone), 50)
     finally:
         relay.terminate()
         code = await relay.wait()
@@ -120,4 +144,4 @@ async def main(*flags):
 
 
 asyncio.run(main())
-asyncio.run(main("--record", "class"))
+asyncio.run(main("--record", "class", with_calls=True))

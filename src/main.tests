@@ -5,8 +5,7 @@ import tasks
 import server/scenarios {
   checkpoint, close, kill, move_clock, power_loss, send_sigterm, start, wait, write_bytes,
 }
-
-fn token(name: Str) -> Text { "{name}-0123456789abcdef" }
+import ./devices { Class, token }
 
 fn class_setting(names: [Str]) -> Text {
   "TOKENS={names.map(name => "{name}:{token(name)}").join(",")}"
@@ -1186,5 +1185,64 @@ test "of a call and a hand that arrive together, only the first gets the floor" 
     ]
 
     expect outcomes.has((heard[0] + receive("kim"), receive("cat")))
+  })
+}
+
+// ## Calls over slow links
+
+// Ann is 600 ms away.
+fn class_with_far_ann(reaction: Int?) -> Class {
+  var class = Class()
+  class.device("ann").delay = 600
+  class.device("ann").reaction = reaction
+  class.gather()
+  class
+}
+
+test "a call doesn't pass over a quicker hand that's on its way" with scenarios {
+  reaction = each(300, 800)
+  with_server(() => {
+    var class = class_with_far_ann(reaction)
+    n = class.ask(1000)
+    class.send("kim", "CALL bob")
+    class.run_for(4000)
+    expect class.heard("kim")
+      == ["RAISED {n} ann {reaction}", "ERR hands_are_up", "RANKED {n} ann", "FLOOR {n} ann"]
+    class.expect_one_floor("FLOOR {n} ann")
+  })
+}
+
+test "nor does a call between turns" with scenarios {
+  with_server(() => {
+    var class = class_with_far_ann(reaction: 5000)
+    class.device("cat").reaction = 400
+    n = class.ask(4000)
+    class.expect_one_floor("FLOOR {n} cat")
+    class.send("kim", "NEXT")
+    class.run_for(1500)
+    expect class.heard("kim").last() == "FREE {n}"
+
+    class.send("kim", "CALL bob")
+    class.run_for(4000)
+    expect class.heard("kim")
+      == ["RAISED {n} ann 5000", "ERR hands_are_up", "RANKED {n} ann", "FLOOR {n} ann"]
+    class.expect_one_floor("FLOOR {n} ann")
+  })
+}
+
+test "a false start that's on its way stops a call on its pupil, and no other" with scenarios {
+  called = each("ann", "bob")
+  with_server(() => {
+    var class = class_with_far_ann(reaction: 20)
+    n = class.ask(900)
+    class.send("kim", "CALL {called}")
+    class.run_for(4000)
+    if called == "ann" {
+      expect class.heard("kim") == ["EARLY {n} ann 20", "ERR cannot_call"]
+      expect class.heard("ann") + class.heard("bob") + class.heard("cat") == ["EARLY {n} ann 20"]
+    } else {
+      expect class.heard("kim") == ["EARLY {n} ann 20", "RANKED {n} bob", "FLOOR {n} bob"]
+      class.expect_one_floor("FLOOR {n} bob")
+    }
   })
 }

@@ -55,12 +55,16 @@ fn Entrant.may_beat(self, other: Entrant) -> Bool {
 // `received` is whose hands were waiting when the floor was given.
 data Award { winner: Name, deadline: Int, received: List<Name> }
 
+// `elapsed` is from the question to the call. `down` is whose hands hadn't arrived by its turn.
+data Call { name: Name, elapsed: Int, deadline: Int, down: List<Name> = [] }
+
 data Race {
   text: Text,
+  asked: Int,
   entrants: Map<Name, Entrant> = Map(),
   raised: List<Name> = [],
-  early: List<Name> = [],   // These are out of the race.
-  called: List<Name> = [],  // So are these, once they've been called on.
+  early: List<Name> = [],  // These are out of the race.
+  calls: List<Call> = [],  // So are the pupils who were given the floor by these.
   awards: List<Award> = [],
   holder: Name? = none,
   has_holder_spoken: Bool = false,
@@ -68,10 +72,11 @@ data Race {
   is_open: Bool = true,
 }
 
-fn Race.is_ranked(self) -> Bool { not @awards.is_empty() or not @called.is_empty() }
+fn Race.is_ranked(self) -> Bool { not @awards.is_empty() or not @calls.is_empty() }
+fn Race.was_called(self, name: Name) -> Bool { @calls.any(call => call.name == name) }
 
 fn Race.is_down(self, entrant: Entrant) -> Bool {
-  entrant.arrived is none and not @called.has(entrant.name)
+  entrant.arrived is none and not @was_called(entrant.name)
 }
 
 fn Race.has_won(self, name: Name) -> Bool { @awards.any(award => award.winner == name) }
@@ -193,7 +198,7 @@ fn Judge.hear(
   match request {
     :ask(text) => {
       if @is_open() { @race().is_open = false }
-      @races.push(Race { text, free_since: @now })
+      @races.push(Race { text, asked: @now, free_since: @now })
       for pupil, time in copy @last_present {
         if @now - time <= 60_000 { @enter(pupil) }  // Rule 1 outlasts a dropped link.
       }
@@ -232,10 +237,11 @@ fn Judge.hear_call(edit self, name: Name) -> List<Delivery> {
   if race.holder is not none { fail Refusal.floor_is_taken }  // Rule 14.
   if not race.waiting().is_empty() { fail Refusal.hands_are_up }
   if not @present.has(name) or not race.entrants.has(name) { fail Refusal.cannot_call }
-  if race.has_won(name) or race.called.has(name) { fail Refusal.cannot_call }
+  if race.has_won(name) or race.was_called(name) { fail Refusal.cannot_call }
   if race.early.has(name) { fail Refusal.cannot_call }  // Rule 7.
 
-  race.called.push(name)
+  down = race.entrants.keys().filter(each => race.is_down(race.entrants[each]))
+  race.calls.push(Call { name, elapsed: @now - race.asked, deadline: @now + waiting_limit, down })
   @begin_turn([name])
 }
 
@@ -265,17 +271,18 @@ fn Judge.hear_hand(
 ) -> List<Delivery> {
   edit race = @races[number - 1]
   refusal = if race.is_open { Refusal.joined_late } else { :not_open }
+  was_called = race.was_called(name)
   edit entrant = race.entrants.get(name) else fail refusal
 
-  // Even if the question has been closed since, this hand may show that a turn was unfair.
-  is_first = entrant.arrived is none and not race.called.has(name)
+  // Even a hand that's refused may show that a turn was unfair.
+  is_first = entrant.arrived is none
   if is_first and entrant.seen is not none {
     entrant.measure(reading, @jumps[name])
     entrant.arrived = @now
   }
 
   if not race.is_open { fail Refusal.not_open }
-  if not is_first { fail Refusal.already_raised }
+  if not is_first or was_called { fail Refusal.already_raised }
 
   // Rule 6.
   [:to(_, :raised(_, _, reaction) | :early(_, _, reaction)), ..] =
@@ -327,10 +334,22 @@ fn Judge.begin_turn(edit self, names: [Name]) -> List<Delivery> {
   [:to("kim", :ranked(@races.size, names)), :to_everyone(:floor(@races.size, names[0]))]
 }
 
-// Rules 1 and 2.
+// No call went ahead of a quicker hand that arrived within the limit, even its own pupil's.
+fn Race.check_calls(self) {
+  for call in @calls {
+    for hand in call.down.map(name => @entrants[name]) {
+      is_in_time = hand.arrived is some(arrived) and arrived < call.deadline
+      if is_in_time { expect hand.elapsed + hand.doubt >= call.elapsed }
+    }
+  }
+}
+
+// Rules 1 and 2, for every turn.
 pub fn Judge.check_winners(self) {
   for race in @races {
+    race.check_calls()
     var unheard = race.entrants.values().filter(hand => not race.early.has(hand.name))
+    unheard.retain(hand => not race.was_called(hand.name))
     for Award { winner: name, deadline, received } in race.awards {
       // A hand that would arrive within the limit counts, even if the relay didn't wait for it.
       counted = unheard.filter(hand => {

@@ -1,13 +1,12 @@
 # Notes
 
 ## Open questions
-- **May the teacher call on a pupil who made a false start?** The ticket's examples of `cannot_call` don't say. Rule 7 keeps that pupil from the floor for the rest of the question, so she gets `ERR cannot_call`. If everyone starts early, she can still only close the question or ask another.
-- **Should a call wait for a hand that's still on its way?** It doesn't, since the ticket refuses a call only for a hand that's waiting. So a call that's made within a slow home's round trip can go ahead of that home's hand, which then competes for the next turn.
+- **When is a call made, if it was sent behind another that's waiting?** When the relay takes it up, just as if the teacher's link had stalled. Its time from `ASK` and its waiting limit both count from then. So two calls that are sent together can take two waiting limits in all.
 
 ## Rules that must always hold
 1. If my hand was clearly quicker, and it arrived within the waiting limit, I never lose to someone on a faster link.
 2. When it's too close to call, the child who has spoken least goes first.
-3. No pupil hears an answer before the hands are first ranked. A call counts as a ranking.
+3. No pupil hears an answer before the hands are first ranked. A call counts as a ranking once it's granted.
 4. Only one pupil holds the floor at a time, and no other pupil is heard.
 5. The class waits only while a hand that was quick enough could still be on its way, and never past the waiting limit.
 6. A clock at home that is set wrong neither helps nor hurts me.
@@ -19,21 +18,24 @@
 12. Neither a slow disk nor someone else's recap ever costs me my place.
 13. Only the teacher can call on a pupil.
 14. A call never takes the floor from the child who holds it, or from a hand that's waiting for it.
+15. A call never goes ahead of a hand that was quicker than the call, and arrived within the waiting limit.
+16. No call waits past the waiting limit.
 
 ## Other rules
 - "Spoken least" is the fewest turns with words in them, since the record began. Counts go by name, so a new pupil starts at 0, and one who returns to the class list has their count again. After a crash, a turn counts only if its first words were saved.
-- The waiting limit counts from the arrival of the earliest hand that is still waiting.
+- The waiting limit counts from the arrival of the earliest hand that is still waiting, or from the call.
 - Devices are trusted. A backdated hand looks just like an honest one whose link stalled, so its stamp is believed, back as far as that home's last pong.
 - Between children who have spoken equally, a close call goes to the quicker hand, and a dead heat to the first name in order.
 - Each pupil has one hand for each question, and can't lower it. A hand that goes up after the ranking, or misses the limit, competes for the next turn.
 - A false start uses up that hand, even across a reconnection, so another gets `ERR already_raised`. It doesn't start the waiting limit or count as a turn, and the pupil still listens.
-- If everyone starts early, nothing is ranked, and the question stays open until the teacher closes it or asks another.
-- A call uses up the pupil's hand, even if they say nothing. Any `HAND` of theirs that arrives afterward gets `ERR already_raised`, even one that was on its way or that has no `SEEN`.
-- A pupil can be called on before their `SEEN` has arrived, and even if the relay hasn't yet noticed that their link has dropped.
+- If everyone starts early, nothing is ranked, and the question stays open until the teacher closes it or asks another. She can't call on any of them.
+- A call that's granted uses up the pupil's hand, even if they say nothing. Any `HAND` of theirs that arrives afterward gets `ERR already_raised`, even one that has no `SEEN`.
+- At the waiting limit, a call is granted even if its pupil's `SEEN` hasn't arrived, or the relay hasn't yet noticed that their link has dropped.
+- A call goes on waiting if the teacher's link drops. If she's back in time, her new connection gets the reply, and its requests wait for that.
 - Only the teacher ends a turn. The whole class hears each answer.
 - The teacher can't speak between a question and its first ranking, except by closing it or asking another. To give a hint, she calls on someone first.
 - A home that stalls past the limit keeps its own reaction for later turns, even if it got the question and the first answer together. Putting it last would punish slow links.
-- A question waits for anyone who left in the minute before it. So after a real departure, each question in that minute takes the whole waiting limit.
+- A question waits for anyone who left in the minute before it. So after a real departure, each turn of a question in that minute takes the whole waiting limit, even a called one.
 - A pupil who was away for longer, or has never joined, isn't waited for. If they join after a question's first ranking or call they listen, but until the next question their hand gets `ERR joined_late`, and they can't be called on.
 - A pupil whose link drops keeps their hand, their turn and their count of turns, and is still waited for on that question. The lesson also carries on if the teacher's link drops.
 - Someone who joins during a question is sent it, their own waiting hand, their own false start and who holds the floor, in that order, but gets the words that they missed only by `RECAP`. The teacher gets all of the waiting hands and then all of the false starts, each in the order they arrived.

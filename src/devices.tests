@@ -57,7 +57,10 @@ fn Device.read_socket(edit self, now: Int) {
 
 fn Device.write_socket(edit self, now: Int) {
   while @up.first()?.due is some(due) and due <= now and @up.pop_front() is some(line) {
-    if @socket is none { @socket = net.connect("127.0.0.1", 8090) catch _ { panic("no relay") } }
+    if @socket is none {
+      @socket = net.connect("127.0.0.1", 8090) catch _ { panic("no relay") }
+    }
+
     if @socket is some(socket) { _ = Net.write(socket, "{line.text}\n") }
   }
 }

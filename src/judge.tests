@@ -65,6 +65,7 @@ data Race {
   raised: List<Name> = [],
   early: List<Name> = [],  // These are out of the race.
   calls: List<Call> = [],  // So are the pupils who were given the floor by these.
+  waiting_call: Call? = none,
   awards: List<Award> = [],
   holder: Name? = none,
   has_holder_spoken: Bool = false,
@@ -127,6 +128,8 @@ pub fn Judge.observe(edit self, event: Event, made: Int, now: Int, deliveries: [
     }
     :time_passed => []
   }
+
+  expected.append(@settle_call(deliveries))
 
   // Any floor that a call doesn't account for has to have been won.
   if deliveries.count(is_floor) > expected.count(is_floor) { expected.append(@award(deliveries)) }
@@ -205,7 +208,11 @@ fn Judge.hear(
 
       [:to_everyone(:question(@races.size, text))]
     }
-    :call(pupil) => @hear_call(pupil)
+    :call(pupil) => {
+      elapsed = @now - @race().asked
+      @race().waiting_call = Call { name: pupil, elapsed, deadline: @now + waiting_limit }
+      []
+    }
     :next => {
       if @race().holder is none { fail Refusal.floor_is_free }
       @race().holder = none
@@ -232,17 +239,34 @@ fn Judge.hear(
   }
 }
 
-fn Judge.hear_call(edit self, name: Name) -> List<Delivery> {
-  edit race = @races[@races.size - 1]
+pub fn Judge.has_waiting_call(self) -> Bool { @is_open() and @race().waiting_call is not none }
+
+fn Judge.check_call(self, name: Name) {
+  race = @race()
   if race.holder is not none { fail Refusal.floor_is_taken }  // Rule 14.
   if not race.waiting().is_empty() { fail Refusal.hands_are_up }
   if not @present.has(name) or not race.entrants.has(name) { fail Refusal.cannot_call }
   if race.has_won(name) or race.was_called(name) { fail Refusal.cannot_call }
   if race.early.has(name) { fail Refusal.cannot_call }  // Rule 7.
+}
 
-  down = race.entrants.keys().filter(each => race.is_down(race.entrants[each]))
-  race.calls.push(Call { name, elapsed: @now - race.asked, deadline: @now + waiting_limit, down })
-  @begin_turn([name])
+fn Judge.settle_call(edit self, deliveries: [Delivery]) -> List<Delivery> {
+  if not @is_open() { return [] }
+  call = @race().waiting_call.take() else return []
+  @check_call(call.name) catch refusal { return [:to("kim", :refused(refusal))] }
+
+  // Rule 16. The call waits only while a quicker hand could be on its way.
+  edit race = @race()
+  down = race.entrants.values().filter(each => race.is_down(each))
+  if not deliveries.any(is_floor) {
+    expect @now < call.deadline and down.any(each => each.elapsed - each.doubt <= call.elapsed)
+    race.waiting_call = call
+    return []
+  }
+
+  expect @now == call.deadline or down.all(each => each.elapsed + each.doubt > call.elapsed)
+  race.calls.push(Call { ..call, down: down.map(each => each.name) })
+  @begin_turn([call.name])
 }
 
 fn Judge.reading(self, clock: Moment, made: Int) -> Reading {
@@ -334,7 +358,7 @@ fn Judge.begin_turn(edit self, names: [Name]) -> List<Delivery> {
   [:to("kim", :ranked(@races.size, names)), :to_everyone(:floor(@races.size, names[0]))]
 }
 
-// No call went ahead of a quicker hand that arrived within the limit, even its own pupil's.
+// Rule 15, which covers the called pupil's own hand too.
 fn Race.check_calls(self) {
   for call in @calls {
     for hand in call.down.map(name => @entrants[name]) {

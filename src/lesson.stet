@@ -5,7 +5,7 @@ part lesson_terms
 import ./link { Link, Stamp }
 import ./protocol { Name, Notice, Refusal, Request, Role }
 import ./ranking { Hand }
-import ./round { Round, Rules }
+import ./round { Call, Contest, Round, Rules }
 
 const ping_interval = 1s
 
@@ -44,8 +44,11 @@ data Question {
   asked: Moment,
   seen: Map<Name, Stamp> = Map(),  // When it first appeared at each home.
   round: Round,
+  call: Call? = none,  // One that's waiting for any hands that are on their way.
   lines_said: Map<Name, Size> = Map(),
 }
+
+fn Question.contest(self) -> Contest? { @call?.contest else @round.contest() }
 
 pub type Lesson {
   teacher: Name,
@@ -98,6 +101,9 @@ pub fn Lesson.may_recap(self, name: Name) -> Bool {
 
   name == @teacher or not @awaits_ranking()
 }
+
+// The teacher's next request has to wait until her call has had its reply.
+pub fn Lesson.has_waiting_call(self) -> Bool { @question?.call is not none }
 
 fn Lesson.awaits_ranking(self) -> Bool {
   @question is some(question) and not question.round.is_ranked()
@@ -169,7 +175,8 @@ pub fn Lesson.apply(edit self, event: Event, now: Moment) -> List<Delivery> {
   claim @records_turns(old self, event)
 
   replies = @respond(event, now)
-  replies + @advance(now)
+  outcome = @settle_call(now)
+  replies + outcome + @advance(now)
 }
 
 fn Lesson.respond(edit self, event: Event, now: Moment) -> List<Delivery> {
@@ -307,18 +314,37 @@ fn Lesson.tell(self, text: Str) -> List<Delivery> {
   [:to_everyone(:remark(text))]
 }
 
+// `settle_call` replies, either at once or when the wait is over.
 fn Lesson.call_on(edit self, name: Name, now: Moment) -> List<Delivery> {
-  claim if fails { identical(self, old self) }
-
   edit question = @question else fail Refusal.not_open
-  if question.round.floor is not none { fail Refusal.floor_is_taken }
-  if not question.round.waiting.is_empty() { fail Refusal.hands_are_up }
+  contest = Contest { cutoff: now - question.asked, deadline: now + @rules.waiting_limit }
+  question.call = Call { name, contest }
+  []
+}
 
-  pupil = @pupils.get(name) else fail Refusal.cannot_call
-  if not pupil.is_here or not question.round.thinking.has(name) { fail Refusal.cannot_call }
+// Refuses the waiting call as soon as there's a reason to, or grants it once no hand can beat it.
+fn Lesson.settle_call(edit self, now: Moment) -> List<Delivery> {
+  edit question = @question else return []
+  call = question.call else return []
+  is_here = @pupils.get(call.name)?.is_here else false
+  if question.refusal_of(call, is_here) is some(refusal) {
+    question.call = none
+    return [:to(@teacher, :refused(refusal))]
+  }
 
-  question.round.call_on(name, now)
-  [:to(@teacher, :ranked(question.number, [name])), :to_everyone(:floor(question.number, name))]
+  if not question.round.is_over(call.contest, now) { return [] }
+  question.call = none
+  question.round.call_on(call, now)
+  [
+    :to(@teacher, :ranked(question.number, [call.name])),
+    :to_everyone(:floor(question.number, call.name)),
+  ]
+}
+
+fn Question.refusal_of(self, call: Call, is_pupil_here: Bool) -> Refusal? {
+  if @round.floor is not none { return :floor_is_taken }
+  if not @round.waiting.is_empty() { return :hands_are_up }
+  if is_pupil_here and @round.thinking.has(call.name) { none } else { :cannot_call }
 }
 
 fn Lesson.end_turn(edit self) -> List<Delivery> {
@@ -445,7 +471,7 @@ pub fn Lesson.next_due(self) -> Moment? {
   }
 
   var times = @pupils.filter_map((name, _) => @next_ping(name))
-  if @question?.round.contest() is some(contest) { times.push(contest.deadline) }
+  if @question?.contest() is some(contest) { times.push(contest.deadline) }
   times.min()
 }
 
@@ -474,7 +500,7 @@ fn Lesson.next_ping(self, name: Name) -> Moment? {
 // after their last chance to win. Its pong then ends the wait as early as the link allows.
 fn Lesson.aim_ping(self, name: Name) -> Moment? {
   question = try @question
-  cutoff = (try question.round.contest()).cutoff
+  cutoff = (try question.contest()).cutoff
   if (try question.round.thinking.get(name)) > cutoff { return none }
 
   // Without a SEEN and an estimate, suppose that the ping will take as long as the question does.

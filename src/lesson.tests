@@ -420,45 +420,71 @@ test "a refused call gets the first reason that applies" {
   expect lesson.hear(1500, "kim", "CALL dan") fails :cannot_call
 }
 
+// Makes a call that no pong settles, and returns what's sent when its waiting limit runs out.
+fn Lesson.call_and_wait(edit self, ms: Int, name: Name) -> List<Text> {
+  expect @hear(ms, "kim", "CALL {name}") == []
+  @tick(ms + 3000).filter(each => not each.contains("PING"))
+}
+
 test "a false start neither holds up a call, nor gets the floor by one" {
   var lesson = lesson_with_question()
   expect lesson.hear(800, "ann", "HAND 1 13")[0] == "ann: EARLY 1 ann 3"
   expect lesson.hear(900, "kim", "CALL ann") fails :cannot_call
-  expect lesson.hear(900, "kim", "CALL bob") == ["kim: RANKED 1 bob", "all: FLOOR 1 bob"]
+  expect lesson.hear(900, "kim", "CALL bob") == []
+  expect lesson.tick(920) == ["bob: PING 920"]
+  expect lesson.hear(1720, "bob", "PONG 920 91320") == ["kim: RANKED 1 bob", "all: FLOOR 1 bob"]
 }
 
-test "a latecomer can be called on only if they joined before the first call" {
+test "a call waits until each hand is known to have been down for longer, with no margin" {
+  var lesson = lesson_with_question()
+  _ = lesson.hear(900, "kim", "CALL ann")
+  expect lesson.tick(920) == ["ann: PING 920", "bob: PING 920"]
+  expect lesson.hear(940, "ann", "PONG 920 930") == []
+  expect lesson.hear(1700, "bob", "PONG 800 91300") == []
+  expect lesson.hear(1720, "bob", "PONG 920 91301") == ["kim: RANKED 1 ann", "all: FLOOR 1 ann"]
+}
+
+test "a call waits for a quiet home until the limit, counted from the call" {
+  var lesson = lesson_with_question()
+  _ = lesson.hear(900, "kim", "CALL ann")
+  expect lesson.tick(3899) == ["ann: PING 3899", "bob: PING 3899"]
+  expect lesson.next_due() == Moment.from_ms(3900)
+  expect lesson.tick(3900) == ["kim: RANKED 1 ann", "all: FLOOR 1 ann"]
+}
+
+test "a latecomer can be called on only if they joined before a call was granted" {
   var lesson = lesson_with_question()
   is_in_time = each(true, false)
-  if is_in_time { _ = lesson.connect(900, "cat") }
   _ = lesson.hear(900, "kim", "CALL bob")
-  _ = lesson.connect(900, "cat")
-  _ = lesson.hear(900, "cat", "SEEN 1 0")
-  _ = lesson.hear(1500, "kim", "NEXT")
+  if is_in_time { _ = lesson.connect(3899, "cat") }
+  _ = lesson.tick(3900)
+  _ = lesson.connect(3900, "cat")
+  _ = lesson.hear(3900, "cat", "SEEN 1 0")
+  _ = lesson.hear(4500, "kim", "NEXT")
   if is_in_time {
-    expect lesson.hear(1500, "kim", "CALL cat").last() == "all: FLOOR 1 cat"
+    expect lesson.call_and_wait(4500, "cat").last() == "all: FLOOR 1 cat"
   } else {
-    expect lesson.hear(1500, "kim", "CALL cat") fails :cannot_call
-    expect lesson.hear(1500, "cat", "HAND 1 600") fails :joined_late
+    expect lesson.hear(4500, "kim", "CALL cat") fails :cannot_call
+    expect lesson.hear(4500, "cat", "HAND 1 600") fails :joined_late
   }
 }
 
-test "a call uses up a hand that's on its way, even before its SEEN, for that question alone" {
+test "a call uses up a hand that misses the limit, even before its SEEN, for that question alone" {
   var lesson = lesson_with(["ann", "bob"])
   _ = lesson.hear(0, "kim", "ASK What is 7 x 8?")
-  _ = lesson.hear(0, "kim", "CALL bob")
-  if each(true, false) { _ = lesson.hear(800, "bob", "SEEN 1 400") }
-  expect lesson.hear(1100, "bob", "HAND 1 700") fails :already_raised
+  _ = lesson.call_and_wait(0, "bob")
+  if each(true, false) { _ = lesson.hear(3800, "bob", "SEEN 1 400") }
+  expect lesson.hear(4100, "bob", "HAND 1 700") fails :already_raised
 
-  _ = lesson.hear(2000, "kim", "ASK And 8 x 8?")
-  _ = lesson.hear(2800, "bob", "SEEN 2 2400")
-  expect lesson.hear(3100, "bob", "HAND 2 2700")[0] == "bob: RAISED 2 bob 300"
+  _ = lesson.hear(5000, "kim", "ASK And 8 x 8?")
+  _ = lesson.hear(5800, "bob", "SEEN 2 5400")
+  expect lesson.hear(6100, "bob", "HAND 2 5700")[0] == "bob: RAISED 2 bob 300"
 }
 
 test "a called turn has a hundred lines, and counts once" {
   var lesson = lesson_with_question()
-  _ = lesson.hear(900, "kim", "CALL ann")
-  for _ in 0..100 { _ = lesson.hear(1000, "ann", "SAY 1 56") }
-  expect lesson.hear(1000, "ann", "SAY 1 56") fails :said_enough
-  expect lesson.hear(1000, "kim", "ROLL")[0] == "kim: PUPIL ann here 1 10 0"
+  _ = lesson.call_and_wait(900, "ann")
+  for _ in 0..100 { _ = lesson.hear(4000, "ann", "SAY 1 56") }
+  expect lesson.hear(4000, "ann", "SAY 1 56") fails :said_enough
+  expect lesson.hear(4000, "kim", "ROLL")[0] == "kim: PUPIL ann here 1 10 0"
 }

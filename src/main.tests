@@ -1035,8 +1035,11 @@ fn expect_pupils_get(lines: [Text]) {
   for name in all_pupils { expect receive(name) == lines }
 }
 
+// Nobody answers a ping, so the call takes the whole waiting limit.
 fn call_on(name: Str, n: Int) {
-  expect send("kim", "CALL {name}\n") == ["RANKED {n} {name}", "FLOOR {n} {name}"]
+  expect send("kim", "CALL {name}\n") == []
+  wait(3s)
+  expect receive("kim") == ["RANKED {n} {name}", "FLOOR {n} {name}"]
   expect_pupils_get(["FLOOR {n} {name}"])
 }
 
@@ -1083,9 +1086,10 @@ test "a hand that goes up in a called turn gets the next one" with scenarios {
   with_server(() => {
     n = show_question()
     call_on("bob", n)
-    expect react("ann", n, 1000) == ["RAISED {n} ann 1000"]
-    expect receive("kim") == ["RAISED {n} ann 1000"]
-    answer_ping("cat", clock: 1300)
+    expect send("ann", "HAND {n} 3500\n") == ["RAISED {n} ann 3500"]
+    expect receive("kim") == ["RAISED {n} ann 3500"]
+    wait(750ms)
+    answer_ping("cat", clock: 4800)
     expect send("kim", "CALL cat\n") == ["ERR floor_is_taken"]
     expect_pupils_get([])
 
@@ -1170,21 +1174,16 @@ test "with --record, a called turn still counts after a kill" with scenarios {
   })
 }
 
-test "of a call and a hand that arrive together, only the first gets the floor" with scenarios {
+test "of a call and a hand that arrive together, the hand gets the floor" with scenarios {
   with_server(() => {
     n = show_question()
     wait(400ms)
     (names, requests) = (["kim", "ann", "bob"], ["CALL cat\n", "HAND {n} 400\n", "CALL bob\n"])
     heard = simulate(only: [], () => tasks.map_index(3, i => send(names[i], requests[i])))
     wait(3s)
-
-    raised = "RAISED {n} ann 400"
-    outcomes: List<(List<Text>, List<Text>)> = [
-      (["RANKED {n} cat", "FLOOR {n} cat", raised], ["FLOOR {n} cat"]),
-      ([raised, "ERR hands_are_up", "RANKED {n} ann", "FLOOR {n} ann"], ["FLOOR {n} ann"]),
-    ]
-
-    expect outcomes.has((heard[0] + receive("kim"), receive("cat")))
+    expect heard[0] + receive("kim")
+      == ["RAISED {n} ann 400", "ERR hands_are_up", "RANKED {n} ann", "FLOOR {n} ann"]
+    expect receive("cat") == ["FLOOR {n} ann"]
   })
 }
 
@@ -1244,5 +1243,96 @@ test "a false start that's on its way stops a call on its pupil, and no other" w
       expect class.heard("kim") == ["EARLY {n} ann 20", "RANKED {n} bob", "FLOOR {n} bob"]
       class.expect_one_floor("FLOOR {n} bob")
     }
+  })
+}
+
+test "the teacher's next request waits behind her call, and a pupil's doesn't" with scenarios {
+  (delay, soonest, latest) = each((600, 1100, 1600), (0, 0, 400))
+  with_server(() => {
+    var class = Class()
+    class.device("ann").delay = delay
+    class.gather()
+    n = class.ask(1000)
+    class.send("kim", "CALL bob\nTELL Try 7 x 7 first")
+    if delay > 0 {
+      class.run_for(500)
+      class.send("cat", "RECAP 0")
+      class.run_for(20)
+      expect class.heard("cat") == ["ERR not_ranked"]
+      class.run_for(soonest - 520)
+      expect class.heard("kim") == []
+    }
+
+    class.run_for(latest - soonest)
+    lines: List<Text> = ["FLOOR {n} bob", "TEACHER Try 7 x 7 first"]
+    expect class.heard("kim") == ["RANKED {n} bob"] + lines
+    for name in ["bob", "cat"] { expect class.heard(name) == lines }
+    class.run_for(delay)
+    expect class.heard("ann") == lines
+  })
+}
+
+test "a call waits the limit for a pupil who has just left, unless its own pupil leaves"
+    with scenarios {
+  with_server(() => {
+    var class = Class()
+    class.gather()
+    class.leave("cat")
+    n = class.ask(1000)
+    expect class.heard("kim") == ["LEFT cat"]
+    class.send("kim", "CALL bob")
+    if each(true, false) {
+      class.run_for(2990)
+      expect class.heard("kim") == []
+      class.run_for(30)
+      expect class.heard("kim") == ["RANKED {n} bob", "FLOOR {n} bob"]
+    } else {
+      class.run_for(1000)
+      class.leave("bob")
+      class.run_for(20)
+      expect class.heard("kim") == ["LEFT bob", "ERR cannot_call"]
+      class.run_for(4000)
+      expect class.heard("kim") + class.heard("ann") == []
+    }
+  })
+}
+
+test "no reply passes a call's, even one to a line that isn't a request" with scenarios {
+  (line, reply) = each<(Text, Str)>(
+    ("next", "ERR bad_line"),
+    ("a".repeat(1025), "ERR too_long"),
+    ("a".repeat(65_537), "BYE bad_line"),
+    ("RECAP 1", "END"),
+    ("CALL cat", "ERR floor_is_taken"),
+  )
+
+  with_server(() => {
+    n = show_question()
+    expect send("kim", "CALL bob\n{line}\n") == []
+    wait(3s)
+    replies = receive("kim")
+    expect replies[..2] == ["RANKED {n} bob", "FLOOR {n} bob"] and replies.last() == reply
+  })
+}
+
+test "a waiting call outlasts the teacher's connection, and her new one waits too" with scenarios {
+  with_server(() => {
+    n = show_question()
+    _ = send("kim", "CALL bob\nCLOSE\n")
+    expect reconnect("kim") == ["WELCOME kim teacher", "QUESTION {n} What is 7 x 8?"]
+    expect send("kim", "TELL Go on\n") == []
+    wait(3s)
+    expect receive("kim") == ["RANKED {n} bob", "FLOOR {n} bob", "TEACHER Go on"]
+  })
+}
+
+test "a waiting call doesn't hold up a shutdown" with scenarios {
+  with_server(flags: ["--waiting-limit", "10m"], () => {
+    _ = show_question()
+    _ = send("kim", "CALL bob\n")
+    (since, began) = (checkpoint(), Clock.monotonic())
+    send_sigterm()
+    expect since.exit_codes() == [0] and Clock.monotonic() - began < 4s
+    expect receive("kim").last() == "BYE stopping"
   })
 }

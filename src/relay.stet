@@ -133,6 +133,15 @@ pub fn wait_for_disk(session: Session) {
   }))
 }
 
+// Holds the teacher back while a call of hers is waiting, so that her replies keep their order.
+pub fn wait_for_call(session: Session) {
+  _ = outboxes.changed(session.name).wait_until(forever, () => shared_state.read(Shared, relay => {
+    relay.lesson.role(session.name) is :pupil
+      or not relay.lesson.has_waiting_call()
+      or not relay.outboxes.is_current(session)
+  }))
+}
+
 pub fn role(name: Name) -> Role { shared_state.read(Shared, relay => relay.lesson.role(name)) }
 
 pub fn is_current(session: Session) -> Bool {

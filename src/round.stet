@@ -3,7 +3,7 @@
 // A guess at a link's delay would fail whenever the link stalled. So the floor is given early only
 // on evidence: every pupil has either raised a hand, or is known to have kept it down for too long
 // to win. Each turn is decided in this way, so second place is as fair as first. While no hand is
-// waiting, the teacher may call on a pupil instead.
+// waiting, the teacher may call on a pupil instead, and her call needs the same evidence.
 import ./protocol { Name }
 import ./ranking { Hand, is_clearly_quicker, is_unbeaten }
 
@@ -17,15 +17,21 @@ pub data Rules {
 
 pub fn Rules.is_false_start(self, reaction: Duration) -> Bool { reaction < @shortest_reaction }
 
+// A turn that's being decided: the slowest reaction that could win it, and when time is up.
+pub data Contest { cutoff: Duration, deadline: Moment }
+
+// The teacher's call on a pupil. Its cutoff is the time from the question to the call.
+pub data Call { name: Name, contest: Contest }
+
 // How a pupil got the floor. `deadline` is when the turn's waiting limit ran out, or would have.
-pub type Origin = won(hand: Hand, deadline: Moment) | called(name: Name)
+pub type Origin = won(hand: Hand, deadline: Moment) | called(Call)
 
 pub data Turn { origin: Origin, began: Moment }
 
 fn Turn.holder(self) -> Name {
   match @origin {
     :won(hand, _) => hand.name
-    :called(name) => name
+    :called(call) => call.name
   }
 }
 
@@ -114,7 +120,7 @@ pub spec fn Round.has_hand(self, hand: Hand) -> Bool {
 }
 
 pub spec fn Round.was_called(self, name: Str) -> Bool {
-  any turn in @turns { turn.origin is :called(pupil) and pupil == name }
+  any turn in @turns { turn.origin is :called(call) and call.name == name }
 }
 
 // Lets a pupil compete, unless the floor has already been given without waiting for them.
@@ -151,15 +157,18 @@ pub fn Round.raise(edit self, hand: Hand) -> Duration {
   reaction
 }
 
-// While there's a turn to decide: the slowest reaction that could win it, and when time is up.
-pub data Contest { cutoff: Duration, deadline: Moment }
-
+// This is none unless a hand is waiting for a free floor.
 pub fn Round.contest(self) -> Contest? {
   if @floor is not none { return none }
   Contest {
     cutoff: try ranking.cutoff(@waiting, @rules.margin),
     deadline: (try @waiting.min_by(hand => hand.arrived)).arrived + @rules.waiting_limit,
   }
+}
+
+// Whether time is up, or no hand that's yet to come could win.
+pub fn Round.is_over(self, contest: Contest, now: Moment) -> Bool {
+  now >= contest.deadline or @thinking.all((_, kept_down) => kept_down > contest.cutoff)
 }
 
 pub spec fn Round.has_waited_the_limit(self, now: Moment) -> Bool {
@@ -207,22 +216,22 @@ pub fn Round.give_floor(edit self, now: Moment) -> Hand? {
       and any hand in old @waiting { deadline == hand.arrived + @rules.waiting_limit }
   }
 
-  Contest { cutoff, deadline } = try @contest()
-  if now < deadline and @thinking.any((_, kept_down) => kept_down <= cutoff) { return none }
+  contest = try @contest()
+  if not @is_over(contest, now) { return none }
 
   winner = @waiting.remove(try ranking.find_first(@waiting, @rules.margin))
-  @turns.push(Turn { origin: :won(winner, deadline), began: now })
+  @turns.push(Turn { origin: :won(winner, contest.deadline), began: now })
   @floor = winner.name
   winner
 }
 
 // Gives the floor to a pupil whose hand is still down, and stops waiting for that hand.
-pub fn Round.call_on(edit self, name: Name, now: Moment) {
-  proved require @floor is none and @waiting.is_empty() and @thinking.has(name)
+pub fn Round.call_on(edit self, call: Call, now: Moment) {
+  proved require @floor is none and @waiting.is_empty() and @thinking.has(call.name)
 
-  _ = @thinking.swap_remove(name)
-  @turns.push(Turn { origin: :called(name), began: now })
-  @floor = name
+  _ = @thinking.swap_remove(call.name)
+  @turns.push(Turn { origin: :called(call), began: now })
+  @floor = call.name
 }
 
 pub fn Round.end_turn(edit self) { @floor = none }

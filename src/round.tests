@@ -10,6 +10,12 @@ fn Round.receive(edit self, name: Name, reaction: Duration, arrived: Duration) {
   _ = @raise(Hand { name, reaction, turns_spoken: 0, arrived: at(arrived) })
 }
 
+// Grants a call that was made at `time`, once its waiting limit has run out.
+fn Round.call_at(edit self, name: Name, time: Duration) {
+  deadline = at(time + 3s)
+  @call_on(Call { name, contest: Contest { cutoff: time, deadline } }, deadline)
+}
+
 fn Round.winner_at(edit self, time: Duration) -> Name? { @give_floor(at(time))?.name }
 
 test "a quicker hand wins at the last moment of the waiting limit" {
@@ -82,7 +88,7 @@ test "nobody gets a second hand, or enters after the floor has been given" {
 
 test "a call counts as a ranking, and uses up the pupil's hand" {
   var round = round_of(["ann", "bob"])
-  round.call_on("bob", at(2s))
+  round.call_at("bob", 2s)
   expect round.floor == "bob" and round.is_ranked()
   expect round.has_raised("bob") and not round.has_raised("ann")
 
@@ -93,9 +99,9 @@ test "a call counts as a ranking, and uses up the pupil's hand" {
 
 test "a hand that arrives in a called turn is next, and doesn't wait for that turn's pupil" {
   var round = round_of(["ann", "bob"])
-  round.call_on("bob", at(200ms))
-  round.receive("ann", 150ms, arrived: 900ms)
-  expect round.winner_at(1s) is none
+  round.call_at("bob", 200ms)
+  round.receive("ann", 150ms, arrived: 3900ms)
+  expect round.winner_at(4s) is none
   round.end_turn()
-  expect round.winner_at(1s) == "ann"
+  expect round.winner_at(4s) == "ann"
 }

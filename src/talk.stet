@@ -67,6 +67,8 @@ fn read_requests(edit connection: listener.Connection, session: Session) -> Fare
   claim outboxes.Outboxes.hang_up never called and outboxes.Outboxes.close never called
 
   while relay.is_current(session) {
+    // This comes before the read, since even a bad line or a goodbye mustn't pass the call's reply.
+    relay.wait_for_call(session)
     connection.mark_idle()
     next = connection.read_line_or(
       max_refused_line_size,

@@ -70,6 +70,7 @@ data School {
   judge: Judge,
   now: Int = 0,
   agenda: List<(Int, Step)> = [],
+  backlog: Deque<Request> = Deque(),  // The teacher's requests, which wait behind her call.
   first_floor_at: Int? = none,
 }
 
@@ -113,6 +114,7 @@ fn School.plan(edit self, delay: Int, take step: Step) { @agenda.push((@now + de
 fn School.apply(edit self, event: Event, made: Int = 0) {
   deliveries = @lesson.apply(event, Moment.from_ms(@now))
   @judge.observe(event, made, @now, deliveries)
+  expect @lesson.has_waiting_call() == @judge.has_waiting_call()
   if event is :requested(name, _) { expect @lesson.may_recap(name) == @judge.allows_recap(name) }
 
   for delivery in deliveries {
@@ -176,6 +178,7 @@ fn School.take_step(edit self, step: Step) {
       ])))
     }
     :reach_relay(name, line) => @apply(:requested(name, line.request), line.made)
+    :teach(:requested(_, request)) => @backlog.push_back(request)
     :teach(event) => @apply(event)
     :jump(name, size) => {
       @home(name).clock_error += size
@@ -289,6 +292,10 @@ fn School.run_for(edit self, length: Int) {
       @now = until
       @apply(:time_passed)
       expect (@lesson.next_due()?.ms() else Int.max_value()) > @now
+    }
+
+    while not @lesson.has_waiting_call() and @backlog.pop_front() is some(request) {
+      @apply(:requested("kim", request))
     }
   }
 }

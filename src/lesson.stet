@@ -48,7 +48,7 @@ data Question {
   lines_said: Map<Name, Size> = Map(),
 }
 
-fn Question.contest(self) -> Contest? { @call?.contest else @round.contest() }
+fn Question.contest(self) -> Contest? { @round.contest() else @call?.contest }
 
 pub type Lesson {
   teacher: Name,
@@ -148,12 +148,18 @@ pub fn Lesson.apply(edit self, event: Event, now: Moment) -> List<Delivery> {
     @holder() == (old self).holder()
   }
 
-  // **Calls.** A pupil is called on just when the teacher asks and may, and then has the floor.
-  claim @records_calls(old self, event)
-  claim @grants_call(old self, event, result)
+  // **Calls.** A call waits for just as long as a quicker hand could be on its way, up to the
+  // limit, and is then granted unless there has been a reason to refuse it.
+  claim if (old self).call_to_settle(event, now) is some(call) {
+    @settles(call, old self, now, result)
+  } else {
+    @waiting_call() is none
+  }
 
-  // Nobody else gets the floor without raising a hand, and no call passes over one that's waiting.
-  claim @has_rightful_holder(old self, event)
+  claim @records_calls(old self, event, now)
+
+  // Nobody else gets the floor without raising a hand.
+  claim @has_rightful_holder(old self)
 
   // **Waiting.** No hand is left waiting for a floor that's due, and none gets it before then.
   claim not @is_floor_due(now)
@@ -181,9 +187,7 @@ pub fn Lesson.apply(edit self, event: Event, now: Moment) -> List<Delivery> {
 
 fn Lesson.respond(edit self, event: Event, now: Moment) -> List<Delivery> {
   claim every delivery in result { @agrees_on_floor(delivery) }
-  claim @holder() == (old self).holder()
-    or (@holder() is none and (old self).moves_on(event))
-    or (old self).new_call(event) is not none
+  claim @holder() == (old self).holder() or (@holder() is none and (old self).moves_on(event))
   claim @records_sightings(old self, event, now)
   claim @records_hands_down(old self, event, now)
   claim @records_hands(old self, event, now)
@@ -193,8 +197,11 @@ fn Lesson.respond(edit self, event: Event, now: Moment) -> List<Delivery> {
   claim @records_entrants(old self, event, now)
   claim @records_turns(old self, event)
   claim (old self).passes_on_answer(event, result)
-  claim @records_calls(old self, event)
-  claim @grants_call(old self, event, result)
+  claim @waiting_call() == (old self).call_to_settle(event, now)
+  claim every name: Text {
+    @was_called(name) == ((old self).was_called(name) and not (old self).ends_question(event))
+  }
+
   claim every delivery in result {
     if delivery.notice() is :answer(number, speaker, text) {
       event == :requested(speaker, :say(number, text))
@@ -324,6 +331,29 @@ fn Lesson.call_on(edit self, name: Name, now: Moment) -> List<Delivery> {
 
 // Refuses the waiting call as soon as there's a reason to, or grants it once no hand can beat it.
 fn Lesson.settle_call(edit self, now: Moment) -> List<Delivery> {
+  claim every delivery in result { not delivery.is_speech() and @agrees_on_floor(delivery) }
+  claim if (old self).holder() is not none { @holder() == (old self).holder() }
+  claim @announces_holder(old self, result) and @dates_turn(old self, now)
+  claim @has_same_records(old self) and @has_rightful_holder(old self)
+  claim if (old self).waiting_call() is some(call) {
+    @settles(call, old self, now, result)
+  } else {
+    identical(self, old self)
+  }
+
+  claim every name: Text {
+    if @is_newly_called(old self, name) {
+      (old self).waiting_call() is some(call)
+        and call.name == name
+        and (old self).may_call(name)
+        and (old self).is_due(call, now)
+        and @kept_down(name) is none
+    } else {
+      @was_called(name) == (old self).was_called(name)
+        and @kept_down(name) == (old self).kept_down(name)
+    }
+  }
+
   edit question = @question else return []
   call = question.call else return []
   is_here = @pupils.get(call.name)?.is_here else false
@@ -442,7 +472,12 @@ fn Lesson.advance(edit self, now: Moment) -> List<Delivery> {
   claim if (old self).holder() is not none { @holder() == (old self).holder() }
   claim @announces_holder(old self, result) and not @is_floor_due(now)
   claim @dates_turn(old self, now)
-  claim @has_same_records(old self)
+  claim @has_same_records(old self) and @has_same_race(old self)
+  claim if (old self).is_floor_due(now) {
+    @holder() is not none
+  } else {
+    identical(@question, old @question)
+  }
 
   announcements = @give_floor(now)
   announcements + @send_pings(now)
@@ -468,6 +503,11 @@ pub fn Lesson.next_due(self) -> Moment? {
     every hand in question.round.waiting {
       result is some(due) and due <= hand.arrived + @rules.waiting_limit
     }
+  }
+
+  // And by the time that a call's does.
+  claim if @waiting_call() is some(call) and @may_call(call.name) {
+    result is some(due) and due <= call.contest.deadline
   }
 
   var times = @pupils.filter_map((name, _) => @next_ping(name))

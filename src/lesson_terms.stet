@@ -65,11 +65,10 @@ pub spec fn Lesson.dates_turn(self, before: Lesson, now: Moment) -> Bool {
   }
 }
 
-// A new holder has raised a hand, or else the teacher has just called on them, with none waiting.
-pub spec fn Lesson.has_rightful_holder(self, before: Lesson, event: Event) -> Bool {
+// A new holder has raised a hand, or else the teacher's call on them has just been granted.
+pub spec fn Lesson.has_rightful_holder(self, before: Lesson) -> Bool {
   if @holder() is some((_, name)) and @holder() != before.holder() {
-    (any hand: Hand { @has_hand(hand) and hand.name == name })
-      or (event == :requested(@teacher, :call(name)) and before.question?.round.waiting.size == 0)
+    (any hand: Hand { @has_hand(hand) and hand.name == name }) or @is_newly_called(before, name)
   }
 }
 
@@ -100,6 +99,12 @@ pub spec fn Lesson.was_called(self, name: Text) -> Bool {
   @question is some(question) and question.round.was_called(name)
 }
 
+pub spec fn Lesson.is_newly_called(self, before: Lesson, name: Text) -> Bool {
+  @was_called(name) and not before.was_called(name)
+}
+
+pub spec fn Lesson.waiting_call(self) -> Call? { (try @question).call }
+
 pub spec fn Lesson.time_since_seen(self, name: Text, stamp: Stamp) -> Duration? {
   (try @pupils.get(name)).link.elapsed(try @seen(name), stamp)
 }
@@ -115,13 +120,19 @@ spec fn Lesson.has_same_pupils(self, before: Lesson) -> Bool {
   }
 }
 
+// The pupils, the hands and the words are as they were.
 spec fn Lesson.has_same_records(self, before: Lesson) -> Bool {
   @has_same_pupils(before)
     and (every name: Text { @seen(name) == before.seen(name) })
-    and (every name: Text { @kept_down(name) == before.kept_down(name) })
     and (every name: Text { @lines_said(name) == before.lines_said(name) })
-    and (every name: Text { @was_called(name) == before.was_called(name) })
     and (every hand: Hand { @has_hand(hand) == before.has_hand(hand) })
+}
+
+// Nobody has entered or left the race, or been called on.
+spec fn Lesson.has_same_race(self, before: Lesson) -> Bool {
+  @waiting_call() == before.waiting_call()
+    and (every name: Text { @kept_down(name) == before.kept_down(name) })
+    and (every name: Text { @was_called(name) == before.was_called(name) })
 }
 
 // ## What an event means
@@ -162,15 +173,6 @@ pub spec fn Lesson.new_hand(self, name: Text, event: Event, now: Moment) -> Stam
   }
 }
 
-// Whom the teacher calls on, if that's what the event is, the floor is free, no hand is waiting,
-// and that pupil is here and still competing.
-pub spec fn Lesson.new_call(self, event: Event) -> Name? {
-  :requested(caller, :call(name)) = event else return none
-  round = (try @question).round
-  may_call = caller == @teacher and round.floor is none and round.waiting.is_empty()
-  if may_call and @is_here(name) and @kept_down(name) is not none { name } else { none }
-}
-
 // Whether the event is a line from this pupil, who holds the floor and has lines left.
 pub spec fn Lesson.is_answer_of(self, name: Text, event: Event) -> Bool {
   @request_of(name, event) is some(:say(number, _))
@@ -183,13 +185,6 @@ pub spec fn Lesson.is_answer_of(self, name: Text, event: Event) -> Bool {
 pub spec fn Lesson.passes_on_answer(self, event: Event, deliveries: [Delivery]) -> Bool {
   if event is :requested(name, :say(number, text)) and @is_answer_of(name, event) {
     deliveries.has(:to_everyone(:answer(number, name, text)))
-  }
-}
-
-pub spec fn Lesson.grants_call(self, before: Lesson, event: Event, deliveries: [Delivery]) -> Bool {
-  if before.new_call(event) is some(name) and before.question is some(question) {
-    @holder() == (question.number, name)
-      and deliveries.has(:to_everyone(:floor(question.number, name)))
   }
 }
 
@@ -210,10 +205,12 @@ pub spec fn Lesson.records_presence(self, before: Lesson, event: Event, now: Mom
 pub spec fn Lesson.records_entrants(self, before: Lesson, event: Event, now: Moment) -> Bool {
   every name: Text {
     (@kept_down(name) is not none)
-      == if before.ends_question(event) {
+      == if @is_newly_called(before, name) {
+        false
+      } else if before.ends_question(event) {
         event is :requested(_, :ask(_)) and before.was_here_lately(name, now)
       } else if before.kept_down(name) is not none {
-        before.new_hand(name, event, now) is none and before.new_call(event) != name
+        before.new_hand(name, event, now) is none
       } else {
         event is :joined(who)
           and who == name
@@ -222,17 +219,6 @@ pub spec fn Lesson.records_entrants(self, before: Lesson, event: Event, now: Mom
           and question.round.turns.is_empty()
           and not question.round.has_raised(name)
       }
-  }
-}
-
-// A call is remembered until the question ends.
-pub spec fn Lesson.records_calls(self, before: Lesson, event: Event) -> Bool {
-  every name: Text {
-    if before.ends_question(event) {
-      not @was_called(name)
-    } else {
-      @was_called(name) == (before.was_called(name) or before.new_call(event) == name)
-    }
   }
 }
 
@@ -258,18 +244,23 @@ pub spec fn Lesson.records_sightings(self, before: Lesson, event: Event, now: Mo
   }
 }
 
-// A hand is recorded as down for just as long as that home's pongs have shown.
+// How long this pupil's pongs have shown their hand to be down, counting any that the event brings.
+pub spec fn Lesson.shown_down(
+  self,
+  before: Lesson,
+  event: Event,
+  now: Moment,
+  name: Text,
+) -> Duration {
+  was = if before.ends_question(event) { 0s } else { before.kept_down(name) else 0s }
+  pong = before.new_pong(name, event, now) else return was
+  max(was, @time_since_seen(name, pong) else was)
+}
+
+// A hand is recorded as down for just that long.
 pub spec fn Lesson.records_hands_down(self, before: Lesson, event: Event, now: Moment) -> Bool {
   every name: Text {
-    if @kept_down(name) is some(kept_down) {
-      was = if before.ends_question(event) { 0s } else { before.kept_down(name) else 0s }
-      if before.new_pong(name, event, now) is some(pong)
-          and @time_since_seen(name, pong) is some(shown) {
-        kept_down == max(was, shown)
-      } else {
-        kept_down == was
-      }
-    }
+    if @kept_down(name) is some(kept_down) { kept_down == @shown_down(before, event, now, name) }
   }
 }
 
@@ -291,6 +282,82 @@ pub spec fn Lesson.records_hands(self, before: Lesson, event: Event, now: Moment
       not @has_hand(hand)
     } else {
       @has_hand(hand) == (before.has_hand(hand) or @is_raised(hand, before, event, now))
+    }
+  }
+}
+
+// ## Calls
+
+// The call that needs a reply once the event has happened. A new one's cutoff is the time since the
+// question was asked, and it may wait for the limit from now.
+pub spec fn Lesson.call_to_settle(self, event: Event, now: Moment) -> Call? {
+  question = try @question
+  if event is :requested(caller, :call(name)) and caller == @teacher {
+    contest = Contest { cutoff: now - question.asked, deadline: now + @rules.waiting_limit }
+    Call { name, contest }
+  } else if @ends_question(event) {
+    none
+  } else {
+    question.call
+  }
+}
+
+// The floor is free, no hand is waiting, and the pupil is here and still competing.
+pub spec fn Lesson.may_call(self, name: Text) -> Bool {
+  @question is some(question)
+    and question.round.floor is none
+    and question.round.waiting.is_empty()
+    and @is_here(name)
+    and @kept_down(name) is not none
+}
+
+// The limit has run out, or all who are competing have kept their hands down past the cutoff.
+pub spec fn Lesson.is_due(self, call: Call, now: Moment) -> Bool {
+  now >= call.contest.deadline or every name: Text {
+    if @kept_down(name) is some(kept_down) { kept_down > call.contest.cutoff }
+  }
+}
+
+// The call has begun the latest turn, with no hand waiting, and its pupil is here.
+pub spec fn Lesson.has_granted(self, call: Call) -> Bool {
+  @question is some(question)
+    and question.round.floor == call.name
+    and question.round.waiting.is_empty()
+    and question.round.turns.last()?.origin == :called(call)
+    and @is_here(call.name)
+}
+
+// A call is granted only when it's due, waits only until then, and is refused just when a new one
+// would be.
+pub spec fn Lesson.settles(
+  self,
+  call: Call,
+  before: Lesson,
+  now: Moment,
+  deliveries: [Delivery],
+) -> Bool {
+  if @is_newly_called(before, call.name) {
+    @waiting_call() is none and @has_granted(call) and @is_due(call, now)
+  } else if @may_call(call.name) {
+    @waiting_call() == call and not @is_due(call, now)
+  } else {
+    @waiting_call() is none and any delivery in deliveries {
+      delivery is :to(receiver, :refused(_)) and receiver == @teacher
+    }
+  }
+}
+
+// Nobody else is called on, and a call that's granted is remembered until the question ends. It has
+// waited for its own pupil's hand too.
+pub spec fn Lesson.records_calls(self, before: Lesson, event: Event, now: Moment) -> Bool {
+  every name: Text {
+    if @is_newly_called(before, name) {
+      before.call_to_settle(event, now) is some(call)
+        and call.name == name
+        and (now >= call.contest.deadline
+          or @shown_down(before, event, now, name) > call.contest.cutoff)
+    } else {
+      @was_called(name) == (before.was_called(name) and not before.ends_question(event))
     }
   }
 }

@@ -64,6 +64,23 @@ pub type Round {
     }
   }
 
+  // The same two hold for a call. A hand that is waiting, though it was no slower than the call,
+  // missed that call's waiting limit.
+  claim every turn in @turns {
+    if turn.origin is :called(call) {
+      every hand in @waiting {
+        if hand.reaction <= call.contest.cutoff { hand.arrived >= call.contest.deadline }
+      }
+    }
+  }
+
+  claim every turn in @turns {
+    if turn.origin is :called(call) {
+      turn.began >= call.contest.deadline
+        or every _, kept_down in @thinking { kept_down > call.contest.cutoff }
+    }
+  }
+
   // **False starts.** No hand that's quicker than a child could be is ranked, or has the floor.
   claim every hand in @waiting { hand.reaction >= @rules.shortest_reaction }
   claim every turn in @turns {
@@ -228,6 +245,7 @@ pub fn Round.give_floor(edit self, now: Moment) -> Hand? {
 // Gives the floor to a pupil whose hand is still down, and stops waiting for that hand.
 pub fn Round.call_on(edit self, call: Call, now: Moment) {
   proved require @floor is none and @waiting.is_empty() and @thinking.has(call.name)
+  proved require @is_over(call.contest, now)
 
   _ = @thinking.swap_remove(call.name)
   @turns.push(Turn { origin: :called(call), began: now })

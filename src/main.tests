@@ -1336,3 +1336,48 @@ test "a waiting call doesn't hold up a shutdown" with scenarios {
     expect receive("kim").last() == "BYE stopping"
   })
 }
+
+// ## Restarts
+
+// The relay is killed and started again, and all but Bob are back at once.
+fn restart_without_bob() -> Class {
+  var class = Class()
+  class.device("bob").delay = 1000
+  class.device("bob").reaction = 300
+  class.device("ann").reaction = 900
+  class.gather()
+  kill()
+  for name in all_pupils + ["kim"] { class.leave(name) }
+  start([])
+  for name in ["kim", "ann", "cat"] { class.join(name) }
+  class
+}
+
+test "after a restart, a question waits for a far child who is still reconnecting" with scenarios {
+  with_server(each<List<Str>>([], ["--record", "lessons/year-3"]), () => {
+    var class = restart_without_bob()
+    class.run_for(1000)
+    _ = class.heard("kim")
+    n = class.ask(200)
+    class.join("bob")
+    class.run_for(5000)
+    expect class.heard("kim") == [
+      "RAISED {n} ann 900",
+      "JOINED bob",
+      "RAISED {n} bob 300",
+      "RANKED {n} bob ann",
+      "FLOOR {n} bob",
+    ]
+
+    class.expect_one_floor("FLOOR {n} bob")
+  })
+}
+
+test "70 s after a restart, a question doesn't wait for a child who hasn't joined" with scenarios {
+  with_server(() => {
+    var class = restart_without_bob()
+    class.run_for(70_000)
+    n = class.ask(1100)
+    expect class.heard("kim").last() == "FLOOR {n} ann"
+  })
+}

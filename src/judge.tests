@@ -100,14 +100,16 @@ fn Race.is_settled(self, beats: fn(Entrant, Entrant) -> Bool) -> Bool {
 pub type Judge {
   now: Int = 0,
   present: Set<Name> = Set(),
-  last_present: Map<Name, Int> = Map(),
+  last_present: Map<Name, Int>,
   jumps: Map<Name, List<Jump>>,
   turns_spoken: Map<Name, Int>,
   races: List<Race> = [],  // One for each question so far.
 }
 
-pub fn Judge.new(pupils: [Name]) -> Judge {
+// Rule 17. For all that the relay knows, anyone was in the class until it started.
+pub fn Judge.new(pupils: [Name], started: Int) -> Judge {
   Judge {
+    last_present: Map.of(pupils, name => (name, started)),
     jumps: Map.of(pupils, name => (name, List<Jump>())),
     turns_spoken: Map.of(pupils, name => (name, 0)),
   }

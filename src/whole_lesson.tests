@@ -91,7 +91,10 @@ fn School.new(pupil_count: Size, max_stall: Int, troubles: [Trouble] = []) -> Sc
     shortest_reaction: shortest_reaction * 1ms,
   }
 
-  var school = School { lesson: Lesson("kim", names, rules), homes, troubles, judge: Judge(names) }
+  // The first question is asked at 0.
+  started = -sim.one_of([0, 60_000, 60_001, 600_000])
+  lesson = Lesson("kim", names, rules)
+  var school = School { lesson, homes, troubles, judge: Judge(names, started) }
   for name in names {
     if school.has_trouble(:drift) { school.home(name).drift = Sim.below(1001) - 500 }
     if school.has_trouble(:latecomers) {

@@ -20,6 +20,7 @@
 14. A call never takes the floor from the child who holds it, or from a hand that's waiting for it.
 15. A call never goes ahead of a hand that was quicker than the call, and arrived within the waiting limit.
 16. No call waits past the waiting limit.
+17. A restart gives a quick link no advantage.
 
 ## Other rules
 - "Spoken least" is the fewest turns with words in them, since the record began. Counts go by name, so a new pupil starts at 0, and one who returns to the class list has their count again. After a crash, a turn counts only if its first words were saved.
@@ -35,8 +36,8 @@
 - Only the teacher ends a turn. The whole class hears each answer.
 - The teacher can't speak between a question and its first ranking, except by closing it or asking another. To give a hint, she calls on someone first.
 - A home that stalls past the limit keeps its own reaction for later turns, even if it got the question and the first answer together. Putting it last would punish slow links.
-- A question waits for anyone who left in the minute before it. So after a real departure, each turn of a question in that minute takes the whole waiting limit, even a called one.
-- A pupil who was away for longer, or has never joined, isn't waited for. If they join after a question's first ranking or call they listen, but until the next question their hand gets `ERR joined_late`, and they can't be called on.
+- A question waits for anyone who left in the minute before it. At every start, each pupil counts as having just left, with no `LEFT`. So after a real departure, or a start with someone absent, each turn of a question in that minute takes the whole waiting limit, even a called one.
+- A pupil who was away for longer isn't waited for. If they join after a question's first ranking or call they listen, but until the next question their hand gets `ERR joined_late`, and they can't be called on.
 - A pupil whose link drops keeps their hand, their turn and their count of turns, and is still waited for on that question. The lesson also carries on if the teacher's link drops.
 - Someone who joins during a question is sent it, their own waiting hand, their own false start and who holds the floor, in that order, but gets the words that they missed only by `RECAP`. The teacher gets all of the waiting hands and then all of the false starts, each in the order they arrived.
 - A person's new connection replaces their old one.

@@ -28,15 +28,13 @@ pub type Delivery = to(Name, Notice) | to_everyone(Notice)
 // This outlasts a pupil's connections, so a dropped link loses nothing.
 data Pupil {
   is_here: Bool = false,
-  left_at: Moment? = none,
+  left_at: Moment,  // Or when the relay started, since a restart cuts everyone off.
   link: Link = Link(),
   last_ping: Moment = Moment.epoch(),
   turns_spoken: Int = 0,
 }
 
-fn Pupil.is_expected(self, now: Moment) -> Bool {
-  @is_here or (@left_at is some(left_at) and now - left_at <= time_to_reconnect)
-}
+fn Pupil.is_expected(self, now: Moment) -> Bool { @is_here or now - @left_at <= time_to_reconnect }
 
 data Question {
   number: Int,
@@ -53,6 +51,7 @@ fn Question.contest(self) -> Contest? { @round.contest() else @call?.contest }
 pub type Lesson {
   teacher: Name,
   rules: Rules,
+  pub readonly started: Moment,
   pupils: Map<Name, Pupil>,
   last_number: Int,
   question: Question? = none,
@@ -66,6 +65,7 @@ pub fn Lesson.new(
   teacher: Name,
   names: [Name],
   rules: Rules,
+  started: Moment,
   last_number: Int = 0,
   turns: Map<Text, Int> = Map(),
 ) -> Lesson {
@@ -75,11 +75,16 @@ pub fn Lesson.new(
     every error: Duration { result.has_steady_clock(name, error) }
   }
 
+  // Each pupil has just left, so the first minute's questions wait for them.
+  claim every name in names {
+    if name != teacher { result.left_at(name) == started }
+  }
+
   pupils = Map.of(names.filter(name => name != teacher).sorted(), name => {
-    (name, Pupil { turns_spoken: turns.get(name) else 0 })
+    (name, Pupil { left_at: started, turns_spoken: turns.get(name) else 0 })
   })
 
-  Lesson { teacher, rules, pupils, last_number }
+  Lesson { teacher, rules, started, pupils, last_number }
 }
 
 pub fn Lesson.role(self, name: Name) -> Role {

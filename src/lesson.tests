@@ -8,9 +8,10 @@ fn shown(deliveries: [Delivery]) -> List<Text> {
   })
 }
 
+// The relay started an hour ago, so those who are absent aren't waited for.
 fn lesson_with(present: [Name]) -> Lesson {
   rules = Rules { margin: 50ms, waiting_limit: 3s, shortest_reaction: 150ms }
-  var lesson = Lesson("kim", ["kim", "cat", "bob", "ann"], rules)
+  var lesson = Lesson("kim", ["kim", "cat", "bob", "ann"], rules, started: Moment.epoch() - 1h)
   for name in present { _ = lesson.apply(:joined(name), Moment.epoch()) }
   lesson
 }

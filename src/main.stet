@@ -46,7 +46,7 @@ fn class_list(teacher: Name, tokens: config.Tokens) -> List<Name> {
 fn new_lesson(options: Options, names: [Name], turns: Map<Text, Int>) -> Lesson {
   Options { margin, waiting_limit, shortest_reaction, .. } = options
   rules = Rules { margin, waiting_limit, shortest_reaction }
-  Lesson(options.teacher, names, rules, Random.below(first_number_limit), turns)
+  Lesson(options.teacher, names, rules, Clock.now(), Random.below(first_number_limit), turns)
 }
 
 // The exit code is 2 for a bad setting, and 1 for any other failure.

@@ -15,8 +15,14 @@ fn with_server(flags: [Str] = [], scenario: fn()) {
   tokens = class_setting(["kim", "ann", "bob", "cat"])
   var settings: List<Str> = [tokens, "--listen", "127.0.0.1:8090", "--teacher", "kim"]
   settings.extend(flags)
-  scenarios.run(main, settings: settings, scenario)
+  scenarios.run(main, settings: settings, () => {
+    outwait_absentees()
+    scenario()
+  })
 }
+
+// For a minute after a start, each question waits for the pupils who haven't joined.
+fn outwait_absentees() { wait(61s) }
 
 // Sends text on the named connection, which stays open, and returns the lines that soon arrive.
 // A save to the simulated disk takes about 15 ms.
@@ -749,6 +755,7 @@ fn hear_two_lines() -> (Int, List<Text>) {
 
 // Ann takes 300 ms, and Bob 330.
 fn expect_winner(winner: Str) {
+  outwait_absentees()
   for name in ["ann", "bob"] { expect sign_in(name) == ["WELCOME {name} pupil"] }
   _ = receive("kim")
   n = ask("And 8 x 8?")
@@ -1168,6 +1175,7 @@ test "with --record, a called turn still counts after a kill" with scenarios {
     come_back(all_pupils + ["kim"])
     expect turns_on_roll() == ["ann 0", "bob 1", "cat 0"]
 
+    outwait_absentees()
     next = ask_question(["ann", "bob"])
     _ = react("bob", next, 300)
     expect react("ann", next, 330).last() == "FLOOR {next} ann"
@@ -1357,7 +1365,7 @@ test "after a restart, a question waits for a far child who is still reconnectin
   with_server(each<List<Str>>([], ["--record", "lessons/year-3"]), () => {
     var class = restart_without_bob()
     class.run_for(1000)
-    _ = class.heard("kim")
+    expect not class.heard("kim").any(line => line.starts_with("LEFT"))
     n = class.ask(200)
     class.join("bob")
     class.run_for(5000)

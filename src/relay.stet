@@ -23,7 +23,6 @@ pub type Relay {
   lesson: Lesson,
   record: Record,
   outboxes: Outboxes = Outboxes(),
-  start_date: Moment,
   started: MonotonicTime,
 }
 
@@ -33,13 +32,13 @@ fn Relay.visit_tables(edit self, edit visitor: Visitor) {
 }
 
 pub fn new(take lesson: Lesson, take record: Record) -> SharedState<Relay> {
-  relay = Relay { lesson, record, start_date: Clock.now(), started: Clock.monotonic() }
+  relay = Relay { lesson, record, started: Clock.monotonic() }
   shared_state.new(relay, Relay.visit_tables)
 }
 
 // The relay's clock runs steadily even if the machine's date is changed.
 fn Relay.now(self) -> Moment {
-  (@start_date + (Clock.monotonic() - @started)).round_down(1ms)
+  (@lesson.started + (Clock.monotonic() - @started)).round_down(1ms)
 }
 
 fn Relay.apply(edit self, edit tx: Tx, event: Event) {

@@ -3,7 +3,7 @@ import ./round { Rules }
 
 const usual_rules = Rules { margin: 50ms, waiting_limit: 3s, shortest_reaction: 150ms }
 
-with Shared = new(Lesson("kim", ["kim", "ann"], usual_rules), Record(7))
+with Shared = new(Lesson("kim", ["kim", "ann"], usual_rules, Clock.now()), Record(7))
 
 // The lines that are waiting for a connection, apart from pings.
 fn lines_for(session: Session) -> List<Text> {
@@ -40,7 +40,7 @@ type Backlog = Int where 0 <= it <= 300
 test "no event needs much memory, however far behind the others are" (backlog: Backlog) {
   others: List<Name> = List.filled_by(20, i => Name("pupil{i}"))
   rules = Rules { margin: 50ms, waiting_limit: 0s, shortest_reaction: 0s }
-  with Shared = new(Lesson("kim", others + ["ann"], rules), Record(7)) {
+  with Shared = new(Lesson("kim", others + ["ann"], rules, Clock.now()), Record(7)) {
     for name in others { _ = join(name) }
     lecturer = join("kim")
     for _ in 0..backlog { handle(lecturer, :tell("a".repeat(1000))) }
@@ -71,7 +71,8 @@ test "recaps count toward how far a connection may fall behind, and none is cut 
 }
 
 test "only the teacher waits for the disk, and only while it's 200 entries behind" {
-  with Shared = new(Lesson("kim", ["kim", "ann"], usual_rules), Record.resume(7, 0, [])) {
+  with Shared =
+      new(Lesson("kim", ["kim", "ann"], usual_rules, Clock.now()), Record.resume(7, 0, [])) {
     (kim, ann) = (join("kim"), join("ann"))
     for _ in 0..199 { handle(kim, :tell("Hello")) }
     expect tasks.within(1s, () => wait_for_disk(kim)) is :whole(_)

@@ -93,7 +93,7 @@ fn School.new(pupil_count: Size, max_stall: Int, troubles: [Trouble] = []) -> Sc
 
   // The first question is asked at 0.
   started = -sim.one_of([0, 60_000, 60_001, 600_000])
-  lesson = Lesson("kim", names, rules)
+  lesson = Lesson("kim", names, rules, Moment.from_ms(started))
   var school = School { lesson, homes, troubles, judge: Judge(names, started) }
   for name in names {
     if school.has_trouble(:drift) { school.home(name).drift = Sim.below(1001) - 500 }

@@ -1389,3 +1389,37 @@ test "70 s after a restart, a question doesn't wait for a child who hasn't joine
     expect class.heard("kim").last() == "FLOOR {n} ann"
   })
 }
+
+// ## Silence
+
+type Pause = Int where 0 <= it <= 58  // In seconds.
+type Utterance = request | slip | part_of_a_line
+
+test "a pupil is dropped 60 to 65 s after their last line, whatever else their link carries" (
+  utterances: [(Pause, Utterance); 4],
+  backlog: Backlog,
+) with scenarios {
+  with_server(() => {
+    ann = sign_in_deaf("ann")
+    var last_line = Clock.monotonic()
+    _ = sign_in("kim")
+    for (pause, utterance) in utterances {
+      if Clock.monotonic() + pause * 1s - last_line > 58s { break }
+      wait(pause * 1s)
+      text = match utterance {
+        :request => "PONG 0 0\n"
+        :slip => "\n"
+        :part_of_a_line => "PO"
+      }
+
+      expect Net.write(ann, text) is :sent
+      if utterance is not :part_of_a_line { last_line = Clock.monotonic() }
+    }
+
+    lecture(backlog, listeners: [])
+    wait(last_line + 59_800ms - Clock.monotonic())
+    expect not receive("kim").has("LEFT ann")
+    wait(5s)
+    expect receive("kim") == ["LEFT ann"]
+  })
+}

@@ -2,6 +2,7 @@
 
 ## Open questions
 - **When is a call made, if it was sent behind another that's waiting?** When the relay takes it up, just as if the teacher's link had stalled. Its time from `ASK` and its waiting limit both count from then. So two calls that are sent together can take two waiting limits in all.
+- **Is a home silent if it's over a minute behind?** It is, since only a line counts. Pings queue behind what the home has yet to read, so one that reads 1,000 bytes a second is dropped after a burst of about 60 KB, even if the disk had held that back. It keeps its hand and its turn, and can catch up by `RECAP`. A device can avoid this by sending any line, such as its last `SEEN`.
 
 ## Rules that must always hold
 1. If my hand was clearly quicker, and it arrived within the waiting limit, I never lose to someone on a faster link.
@@ -50,4 +51,4 @@
 - While 200 entries are waiting for the disk, the teacher's next request waits too. A pupil's never does. What she sent meanwhile then arrives together, as after a stall on her link.
 - A shutdown saves the entries that are still waiting, and exits with status 1 if that takes over 5 s.
 - A record is damaged if a file of it that's still needed has been changed, cut short or removed. But a folder with none of its files begins a new record, and other files there are left alone.
-- A connection is closed when it falls 256 KB behind. If the disk has held entries back, it's allowed that much more until it has caught up. A pupil's is also closed after 60 s of silence.
+- A connection is closed when it falls 256 KB behind. If the disk has held entries back, it's allowed that much more until it has caught up. A pupil's is also closed with `BYE silent`, 60 s after their last line. Part of a line doesn't count, unless it's already over 1,024 bytes, since a long paste is covered by rule 8.

@@ -1423,3 +1423,29 @@ test "a pupil is dropped 60 to 65 s after their last line, whatever else their l
     expect receive("kim") == ["LEFT ann"]
   })
 }
+
+test "a long paste that takes minutes to arrive isn't silence, until it stops" with scenarios {
+  with_server(() => {
+    _ = sign_in("ann")
+    for _ in 0..4 {
+      wait(40s)
+      expect send("ann", "a".repeat(16_384)) == []
+    }
+
+    if each(true, false) { expect send("ann", "\n") == ["ERR too_long"] }
+    wait(59s)
+    expect receive("ann") == []
+    wait(1s)
+    expect receive("ann") == ["BYE silent"]
+  })
+}
+
+test "a line that never ends closes the connection, for its length or for silence" with scenarios {
+  (size, pause, farewell) = each((65_537, 60s, "silent"), (65_538, 0s, "bad_line"))
+  with_server(() => {
+    _ = sign_in("ann")
+    replies = send("ann", "a".repeat(size))
+    wait(pause)
+    expect replies + receive("ann") == ["BYE {farewell}"]
+  })
+}

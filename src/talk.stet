@@ -16,6 +16,9 @@ pub const options: listener.Options = listener.Options {
   limits: tasks.Limits { cpu: :per_slice(10s), memory: 16 << 20 },
 }
 
+// A pupil's device answers pings, so its silence means a dead link. The teacher may just listen.
+const max_silence = 1m
+
 // However the connection ends, even in a panic, its Seat is dropped and the person leaves.
 unique type Seat { session: Session } cleanup relay.leave(session)
 
@@ -42,8 +45,9 @@ pub fn handle_connection(edit connection: listener.Connection, tokens: config.To
 }
 
 fn converse(edit connection: listener.Connection, session: Session) {
-  // A pupil's device answers pings, so its silence means a dead link. The teacher may just listen.
-  if relay.role(session.name) is :teacher { connection.idle_timeout = forever }
+  // wait_for_line times silence. On a real socket, the listener adds minutes to this timeout, and
+  // to any that's as long, while pings are being sent.
+  connection.idle_timeout = forever
 
   // Writing has a task of its own, so that a hand is read even while the link home is full.
   socket = connection.socket
@@ -55,26 +59,34 @@ fn converse(edit connection: listener.Connection, session: Session) {
 
 // Reads until there's nothing more to act on, and returns any goodbye that's called for.
 fn read_requests(edit connection: listener.Connection, session: Session) -> Farewell? {
-  // Nothing that a line says ends the reading. It ends only if the link has closed, the session is
-  // over, or a line runs past 65,536 bytes.
+  // Nothing that a line says ends the reading. It ends only if the link has closed or gone silent,
+  // the session is over, or a line runs past 65,536 bytes.
   claim if succeeds {
     listener.Connection.read_line_or(max_bytes: 65_536) failed :closed | :too_long
+      or wait_for_line failed :closed | :too_long
       or last listener.Connection.read_line_or returned none
       or last relay.is_current(session) returned false
   }
 
-  claim if fails { listener.Connection.read_line_or failed }
+  claim if fails {
+    listener.Connection.read_line_or failed or wait_for_line failed
+  }
+
   claim outboxes.Outboxes.hang_up never called and outboxes.Outboxes.close never called
 
+  is_pupil = relay.role(session.name) is :pupil
   while relay.is_current(session) {
     // This comes before the read, since even a bad line or a goodbye mustn't pass the call's reply.
     relay.wait_for_call(session)
     connection.mark_idle()
-    next = connection.read_line_or(
-      max_refused_line_size,
-      outboxes.changed(session.name),
-      () => not relay.is_current(session),
-    ) catch reason {
+    next = {
+      if is_pupil { wait_for_line(edit connection, session) }
+      connection.read_line_or(
+        max_refused_line_size,
+        outboxes.changed(session.name),
+        () => not relay.is_current(session),
+      )
+    } catch reason {
       match reason {
         :closed => return none
         :too_long => return :bad_line
@@ -98,6 +110,34 @@ fn read_requests(edit connection: listener.Connection, session: Session) -> Fare
 
   none
 }
+
+// Waits until a line can be read at once, or fails if the home goes silent.
+fn wait_for_line(edit connection: listener.Connection, session: Session) {
+  // It never gives up because of what has arrived.
+  claim if fails {
+    listener.Connection.wait_for_more_input_or failed
+      or last listener.Connection.wait_for_more_input_or returned :timed_out
+  }
+
+  var deadline = Clock.monotonic() + max_silence
+  while not has_line(connection.buffered()) {
+    match connection.wait_for_more_input_or(
+      outboxes.changed(session.name),
+      deadline - Clock.monotonic(),
+      () => not relay.is_current(session),
+    ) {
+      :timed_out => fail listener.EndReason.idle
+      :condition_met => return
+      // A long paste holds up the pongs behind it, and mustn't cost a slow home its connection.
+      :input => if connection.buffered_size() > max_line_size {
+        deadline = Clock.monotonic() + max_silence
+      }
+    }
+  }
+}
+
+// Whether there's a whole line, or too much for one and its CR.
+fn has_line(input: [u8]) -> Bool { input.has('\n') or input.size > max_refused_line_size + 1 }
 
 // Empties the outbox as it fills, and ends the session after its last line.
 fn write_notices(socket: net.ConnId, session: Session) {

@@ -14,6 +14,8 @@ data Line { text: Text, due: Int }
 pub type Device {
   pub delay: Int = 0,         // Each way.
   pub reaction: Int? = none,  // With none, the hand stays down.
+  pub is_clock_stopped: Bool = false,
+  asleep_until: Int = 0,
   socket: net.Conn? = none,
   down: Deque<Line> = Deque(),
   up: Deque<Line> = Deque(),
@@ -27,6 +29,11 @@ fn Device.send(edit self, text: Str, now: Int) { @up.push_back(Line { text, due:
 
 fn Device.act(edit self, is_pupil: Bool, now: Int) {
   @read_socket(now)
+  if now >= @asleep_until { @run_program(is_pupil, now) }
+  @write_socket(now)
+}
+
+fn Device.run_program(edit self, is_pupil: Bool, now: Int) {
   while @down.first()?.due is some(due) and due <= now and @down.pop_front() is some(line) {
     match line.text.words().list() {
       ["PING", sent] => {
@@ -45,8 +52,7 @@ fn Device.act(edit self, is_pupil: Bool, now: Int) {
   }
 
   if @hand_due == now { @send("HAND {@question} {@clock}", now) }
-  @clock += tick
-  @write_socket(now)
+  if not @is_clock_stopped { @clock += tick }
 }
 
 fn Device.read_socket(edit self, now: Int) {
@@ -86,6 +92,9 @@ pub fn Class.run_for(edit self, length: Int) {
 
 pub fn Class.send(edit self, name: Str, text: Str) { @device(name).send(text, @now) }
 pub fn Class.join(edit self, name: Str) { @send(name, "HELLO {token(name)}") }
+
+// The device's clock stops meanwhile, and its lines wait for it.
+pub fn Class.sleep(edit self, name: Str, length: Int) { @device(name).asleep_until = @now + length }
 
 // Whatever is on the link is lost, and the relay notices at once.
 pub fn Class.leave(edit self, name: Str) {

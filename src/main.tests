@@ -1449,3 +1449,23 @@ test "a line that never ends closes the connection, for its length or for silenc
     expect replies + receive("ann") == ["BYE {farewell}"]
   })
 }
+
+// ## Devices that sleep
+
+test "a device that sleeps on a slow link doesn't beat a quicker hand" with scenarios {
+  (delay, stays_stopped) = (each(1200, 1400), each(false, true))
+  with_server(() => {
+    var class = Class()
+    class.device("ann").delay = delay
+    class.device("ann").reaction = 14_000
+    class.device("bob").delay = 1400
+    class.device("bob").reaction = 12_000
+    class.gather()
+    n = class.ask(delay + 1000)
+    class.sleep("ann", 10_000)
+    class.device("ann").is_clock_stopped = stays_stopped
+    class.run_for(16_000)
+    expect class.heard("kim").has("RAISED {n} ann 14000")
+    class.expect_one_floor("FLOOR {n} bob")
+  })
+}

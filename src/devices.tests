@@ -130,3 +130,11 @@ pub fn Class.expect_one_floor(edit self, floor: Str) {
     expect @heard(name).filter(line => line.starts_with("FLOOR ")) == [floor]
   }
 }
+
+// A reaction that's timed by its lines' arrivals may be out by a few milliseconds, since the
+// simulated network's own calls take time.
+pub fn Class.expect_raised(edit self, n: Str, name: Str, reaction: Int) {
+  start = "RAISED {n} {name} "
+  times = @heard("kim").filter_map(line => (try line.strip_prefix(start)).to_int())
+  expect times.size == 1 and reaction - 5 <= times[0] <= reaction + 5
+}

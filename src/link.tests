@@ -103,3 +103,32 @@ test "a clock is believed again once it has run steadily" {
   expect link.estimate() == Estimate { delay: 300ms, clock_error: 1h }
   expect link.time(stamp(12s, 300ms, 1h), stamp(12_500ms, 2s, 1h)) == 500ms
 }
+
+type Stall = Int where 0 <= it <= 45_000  // In milliseconds.
+
+// The pongs that a stall releases say little, and mustn't push out the ones that said more.
+test "a jump of more than the round trip is noticed, even if it's hidden in a stall" (
+  stall_ms: Stall,
+  is_forward: Bool,
+  is_stall_upward: Bool,
+) {
+  (stall, jump) = (stall_ms * 1ms, if is_forward { 1s } else { -1s })
+  var link = Link()
+  for beat in -40..0 { link.ping(beat * 250ms, 300ms, 300ms, 0s) }
+  for beat in 0..=stall_ms / 250 + 1 {
+    sent = beat * 250ms
+    slow = 300ms + max(stall - sent, 0s)
+    (down, up) = if is_stall_upward { (300ms, slow) } else { (slow, 300ms) }
+    link.ping(sent, down, up, jump)
+  }
+
+  expect link.jumped_at is not none
+}
+
+test "a clock that loses time after a SEEN is noticed, even if no ping had been answered" {
+  var link = Link()
+  seen = stamp(300ms, 300ms, 0s)
+  link.record_sighting(at(0s), seen)
+  link.ping(11s, 300ms, 300ms, -10s)
+  expect link.elapsed(seen, stamp(14_300ms, 300ms, -10s)) == 14s
+}

@@ -1465,7 +1465,47 @@ test "a device that sleeps on a slow link doesn't beat a quicker hand" with scen
     class.sleep("ann", 10_000)
     class.device("ann").is_clock_stopped = stays_stopped
     class.run_for(16_000)
-    expect class.heard("kim").has("RAISED {n} ann 14000")
+    class.expect_raised(n, "ann", 14_000)
     class.expect_one_floor("FLOOR {n} bob")
+  })
+}
+
+// A device acts every 10 ms, so these are in hundredths of a second.
+type Delay = Int where 0 <= it <= 150
+type Moments = Int where 2 <= it <= 1200
+
+// It lasts for the round trip, the time between pings and `extra` more, so a pong has to show it.
+data Sleep {
+  is_before_question: Bool,
+  awake_before: Moments,
+  extra: Moments,
+  awake_after: Moments,
+  stops_clock_for_good: Bool,
+}
+
+test "on any steady link within the limit, a sleep that a pong can show changes no reaction" (
+  delay: Delay,
+  sleep: Sleep,
+) with scenarios {
+  with_server(() => {
+    (away, before, after) = (10 * delay, 10 * sleep.awake_before, 10 * sleep.awake_after)
+    length = 2 * away + 1100 + 10 * sleep.extra
+    var class = Class(), reaction = before + length + after
+    class.device("ann").delay = away
+    if not sleep.is_before_question { class.device("ann").reaction = reaction }
+    class.gather()
+
+    var n = class.ask(away + before)
+    class.sleep("ann", length)
+    class.device("ann").is_clock_stopped = sleep.stops_clock_for_good
+    class.run_for(length + after)
+    if sleep.is_before_question {
+      reaction = 400
+      class.device("ann").reaction = reaction
+      n = class.ask(away + reaction)
+    }
+
+    class.run_for(away + 100)
+    class.expect_raised(n, "ann", reaction)
   })
 }

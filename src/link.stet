@@ -3,7 +3,12 @@
 // A home stamps each ping some time after it was sent, and before the reply arrives. So each round
 // trip puts bounds on the clock's error, which hold however lopsided or jittery the link is.
 
-const max_samples = 8
+// The estimates come from this many of the latest samples.
+const recent_count = 8
+
+// On a slow link, dozens of pongs can arrive before the one that shows a jump. So the earlier
+// samples are kept too, merged into one for each period of this length.
+const merge_period = 10s
 
 // An older sample says little about the link as it is now.
 const max_sample_age = 1m
@@ -23,7 +28,7 @@ pub data Stamp { home: Moment, arrived: Moment }
 // The home's clock is ahead of the relay's by at least `low` and at most `high`.
 data Bounds { low: Duration, high: Duration }
 
-// The bounds from one round trip, and when it began.
+// The bounds from one or more round trips, and when the first began.
 data Sample { low: Duration, high: Duration, sent: Moment }
 
 fn Sample.slack(self, now: Moment) -> Duration {
@@ -36,6 +41,15 @@ fn Sample.of(sent: Moment, stamp: Stamp) -> Sample {
 
 fn Sample.is_outrun_by(self, stamp: Stamp) -> Bool {
   stamp.home - stamp.arrived > @high + @slack(stamp.arrived)
+}
+
+fn Sample.is_undercut_by(self, later: Sample, now: Moment) -> Bool {
+  later.high + @slack(now) < @low
+}
+
+fn Sample.merge(edit self, later: Sample) {
+  @low = max(@low, later.low)
+  @high = min(@high, later.high)
 }
 
 pub data Estimate {
@@ -61,7 +75,7 @@ pub fn Link.new() -> Link {
 pub spec fn Link.is_steady(self, error: Duration) -> Bool {
   @jumped_at is none
     and @lost_time_at is none
-    and (if @sighting is some(sighting) { error <= sighting.high })
+    and (if @sighting is some(sighting) { sighting.low <= error <= sighting.high })
     and every sample in @samples { sample.low <= error <= sample.high }
 }
 
@@ -98,10 +112,19 @@ pub fn Link.record_round_trip(edit self, sent: Moment, stamp: Stamp) {
   @record_stamp(stamp)
   latest = Sample.of(sent, stamp)
   @notice_lost_time(latest, stamp.arrived)
+  if @sighting is some(sighting) and sighting.is_undercut_by(latest, stamp.arrived) {
+    @record_jump(stamp.arrived)
+  }
 
   @samples.retain(sample => sent - sample.sent <= max_sample_age)
-  if @samples.size >= max_samples { _ = @samples.remove(0) }
   @samples.push(latest)
+
+  // This one is no longer among the recent samples.
+  at = @samples.size - recent_count - 1
+  if at > 0 and @samples[at].sent < @samples[at - 1].sent + merge_period {
+    retired = @samples.remove(at)
+    @samples[at - 1].merge(retired)
+  }
 }
 
 // A question can't appear before it's asked. That bounds the clock's error even if no ping has been
@@ -120,7 +143,7 @@ pub fn Link.record_sighting(edit self, asked: Moment, stamp: Stamp) {
 }
 
 fn Link.notice_lost_time(edit self, latest: Sample, now: Moment) {
-  earlier = @samples.last_where(sample => latest.high + sample.slack(now) < sample.low) else return
+  earlier = @samples.last_where(sample => sample.is_undercut_by(latest, now)) else return
   @record_jump(now)
 
   // A clock may well pause while its device is away and asleep, so then it just starts afresh.
@@ -148,10 +171,12 @@ pub fn Link.elapsed(self, from: Stamp, to: Stamp) -> Duration {
   if has_jumped_since or is_on_probation { to.arrived - from.arrived } else { to.home - from.home }
 }
 
+fn Link.recent_samples(self) -> [Sample] { @samples.last_items(recent_count) }
+
 fn Link.error_bounds(self) -> Bounds? {
   Bounds {
-    low: (try @samples.max_by(sample => sample.low)).low,
-    high: (try @samples.min_by(sample => sample.high)).high,
+    low: (try @recent_samples().max_by(sample => sample.low)).low,
+    high: (try @recent_samples().min_by(sample => sample.high)).high,
   }
 }
 
@@ -161,7 +186,7 @@ pub fn Link.time_to_send(self, home: Moment) -> Moment? { home - (try @error_bou
 
 pub fn Link.estimate(self) -> Estimate? {
   bounds = try @error_bounds()
-  round_trips = @samples.map(sample => sample.high - sample.low).sorted()
+  round_trips = @recent_samples().map(sample => sample.high - sample.low).sorted()
   Estimate {
     delay: round_trips[round_trips.size / 2] / 2,
     clock_error: bounds.low + (bounds.high - bounds.low) / 2,

@@ -132,3 +132,13 @@ test "a clock that loses time after a SEEN is noticed, even if no ping had been 
   link.ping(11s, 300ms, 300ms, -10s)
   expect link.elapsed(seen, stamp(14_300ms, 300ms, -10s)) == 14s
 }
+
+test "few samples are kept, whichever pings a home says that it's answering" (pings: List<u8>) {
+  var link = Link()
+  for _ in 0..20 {
+    for second in pings {
+      link.record_round_trip(at(Int(second) * 1s), stamp(5m, 0s, 0s))
+      expect link.samples.size <= 15
+    }
+  }
+}

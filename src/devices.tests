@@ -16,6 +16,7 @@ pub type Device {
   pub reaction: Int? = none,  // With none, the hand stays down.
   pub is_clock_stopped: Bool = false,
   asleep_until: Int = 0,
+  held_until: Int = 0,  // No line reaches the relay before this.
   socket: net.Conn? = none,
   down: Deque<Line> = Deque(),
   up: Deque<Line> = Deque(),
@@ -62,6 +63,7 @@ fn Device.read_socket(edit self, now: Int) {
 }
 
 fn Device.write_socket(edit self, now: Int) {
+  if now < @held_until { return }
   while @up.first()?.due is some(due) and due <= now and @up.pop_front() is some(line) {
     if @socket is none {
       @socket = net.connect("127.0.0.1", 8090) catch _ { panic("no relay") }
@@ -95,6 +97,9 @@ pub fn Class.join(edit self, name: Str) { @send(name, "HELLO {token(name)}") }
 
 // The device's clock stops meanwhile, and its lines wait for it.
 pub fn Class.sleep(edit self, name: Str, length: Int) { @device(name).asleep_until = @now + length }
+
+// The link to the relay stalls.
+pub fn Class.hold(edit self, name: Str, length: Int) { @device(name).held_until = @now + length }
 
 // Whatever is on the link is lost, and the relay notices at once.
 pub fn Class.leave(edit self, name: Str) {

@@ -1509,3 +1509,25 @@ test "on any steady link within the limit, a sleep that a pong can show changes 
     class.expect_raised(n, "ann", reaction)
   })
 }
+
+test "a device that slept before it showed the question is timed by its clock" with scenarios {
+  (held_from, held_for) = each((410, 800), (10, 600))
+  with_server(() => {
+    var class = Class()
+    class.device("ann").reaction = 400
+    class.device("cat").reaction = 700
+    class.gather()
+    for name in ["ann", "cat"] { class.leave(name) }
+    class.sleep("ann", 65_000)
+    class.run_for(1000)
+    n = class.ask(69_000)
+
+    // She sees the question 10 ms after she joins.
+    for name in ["ann", "cat"] { class.join(name) }
+    class.run_for(held_from)
+    class.hold("ann", held_for)
+    class.run_for(2000)
+    expect class.heard("kim").has("RAISED {n} ann 400")
+    class.expect_one_floor("FLOOR {n} ann")
+  })
+}

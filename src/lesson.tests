@@ -313,6 +313,21 @@ test "a device whose clock paused while it slept is timed by that clock" {
   expect lesson.hear(602_000, "bob", "HAND 2 92300")[0] == "bob: RAISED 2 bob 300"
 }
 
+test "a SEEN that comes before the pong still shows that the clock paused while it was away" {
+  lost = each(5000, 65_000)
+  (seen_arrives, hand_arrives) = each((71_020, 72_220), (71_620, 71_620))
+  var lesson = lesson_with_question()
+  _ = lesson.apply(:left("ann"), Moment.from_ms(1000))
+  _ = lesson.hear(2000, "kim", "ASK And 8 x 8?")
+  _ = lesson.connect(71_000, "ann")
+  clock = 71_010 - lost
+  for line in ["SEEN 2 {clock}", "PONG 71000 {clock}"] {
+    _ = lesson.hear(seen_arrives, "ann", line)
+  }
+
+  expect lesson.hear(hand_arrives, "ann", "HAND 2 {clock + 400}")[0] == "ann: RAISED 2 ann 400"
+}
+
 test "a latecomer competes if the hands haven't been ranked" {
   var lesson = lesson_with_question()
   _ = lesson.hear(920, "ann", "HAND 1 910")

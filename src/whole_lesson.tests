@@ -7,6 +7,7 @@ import ./round { Rules }
 
 // All times are in milliseconds, on the relay's clock unless they're in a request.
 const question_length = 60_000
+const longest_nap = 80_000
 
 // What can go wrong in a lesson, besides links that stall and clocks that are set wrong.
 type Trouble =
@@ -20,6 +21,7 @@ type Trouble =
   | jumps
   | resets
   | long_breaks
+  | naps
 
 // One direction of a link. A line that stalls holds up those behind it, as on TCP.
 data Wire { delay: Int, max_stall: Int, last_arrival: Int = 0 }
@@ -309,11 +311,26 @@ fn School.take_break(edit self) {
   @run_for(3_600_000)
 }
 
+// Some devices sleep through the asking of the next question, and their clocks lose over a minute.
+// The relay may not have noticed by then that their links have dropped.
+fn School.begin_naps(edit self) {
+  for name in @homes.keys() {
+    if not @has_trouble(:naps) { continue }
+    outage = 62_000 + Sim.below(longest_nap - 62_000)
+    @drop_link(name, outage)
+    @plan(outage - 1, :jump(name, -60_000 - Sim.below(outage - 60_000)))
+  }
+
+  @run_for(Sim.below(2000))
+}
+
 fn School.play_question(edit self) {
   if @has_trouble(:long_breaks) { @take_break() }
+  has_naps = @troubles.has(:naps)
+  if has_naps { @begin_naps() }
   @plan_troubles()
   @apply(:requested("kim", :ask("What is 7 x 8?")))
-  @run_for(question_length)
+  @run_for(question_length + if has_naps { longest_nap } else { 0 })
 
   // Unless the teacher cuts it short, a question lasts long enough for everyone to have a turn.
   if not @troubles.has(:interruptions) { expect @judge.has_heard_every_hand() }
@@ -374,6 +391,10 @@ test "a clock that jumps skews a reaction no more than NOTES.md allows" (size: C
 
 test "every rule holds exactly when clocks are reset between questions" (size: ClassSize) {
   play_lesson(size, [:resets, :dropped_links])
+}
+
+test "every rule holds exactly when devices sleep until after the question" (size: ClassSize) {
+  play_lesson(size, [:naps])
 }
 
 test "every rule holds when troubles come together" (size: ClassSize) {

@@ -40,11 +40,14 @@ data Question {
   number: Int,
   text: Text,
   asked: Moment,
-  seen: Map<Name, Stamp> = Map(),  // When it first appeared at each home.
+  sent_late: Map<Name, Moment> = Map(),  // When it was first sent to each home that was away.
+  seen: Map<Name, Stamp> = Map(),        // When it first appeared at each home.
   round: Round,
   call: Call? = none,  // One that's waiting for any hands that are on their way.
   lines_said: Map<Name, Size> = Map(),
 }
+
+fn Question.first_sent(self, name: Name) -> Moment { @sent_late.get(name) else @asked }
 
 fn Question.contest(self) -> Contest? { @round.contest() else @call?.contest }
 
@@ -171,6 +174,7 @@ pub fn Lesson.apply(edit self, event: Event, now: Moment) -> List<Delivery> {
   claim @dates_turn(old self, now)
 
   // **Timing.** What's ranked is what each home sent.
+  claim @records_late_sendings(old self, event, now)
   claim @records_sightings(old self, event, now)
   claim @records_hands_down(old self, event, now)
   claim @records_hands(old self, event, now)
@@ -187,12 +191,15 @@ pub fn Lesson.apply(edit self, event: Event, now: Moment) -> List<Delivery> {
 
   replies = @respond(event, now)
   outcome = @settle_call(now)
+  prove @has_rightful_holder(old self)
   replies + outcome + @advance(now)
 }
 
 fn Lesson.respond(edit self, event: Event, now: Moment) -> List<Delivery> {
+  claim every delivery in result { (old self).may_be_heard(delivery) }
   claim every delivery in result { @agrees_on_floor(delivery) }
   claim @holder() == (old self).holder() or (@holder() is none and (old self).moves_on(event))
+  claim @records_late_sendings(old self, event, now)
   claim @records_sightings(old self, event, now)
   claim @records_hands_down(old self, event, now)
   claim @records_hands(old self, event, now)
@@ -243,17 +250,23 @@ pub fn forgets_blurts(
 // ## Coming and going
 
 fn Lesson.join(edit self, name: Name, now: Moment) -> List<Delivery> {
-  claim every delivery in result { not delivery.is_speech() }
+  claim every delivery in result { not delivery.is_speech() and @agrees_on_floor(delivery) }
 
   var deliveries: List<Delivery> = [:to(name, :welcome(name, @role(name)))]
-  deliveries.append(@catch_up(name))
-  if @role(name) is :pupil {
-    @pupil(name).is_here = true
-    if edit @question is some(question) { question.round.enter(name) }
-    deliveries.append([:to(@teacher, :joined(name)), @ping(name, now)])
+  if @role(name) is :teacher { return deliveries + @catch_up(name) }
+
+  edit pupil = @pupils.get(name) else panic("only the class can sign in")
+  if edit @question is some(question) {
+    if not pupil.is_here and pupil.left_at < question.asked { question.sent_late[name] = now }
+    question.round.enter(name)
   }
 
-  deliveries
+  pupil.is_here = true
+
+  // The ping goes ahead of the question, so that if the device has slept, its pong shows that
+  // before its SEEN arrives. The question may have been sent already, down a link that had died.
+  deliveries.push(@ping(name, now))
+  deliveries + @catch_up(name) + [:to(@teacher, :joined(name))]
 }
 
 // What someone who joins needs to know about the open question.
@@ -420,8 +433,8 @@ fn Lesson.record_seen(edit self, name: Name, number: Int, stamp: Stamp) -> List<
   edit question = @question else return []
   if question.number != number or question.seen.has(name) { return [] }
   question.seen[name] = stamp
-  asked = question.asked
-  @pupil(name).link.record_sighting(asked, stamp)
+  (asked, sent) = (question.asked, question.first_sent(name))
+  @pupil(name).link.record_sighting(asked, sent, stamp)
   []
 }
 
@@ -477,7 +490,7 @@ fn Lesson.advance(edit self, now: Moment) -> List<Delivery> {
   claim if (old self).holder() is not none { @holder() == (old self).holder() }
   claim @announces_holder(old self, result) and not @is_floor_due(now)
   claim @dates_turn(old self, now)
-  claim @has_same_records(old self) and @has_same_race(old self)
+  claim @has_same_records(old self) and @has_same_race(old self) and @has_rightful_holder(old self)
   claim if (old self).is_floor_due(now) {
     @holder() is not none
   } else {

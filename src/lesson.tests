@@ -221,9 +221,9 @@ test "a hand that was lost with its link still wins if it's sent again in time" 
   expect lesson.tick(2500) == ["ann: PING 2500"]
   expect lesson.connect(3000, "bob") == [
     "bob: WELCOME bob pupil",
+    "bob: PING 3000",
     "bob: QUESTION 1 What is 7 x 8?",
     "kim: JOINED bob",
-    "bob: PING 3000",
   ]
 
   expect lesson.hear(3000, "bob", "SEEN 1 90400") == []
@@ -237,8 +237,8 @@ test "someone who comes back is told where the question stands, and keeps their 
   for name in ["kim", "ann", "bob"] { _ = lesson.apply(:left(name), Moment.from_ms(1500)) }
 
   expect lesson.connect(1600, "kim")[2..] == ["kim: RAISED 1 ann 900", "kim: FLOOR 1 bob"]
-  expect lesson.connect(1600, "ann")[2..4] == ["ann: RAISED 1 ann 900", "ann: FLOOR 1 bob"]
-  expect lesson.connect(1600, "bob")[2] == "bob: FLOOR 1 bob"
+  expect lesson.connect(1600, "ann")[3..5] == ["ann: RAISED 1 ann 900", "ann: FLOOR 1 bob"]
+  expect lesson.connect(1600, "bob")[3] == "bob: FLOOR 1 bob"
   expect lesson.hear(2400, "bob", "SAY 1 56") == ["all: ANSWER 1 bob 56"]
 }
 
@@ -328,6 +328,17 @@ test "a SEEN that comes before the pong still shows that the clock paused while 
   expect lesson.hear(hand_arrives, "ann", "HAND 2 {clock + 400}")[0] == "ann: RAISED 2 ann 400"
 }
 
+test "a SEEN that's repeated from an earlier connection doesn't look like a paused clock" {
+  var lesson = lesson_with_question()
+  _ = lesson.apply(:left("ann"), Moment.from_ms(1000))
+  _ = lesson.hear(2000, "kim", "ASK And 8 x 8?")
+  _ = lesson.connect(3000, "ann")
+  if each(true, false) { _ = lesson.apply(:left("ann"), Moment.from_ms(3015)) }
+  _ = lesson.connect(9000, "ann")
+  _ = lesson.hear(9000, "ann", "SEEN 2 3010")
+  expect lesson.hear(9000, "ann", "HAND 2 3410")[0] == "ann: RAISED 2 ann 400"
+}
+
 test "a latecomer competes if the hands haven't been ranked" {
   var lesson = lesson_with_question()
   _ = lesson.hear(920, "ann", "HAND 1 910")
@@ -407,8 +418,8 @@ test "false starts are told after the waiting hands, and before the floor" {
 
   expect lesson.connect(1600, "kim")[2..]
     == ["kim: RAISED 1 ann 900", "kim: EARLY 1 cat 20", "kim: FLOOR 1 bob"]
-  expect lesson.connect(1600, "cat")[2..4] == ["cat: EARLY 1 cat 20", "cat: FLOOR 1 bob"]
-  expect lesson.connect(1600, "ann")[2..4] == ["ann: RAISED 1 ann 900", "ann: FLOOR 1 bob"]
+  expect lesson.connect(1600, "cat")[3..5] == ["cat: EARLY 1 cat 20", "cat: FLOOR 1 bob"]
+  expect lesson.connect(1600, "ann")[3..5] == ["ann: RAISED 1 ann 900", "ann: FLOOR 1 bob"]
 }
 
 test "a clock that stops as the question appears doesn't beat an honest hand" {

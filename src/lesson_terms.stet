@@ -78,6 +78,7 @@ pub spec fn Lesson.is_open(self, number: Int) -> Bool { @question?.number == num
 pub spec fn Lesson.is_here(self, name: Text) -> Bool { @pupils.get(name)?.is_here else false }
 pub spec fn Lesson.left_at(self, name: Text) -> Moment? { (try @pupils.get(name)).left_at }
 pub spec fn Lesson.seen(self, name: Text) -> Stamp? { (try @question).seen.get(name) }
+pub spec fn Lesson.sent_late(self, name: Text) -> Moment? { (try @question).sent_late.get(name) }
 
 pub spec fn Lesson.was_here_lately(self, name: Text, now: Moment) -> Bool {
   @is_here(name) or (@left_at(name) is some(left_at) and now - left_at <= 60s)
@@ -123,6 +124,7 @@ spec fn Lesson.has_same_pupils(self, before: Lesson) -> Bool {
 // The pupils, the hands and the words are as they were.
 spec fn Lesson.has_same_records(self, before: Lesson) -> Bool {
   @has_same_pupils(before)
+    and (every name: Text { @sent_late(name) == before.sent_late(name) })
     and (every name: Text { @seen(name) == before.seen(name) })
     and (every name: Text { @lines_said(name) == before.lines_said(name) })
     and (every hand: Hand { @has_hand(hand) == before.has_hand(hand) })
@@ -231,6 +233,28 @@ pub spec fn Lesson.records_turns(self, before: Lesson, event: Event) -> Bool {
     @lines_said(name) == lines
       and (@turns_spoken(name) else 0) == (before.turns_spoken(name) else 0) + new_turns
   }
+}
+
+// A question counts as sent late only to a pupil who had been away ever since it was asked.
+pub spec fn Lesson.records_late_sendings(self, before: Lesson, event: Event, now: Moment) -> Bool {
+  every name: Text {
+    @sent_late(name)
+      == if before.ends_question(event) {
+        none
+      } else if event is :joined(who) and who == name and before.has_missed_question(name) {
+        some(now)
+      } else {
+        before.sent_late(name)
+      }
+  }
+}
+
+pub spec fn Lesson.has_missed_question(self, name: Text) -> Bool {
+  name != @teacher
+    and not @is_here(name)
+    and @left_at(name) is some(left_at)
+    and @question is some(question)
+    and left_at < question.asked
 }
 
 // A home's first SEEN is kept until the question ends.
@@ -389,7 +413,8 @@ pub spec fn Lesson.fits_clock(
   if @new_pong(name, event, now) is some(stamp) and event is :requested(_, :pong(sent, _)) {
     link.could_stamp(stamp, error) and error <= stamp.home - sent
   } else if @new_sighting(name, event, now) is some(stamp) and @question is some(question) {
-    link.could_stamp(stamp, error) and error <= stamp.home - question.asked
+    sent = max(question.asked, @sent_late(name) else question.asked)
+    link.could_stamp(stamp, error) and error <= stamp.home - sent
   } else if @new_hand(name, event, now) is some(stamp) {
     link.could_stamp(stamp, error)
   } else {

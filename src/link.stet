@@ -128,18 +128,18 @@ pub fn Link.record_round_trip(edit self, sent: Moment, stamp: Stamp) {
 }
 
 // A question can't appear before it's asked. That bounds the clock's error even if no ping has been
-// answered yet, but too loosely to be of use for an estimate.
-pub fn Link.record_sighting(edit self, asked: Moment, stamp: Stamp) {
+// answered yet, but too loosely to be of use for an estimate. Nor can it appear before it's first
+// `sent` to this home, which may show that the clock had already lost time by then.
+pub fn Link.record_sighting(edit self, asked: Moment, sent: Moment, stamp: Stamp) {
   claim every error: Duration {
     if (old self).is_steady(error) and (old self).could_stamp(stamp, error) {
-      if error <= stamp.home - asked { @is_steady(error) }
+      if error <= stamp.home - max(asked, sent) { @is_steady(error) }
     }
   }
 
   @record_stamp(stamp)
-  sighting = Sample.of(asked, stamp)
-  @notice_lost_time(sighting, stamp.arrived)
-  @sighting = sighting
+  @notice_lost_time(Sample.of(sent, stamp), stamp.arrived)
+  @sighting = Sample.of(asked, stamp)
 }
 
 fn Link.notice_lost_time(edit self, latest: Sample, now: Moment) {

@@ -11,7 +11,8 @@ fn Link.ping(edit self, sent: Duration, down: Duration, up: Duration, error: Dur
 
 // Times a question that was asked a few seconds before `from` arrived.
 fn Link.time(edit self, from: Stamp, to: Stamp) -> Duration {
-  @record_sighting(from.arrived - 3s, from)
+  asked = from.arrived - 3s
+  @record_sighting(asked, sent: asked, from)
   @record_stamp(to)
   @elapsed(from, to)
 }
@@ -98,7 +99,10 @@ test "a clock that lost time within a minute is believed again only after 10 s" 
 test "a clock is believed again once it has run steadily" {
   var link = Link()
   link.ping(0s, 300ms, 300ms, 0s)
-  if each(true, false) { link.record_sighting(at(0s), stamp(300ms, 300ms, 0s)) }
+  if each(true, false) {
+    link.record_sighting(at(0s), at(0s), stamp(300ms, 300ms, 0s))
+  }
+
   for second in 1..12 { link.ping(second * 1s, 300ms, 300ms, 1h) }
   expect link.estimate() == Estimate { delay: 300ms, clock_error: 1h }
   expect link.time(stamp(12s, 300ms, 1h), stamp(12_500ms, 2s, 1h)) == 500ms
@@ -128,7 +132,7 @@ test "a jump of more than the round trip is noticed, even if it's hidden in a st
 test "a clock that loses time after a SEEN is noticed, even if no ping had been answered" {
   var link = Link()
   seen = stamp(300ms, 300ms, 0s)
-  link.record_sighting(at(0s), seen)
+  link.record_sighting(at(0s), at(0s), seen)
   link.ping(11s, 300ms, 300ms, -10s)
   expect link.elapsed(seen, stamp(14_300ms, 300ms, -10s)) == 14s
 }

@@ -2,7 +2,7 @@
 
 ## Open questions
 - **When is a call made, if it was sent behind another that's waiting?** When the relay takes it up, just as if the teacher's link had stalled. Its time from `ASK` and its waiting limit both count from then. So two calls that are sent together can take two waiting limits in all.
-- **Is a home silent if it's over a minute behind?** It is, since only a line counts. Pings queue behind what the home has yet to read, so one that reads 1,000 bytes a second is dropped after a burst of about 60 KB, even if the disk had held that back. It keeps its hand and its turn, and can catch up by `RECAP`. A device can avoid this by sending any line, such as its last `SEEN`.
+- **Is a home silent if it's over a minute behind?** It is, since only a line counts, and rule 12's "place" is taken not to include the connection. Pings queue behind what the home has yet to read, so one that reads 1,000 bytes a second is dropped after a burst of about 60 KB, even if the disk had held that back. It keeps its hand and its turn, and can catch up by `RECAP`. A device can avoid this by sending any line, such as its last `SEEN`.
 
 ## Rules that must always hold
 1. If my hand was clearly quicker, and it arrived within the waiting limit, I never lose to someone on a faster link.
@@ -38,7 +38,7 @@
 - The teacher can't speak between a question and its first ranking, except by closing it or asking another. To give a hint, she calls on someone first.
 - A home that stalls past the limit keeps its own reaction for later turns, even if it got the question and the first answer together. Putting it last would punish slow links.
 - A question waits for anyone who left in the minute before it. At every start, each pupil counts as having just left, with no `LEFT`. So after a real departure, or a start with someone absent, each turn of a question in that minute takes the whole waiting limit, even a called one.
-- A pupil who was away for longer isn't waited for. If they join after a question's first ranking or call they listen, but until the next question their hand gets `ERR joined_late`, and they can't be called on.
+- A pupil who was away for longer isn't waited for. If they join after a question's first ranking they listen, but until the next question their hand gets `ERR joined_late`, and they can't be called on.
 - A pupil whose link drops keeps their hand, their turn and their count of turns, and is still waited for on that question. The lesson also carries on if the teacher's link drops.
 - Someone who joins during a question is sent it, their own waiting hand, their own false start and who holds the floor, in that order, but gets the words that they missed only by `RECAP`. The teacher gets all of the waiting hands and then all of the false starts, each in the order they arrived.
 - A person's new connection replaces their old one.

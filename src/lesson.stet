@@ -341,6 +341,8 @@ fn Lesson.tell(self, text: Str) -> List<Delivery> {
 
 // `settle_call` replies, either at once or when the wait is over.
 fn Lesson.call_on(edit self, name: Name, now: Moment) -> List<Delivery> {
+  claim if fails { identical(self, old self) }
+
   edit question = @question else fail Refusal.not_open
   contest = Contest { cutoff: now - question.asked, deadline: now + @rules.waiting_limit }
   question.call = Call { name, contest }

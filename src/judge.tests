@@ -106,7 +106,7 @@ pub type Judge {
   races: List<Race> = [],  // One for each question so far.
 }
 
-// Rule 17. For all that the relay knows, anyone was in the class until it started.
+// Rule 14. For all that the relay knows, anyone was in the class until it started.
 pub fn Judge.new(pupils: [Name], started: Int) -> Judge {
   Judge {
     last_present: Map.of(pupils, name => (name, started)),
@@ -245,7 +245,7 @@ pub fn Judge.has_waiting_call(self) -> Bool { @is_open() and @race().waiting_cal
 
 fn Judge.check_call(self, name: Name) {
   race = @race()
-  if race.holder is not none { fail Refusal.floor_is_taken }  // Rule 14.
+  if race.holder is not none { fail Refusal.floor_is_taken }  // Rule 13.
   if not race.waiting().is_empty() { fail Refusal.hands_are_up }
   if not @present.has(name) or not race.entrants.has(name) { fail Refusal.cannot_call }
   if race.has_won(name) or race.was_called(name) { fail Refusal.cannot_call }
@@ -257,7 +257,7 @@ fn Judge.settle_call(edit self, deliveries: [Delivery]) -> List<Delivery> {
   call = @race().waiting_call.take() else return []
   @check_call(call.name) catch refusal { return [:to("kim", :refused(refusal))] }
 
-  // Rule 16. The call waits only while a quicker hand could be on its way.
+  // Rule 5. The call waits only while a quicker hand could be on its way.
   edit race = @race()
   down = race.entrants.values().filter(each => race.is_down(each))
   if not deliveries.any(is_floor) {
@@ -360,7 +360,7 @@ fn Judge.begin_turn(edit self, names: [Name]) -> List<Delivery> {
   [:to("kim", :ranked(@races.size, names)), :to_everyone(:floor(@races.size, names[0]))]
 }
 
-// Rule 15, which covers the called pupil's own hand too.
+// Rule 1 for calls, which covers the called pupil's own hand too.
 fn Race.check_calls(self) {
   for call in @calls {
     for hand in call.down.map(name => @entrants[name]) {

@@ -95,6 +95,12 @@ pub fn Class.run_for(edit self, length: Int) {
 pub fn Class.send(edit self, name: Str, text: Str) { @device(name).send(text, @now) }
 pub fn Class.join(edit self, name: Str) { @send(name, "HELLO {token(name)}") }
 
+// Signs the pupil in on a second connection, "{name} again", and leaves the first open.
+pub fn Class.join_again(edit self, name: Str) {
+  @devices["{name} again"] = Device { clock: @device(name).clock }
+  @send("{name} again", "HELLO {token(name)}")
+}
+
 // The device's clock stops meanwhile, and its lines wait for it.
 pub fn Class.sleep(edit self, name: Str, length: Int) { @device(name).asleep_until = @now + length }
 
@@ -124,10 +130,23 @@ pub fn Class.ask(edit self, length: Int) -> Text {
   question?.text.split(' ').get(1) else panic("no question")
 }
 
-// The lines that a device has had since this was last called, apart from pings and questions.
+// The lines that a device has had since it was last asked, apart from pings.
+pub fn Class.heard_with_questions(edit self, name: Str) -> List<Text> {
+  replace(edit @device(name).heard, []).map(line => line.text)
+}
+
+// The same, apart from questions too.
 pub fn Class.heard(edit self, name: Str) -> List<Text> {
-  lines = replace(edit @device(name).heard, [])
-  lines.map(line => line.text).filter(text => not text.starts_with("QUESTION "))
+  @heard_with_questions(name).filter(text => not text.starts_with("QUESTION "))
+}
+
+// Runs for `length`. Kim has to get these lines as it ends, give or take a few ticks, and no
+// others.
+pub fn Class.expect_kim_gets(edit self, length: Int, lines: [Text]) {
+  @run_for(length - tick)
+  expect @heard("kim") == []
+  @run_for(3 * tick)
+  expect @heard("kim") == lines
 }
 
 pub fn Class.expect_one_floor(edit self, floor: Str) {

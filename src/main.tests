@@ -1283,11 +1283,7 @@ test "the teacher's next request waits behind her call, and a pupil's doesn't" w
 test "a call waits the limit for a pupil who has just left, unless its own pupil leaves"
     with scenarios {
   with_server(() => {
-    var class = Class()
-    class.gather()
-    class.leave("cat")
-    n = class.ask(1000)
-    expect class.heard("kim") == ["LEFT cat"]
+    var (class, n) = class_waiting_for_cat()
     class.send("kim", "CALL bob")
     if each(true, false) {
       class.run_for(2990)
@@ -1342,6 +1338,88 @@ test "a waiting call doesn't hold up a shutdown" with scenarios {
     send_sigterm()
     expect since.exit_codes() == [0] and Clock.monotonic() - began < 4s
     expect receive("kim").last() == "BYE stopping"
+  })
+}
+
+// Cat leaves just before the question, so each call waits the whole limit. Returns the class and
+// the question's number, 1 s after it was asked.
+fn class_waiting_for_cat(ann_reaction: Int? = none) -> (Class, Text) {
+  var class = Class()
+  class.device("ann").reaction = ann_reaction
+  class.gather()
+  class.leave("cat")
+  n = class.ask(1000)
+  expect class.heard("kim") == ["LEFT cat"]
+  (class, n)
+}
+
+test "a call that's sent behind another is timed from when it's taken up" with scenarios {
+  with_server(() => {
+    var (class, n) = class_waiting_for_cat()
+    class.send("kim", "CALL bob\nNEXT\nCALL ann")
+    class.expect_kim_gets(3000, ["RANKED {n} bob", "FLOOR {n} bob", "FREE {n}"])
+    class.expect_kim_gets(2980, ["RANKED {n} ann", "FLOOR {n} ann"])
+  })
+}
+
+test "a hand that's slower than a waiting call still stops it, and waits its own limit"
+    with scenarios {
+  with_server(() => {
+    var (class, n) = class_waiting_for_cat(ann_reaction: 3000)
+    class.send("kim", "CALL bob\nTELL Go on")
+    class.expect_kim_gets(2010, ["RAISED {n} ann 3000", "ERR hands_are_up", "ERR not_ranked"])
+    class.expect_kim_gets(2980, ["RANKED {n} ann", "FLOOR {n} ann"])
+  })
+}
+
+test "a waiting call outlasts its pupil's change of connection" with scenarios {
+  with_server(() => {
+    var (class, n) = class_waiting_for_cat()
+    class.send("kim", "CALL bob")
+    class.run_for(1000)
+    class.join_again("bob")
+    class.run_for(20)
+    expect class.heard("bob") == ["BYE replaced"]
+    expect class.heard("kim") == ["JOINED bob"]
+    class.expect_kim_gets(1980, ["RANKED {n} bob", "FLOOR {n} bob"])
+    expect class.heard("bob again") == ["WELCOME bob pupil", "FLOOR {n} bob"]
+  })
+}
+
+test "with a waiting limit of 0ms, a call is granted at once" with scenarios {
+  with_server(flags: ["--waiting-limit", "0ms"], () => {
+    var (class, n) = class_waiting_for_cat()
+    class.send("kim", "CALL bob")
+    class.run_for(20)
+    expect class.heard("kim") == ["RANKED {n} bob", "FLOOR {n} bob"]
+  })
+}
+
+test "a restart forgets a waiting call, and the requests behind it" with scenarios {
+  with_record(() => {
+    var (class, n) = class_waiting_for_cat()
+    class.send("kim", "CALL bob\nTELL Go on")
+    class.run_for(1000)
+    kill()
+    for name in all_pupils + ["kim"] { class.leave(name) }
+    start([])
+    class.join("kim")
+    class.run_for(3520)
+    expect class.heard_with_questions("kim") == ["WELCOME kim teacher"]
+
+    class.send("kim", "RECAP 0\nCALL bob\nROLL")
+    class.run_for(20)
+    replies = class.heard("kim")
+    expect replies[0].words().list() is ["RECORD", _, "1"]
+    expect replies[1..] == [
+      "ENTRY 1 QUESTION {n} What is 7 x 8?",
+      "END",
+      "ERR not_open",
+      "PUPIL ann away 0 - -",
+      "PUPIL bob away 0 - -",
+      "PUPIL cat away 0 - -",
+      "END",
+    ]
   })
 }
 
@@ -1421,6 +1499,40 @@ test "a pupil is dropped 60 to 65 s after their last line, whatever else their l
     expect not receive("kim").has("LEFT ann")
     wait(5s)
     expect receive("kim") == ["LEFT ann"]
+  })
+}
+
+test "a pupil who is dropped as silent keeps the floor, and can come back to speak" with scenarios {
+  with_server(() => {
+    var class = Class()
+    class.device("ann").reaction = 400
+    class.gather()
+    n = class.ask(1000)
+    expect class.heard("kim").last() == "FLOOR {n} ann"
+
+    class.send("ann", "SEEN {n} 0")  // Her last line, which changes nothing.
+    class.run_for(10)
+    class.hold("ann", 70_000)
+    class.run_for(59_980)
+    expect class.heard("kim") == []
+    class.run_for(5000)
+    expect class.heard("kim") == ["LEFT ann"]
+
+    class.run_for(5000)
+    class.send("kim", "CALL bob")
+    class.run_for(20)
+    expect class.heard("kim") == ["ERR floor_is_taken"]
+    expect class.heard("ann").last() == "BYE silent"
+
+    class.leave("ann")
+    class.join("ann")
+    class.run_for(20)
+    expect class.heard_with_questions("ann")
+      == ["WELCOME ann pupil", "QUESTION {n} What is 7 x 8?", "FLOOR {n} ann"]
+    class.send("ann", "SAY {n} 56")
+    class.run_for(20)
+    expect class.heard("ann") == ["ANSWER {n} ann 56"]
+    expect class.heard("kim") == ["JOINED ann", "ANSWER {n} ann 56"]
   })
 }
 

@@ -122,6 +122,14 @@ pub fn Class.gather(edit self) {
   for name in @devices.keys() { _ = @heard(name) }
 }
 
+// Kills the relay and starts it again. Only these people reconnect.
+pub fn Class.restart(edit self, rejoining: [Str]) {
+  scenarios.kill()
+  for name in @devices.keys() { @leave(name) }
+  scenarios.start([])
+  for name in rejoining { @join(name) }
+}
+
 // Asks a question, and returns its number `length` later.
 pub fn Class.ask(edit self, length: Int) -> Text {
   @send("kim", "ASK What is 7 x 8?")

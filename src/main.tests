@@ -141,27 +141,41 @@ test "a line is measured as it's sent, without its ending, however it's split" w
   })
 }
 
-// Returns the question's number.
-fn ask(text: Str) -> Int {
+// Signs in the pupils and then Kim, so that she has no JOINED lines to read.
+fn gather(pupils: [Str]) {
+  for name in pupils { expect sign_in(name) == ["WELCOME {name} pupil"] }
+  expect sign_in("kim") == ["WELCOME kim teacher"]
+}
+
+// Kim asks a question, and the listeners read it. Returns its number.
+fn ask(text: Str = "What is 7 x 8?", listeners: [Str] = []) -> Int {
   [line] = send("kim", "ASK {text}\n") else panic("not one reply")
   number = line.split(' ').get(1)?.to_int() else panic("no number")
   expect line == "QUESTION {number} {text}"
+  for name in listeners { expect receive(name) == [line] }
   number
 }
 
-fn ask_question(pupils: [Str]) -> Int {
-  for name in pupils { _ = sign_in(name) }
-  _ = sign_in("kim")
-  n = ask("What is 7 x 8?")
-  for name in pupils { expect receive(name) == ["QUESTION {n} What is 7 x 8?"] }
-  n
+fn gather_and_ask(pupils: [Str]) -> Int {
+  gather(pupils)
+  ask(listeners: pupils)
+}
+
+// Each pupil's clock reads 0 as the question appears.
+fn send_seen(pupils: [Str], n: Int) {
+  for name in pupils { expect send(name, "SEEN {n} 0\n") == [] }
+}
+
+fn leave(name: Str) {
+  close(name)
+  expect receive("kim") == ["LEFT {name}"]
 }
 
 test "of hands that arrive together, only the quickest gets the floor" with scenarios {
   with_server(() => {
     pupils = ["ann", "bob", "cat"]
     reactions = [400, 200, 300]
-    n = ask_question(pupils)
+    n = gather_and_ask(pupils)
 
     heard = simulate(only: [], () => {
       tasks.map_index(3, i => send(pupils[i], "SEEN {n} 0\nHAND {n} {reactions[i]}\n"))
@@ -177,7 +191,7 @@ test "of hands that arrive together, only the quickest gets the floor" with scen
 
 test "the waiting limit ends the wait by itself" with scenarios {
   with_server(() => {
-    n = ask_question(["ann", "bob"])
+    n = gather_and_ask(["ann", "bob"])
     expect send("ann", "SEEN {n} 0\nHAND {n} 200\n") == ["RAISED {n} ann 200"]
     wait(2700ms)
     expect receive("ann") == []
@@ -189,7 +203,7 @@ test "the waiting limit ends the wait by itself" with scenarios {
 test "--waiting-limit says how long a quiet home is waited for" with scenarios {
   limit = each(1s, 8s)
   with_server(flags: ["--waiting-limit", "{limit}"], () => {
-    n = ask_question(["ann", "bob"])
+    n = gather_and_ask(["ann", "bob"])
     expect send("ann", "SEEN {n} 0\nHAND {n} 200\n") == ["RAISED {n} ann 200"]
     wait(limit - 300ms)
     expect receive("ann") == []
@@ -201,7 +215,7 @@ test "--waiting-limit says how long a quiet home is waited for" with scenarios {
 test "when everyone blurts at once, only the winner is heard" with scenarios {
   with_server(() => {
     pupils = ["ann", "bob", "cat"]
-    n = ask_question(pupils)
+    n = gather_and_ask(pupils)
     blurt = send("bob", "SEEN {n} 0\nHAND {n} 200\nSAY {n} too soon\n")
     expect blurt == ["RAISED {n} bob 200", "ERR not_your_turn"]
     for name in ["ann", "cat"] { _ = send(name, "SEEN {n} 0\nHAND {n} 300\n") }
@@ -221,7 +235,7 @@ test "when everyone blurts at once, only the winner is heard" with scenarios {
 // Ann has spoken before, and her hand is quicker than Bob's by `lead` milliseconds.
 fn expect_close_call(flags: [Str], lead: Int, winner: Str) {
   with_server(flags, () => {
-    n = ask_question(["ann"])
+    n = gather_and_ask(["ann"])
     expect send("ann", "SEEN {n} 0\nHAND {n} 200\nSAY {n} 56\n").last() == "ANSWER {n} ann 56"
 
     _ = sign_in("bob")
@@ -260,7 +274,7 @@ fn reconnect(name: Str) -> List<Text> {
 
 test "149 ms is a false start, and 150 ms is a hand" with scenarios {
   with_server(() => {
-    n = ask_question(["ann", "bob"])
+    n = gather_and_ask(["ann", "bob"])
     expect react("ann", n, 149, seen: 1000) == ["EARLY {n} ann 149"]
     expect receive("kim") == ["EARLY {n} ann 149"]
     expect receive("bob") == []
@@ -278,7 +292,7 @@ test "149 ms is a false start, and 150 ms is a hand" with scenarios {
 
 test "a false start ends the wait for its pupil" with scenarios {
   with_server(() => {
-    n = ask_question(["ann", "bob"])
+    n = gather_and_ask(["ann", "bob"])
     _ = react("bob", n, 400)
     wait(1s)
     expect receive("kim") == ["RAISED {n} bob 400"]
@@ -289,7 +303,7 @@ test "a false start ends the wait for its pupil" with scenarios {
 
 test "a false start uses up the hand for that question, and no other" with scenarios {
   with_server(() => {
-    n = ask_question(["ann", "bob"])
+    n = gather_and_ask(["ann", "bob"])
     _ = react("ann", n, 20)
     expect reconnect("ann")
       == ["WELCOME ann pupil", "QUESTION {n} What is 7 x 8?", "EARLY {n} ann 20"]
@@ -310,7 +324,7 @@ test "a false start uses up the hand for that question, and no other" with scena
 
 test "if everyone starts early, nothing is ranked" with scenarios {
   with_server(() => {
-    n = ask_question(["ann", "bob"])
+    n = gather_and_ask(["ann", "bob"])
     _ = react("bob", n, 10)
     _ = react("ann", n, 30)
     wait(4s)
@@ -325,7 +339,7 @@ test "if everyone starts early, nothing is ranked" with scenarios {
 test "--shortest-reaction says what's a false start, and 0ms turns that off" with scenarios {
   (shortest, notice, winner) = each(("0ms", "RAISED", "ann"), ("400ms", "EARLY", "bob"))
   with_server(flags: ["--shortest-reaction", shortest], () => {
-    n = ask_question(["ann", "bob"])
+    n = gather_and_ask(["ann", "bob"])
     expect react("ann", n, 0) == ["{notice} {n} ann 0"]
     expect react("bob", n, 400) == ["RAISED {n} bob 400", "FLOOR {n} {winner}"]
   })
@@ -358,7 +372,7 @@ fn sign_in_deaf(name: Str) -> net.Conn {
 test "a hand counts while its home's link is too full to take any more" with scenarios {
   with_server(() => {
     bob = sign_in_deaf("bob")
-    n = ask_question(["ann", "cat"])
+    n = gather_and_ask(["ann", "cat"])
     _ = send("ann", "SEEN {n} 0\nHAND {n} 200\n")
     wait(3s)
     lecture(100, listeners: ["ann", "cat"])
@@ -378,7 +392,7 @@ test "all that a home sends counts at once, however far behind it is" (backlogs:
     with scenarios {
   with_server(() => {
     ann = sign_in_deaf("ann")
-    n = ask_question([])
+    n = gather_and_ask([])
     wait(200ms)
     steps: List<(Str, List<Text>)> = [
       ("SEEN {n} 0\nHAND {n} 200\n", ["RAISED {n} ann 200", "RANKED {n} ann", "FLOOR {n} ann"]),
@@ -402,7 +416,7 @@ test "all that a home sends counts at once, however far behind it is" (backlogs:
 
 test "a home that falls too far behind is told so, and disconnected" with scenarios {
   with_server(() => {
-    for name in ["ann", "kim"] { _ = sign_in(name) }
+    gather(["ann"])
     lecture(400, listeners: [])
     reply = write_bytes("ann", "", 10ms)
     expect reply.bytes().ends_with("\nBYE too_far_behind\n") and reply.is_closed()
@@ -410,20 +424,30 @@ test "a home that falls too far behind is told so, and disconnected" with scenar
   })
 }
 
-fn restart(connections: [Str]) {
-  kill()
+// Starts the relay again, after shutting it down if it's still running. These connections were
+// open, and only Kim signs in again.
+fn restart(connections: [Str] = ["kim", "ann", "bob"], settings: [Text] = []) {
   for name in connections { close(name) }
-  start([])
+  start(settings)
+  expect sign_in("kim") == ["WELCOME kim teacher"]
+}
+
+// Signs the pupils in while Kim is there, and has her read that they joined.
+fn rejoin(pupils: [Str]) {
+  for name in pupils { expect sign_in(name) == ["WELCOME {name} pupil"] }
+  expect receive("kim") == pupils.map(name => "JOINED {name}")
 }
 
 test "a hand that's repeated after a restart doesn't count for a new question" with scenarios {
   with_server(() => {
-    earlier = ask_question(["bob"])
+    earlier = gather_and_ask(["bob"])
     hand = "SEEN {earlier} 0\nHAND {earlier} 200\n"
     _ = send("bob", hand)
+    kill()
     restart(["kim", "bob"])
 
-    n = ask_question(["ann"])
+    rejoin(["ann"])
+    n = ask(listeners: ["ann"])
     _ = send("bob", "HELLO {token("bob")}\n{hand}")
     wait(500ms)
     _ = send("ann", "SEEN {n} 0\nHAND {n} 500\n")
@@ -440,11 +464,12 @@ test "no two questions share a number, even across restarts" (runs: [QuestionCou
   with_server(() => {
     first_date = Clock.now()
     var numbers = Set<Int>()
+    _ = sign_in("kim")
     for count in runs {
-      _ = sign_in("kim")
       for _ in 0..count { expect numbers.add(ask("Why?")) }
 
       move_clock(first_date - Clock.now())  // A machine that loses power may lose the date too.
+      kill()
       restart(["kim"])
     }
   })
@@ -452,7 +477,7 @@ test "no two questions share a number, even across restarts" (runs: [QuestionCou
 
 // Ann holds the floor, and Bob's hand is next. Returns the question's number.
 fn give_ann_the_floor() -> Int {
-  n = ask_question(["ann", "bob"])
+  n = gather_and_ask(["ann", "bob"])
   _ = react("ann", n, 300)
   _ = react("bob", n, 700)
   for name in ["kim", "ann"] { expect receive(name).last() == "FLOOR {n} ann" }
@@ -585,7 +610,7 @@ fn whole_recap(id: Int, lines: [Text]) -> List<Text> {
 
 test "a recap has what the class heard, and goes only to whoever asked" with scenarios {
   with_server(() => {
-    for name in ["ann", "bob", "kim"] { _ = sign_in(name) }
+    gather(["ann", "bob"])
     r = record_id()
     expect send("ann", "RECAP 0\n") == ["RECORD {r} 0", "END"]
 
@@ -617,7 +642,7 @@ test "a recap has what the class heard, and goes only to whoever asked" with sce
 
 test "a teacher whose link dropped gets the answer that she missed" with scenarios {
   with_server(() => {
-    n = ask_question(["ann", "bob"])
+    n = gather_and_ask(["ann", "bob"])
     r = record_id()
     _ = react("ann", n, 300)
     wait(3s)
@@ -659,7 +684,7 @@ test "a recap has 20 entries at most, of the latest 10,000" with scenarios {
 
 test "between a question and its first ranking, only the teacher gets a recap" with scenarios {
   with_server(() => {
-    for name in ["ann", "bob", "kim"] { _ = sign_in(name) }
+    gather(["ann", "bob"])
     r = record_id()
     _ = send("kim", "TELL Hello\n")
     n = ask("7 x 8?")
@@ -728,13 +753,6 @@ test "someone else's flood of recaps costs nobody their turn or their hand" with
 
 fn with_record(scenario: fn()) { with_server(["--record", "lessons/year-3"], scenario) }
 
-// Starts the relay again once it has ended, and signs the teacher in.
-fn come_back(connections: [Str] = ["kim", "ann", "bob"], settings: [Text] = []) {
-  for name in connections { close(name) }
-  start(settings)
-  expect sign_in("kim") == ["WELCOME kim teacher"]
-}
-
 // Each pupil's name and count of turns.
 fn turns_on_roll() -> List<Text> {
   send("kim", "ROLL\n").filter_map(line => {
@@ -756,8 +774,7 @@ fn hear_two_lines() -> (Int, List<Text>) {
 // Ann takes 300 ms, and Bob 330.
 fn expect_winner(winner: Str) {
   outwait_absentees()
-  for name in ["ann", "bob"] { expect sign_in(name) == ["WELCOME {name} pupil"] }
-  _ = receive("kim")
+  rejoin(["ann", "bob"])
   n = ask("And 8 x 8?")
   _ = react("ann", n, 300)
   expect react("bob", n, 330).last() == "FLOOR {n} {winner}"
@@ -773,7 +790,7 @@ test "with --record, the id, the entries and the turns outlast a restart" with s
       else => send_sigterm()
     }
 
-    come_back()
+    restart()
     expect turns_on_roll() == ["ann 1", "bob 0", "cat 0"]
     expect send("kim", "RECAP 0\n") == whole_recap(r, entries)
     expect_winner("bob")
@@ -786,7 +803,7 @@ test "without --record, nothing is written, and each start begins a new record" 
   with_server(() => {
     (r, _) = hear_two_lines()
     kill()
-    come_back()
+    restart()
     expect record_id() != r and send("kim", "RECAP 0\n") == whole_recap(record_id(), [])
     expect_winner("ann")
     expect scenarios.count_writes_containing("Is it") == 0
@@ -796,13 +813,13 @@ test "without --record, nothing is written, and each start begins a new record" 
 test "a pupil who is taken off the class list keeps their entries and their count" with scenarios {
   with_record(() => {
     (r, entries) = hear_two_lines()
-    come_back(settings: [class_setting(["kim", "bob", "dan"])])
+    restart(settings: [class_setting(["kim", "bob", "dan"])])
     expect turns_on_roll() == ["bob 0", "dan 0"]
     _ = sign_in("dan")
     expect send("dan", "RECAP 0\n") == whole_recap(r, entries)
     expect send("kim", "TELL Hi\n").last() == "TEACHER Hi"  // A save without Ann.
 
-    come_back(["kim"], [class_setting(["kim", "ann", "bob"])])
+    restart(["kim"], [class_setting(["kim", "ann", "bob"])])
     expect turns_on_roll() == ["ann 1", "bob 0"]
   })
 }
@@ -815,7 +832,7 @@ test "dropping old entries changes no number and no count, even across a restart
     _ = receive("kim")
     make_remarks(4, 10_205)
     power_loss()
-    come_back(["kim"])
+    restart(["kim"])
     expect_remarks(r, total: 10_205, after: 0, first: 206, last: 225)
     expect_remarks(r, total: 10_205, after: 10_190, first: 10_191, last: 10_205)
     expect turns_on_roll() == ["ann 1", "bob 0", "cat 0"]
@@ -864,7 +881,7 @@ test "if a save fails, nobody gets the entry, and the relay exits" with scenario
     expect since.exit_codes() == [1] and since.was_logged("can't save the record")
 
     scenarios.set_disk_fault(:ok)
-    come_back()
+    restart()
     entries: List<Text> = ["QUESTION {n} What is 7 x 8?", "ANSWER {n} ann 56"]
     expect [(whole_recap(r, entries), "ann 1"), (whole_recap(r, entries[..1]), "ann 0")].has(
       (send("kim", "RECAP 0\n"), turns_on_roll()[0])
@@ -886,7 +903,7 @@ test "whatever fails, all that anyone heard is kept, and a turn counts if its wo
     })
 
     power_loss()
-    come_back()
+    restart()
     recap = send("kim", "RECAP 0\n")
     entries = recap[1..recap.size - 1].map(line => copy line["ENTRY 1 ".size..])
     expect recap == whole_recap(r, entries) and entries[0] == question
@@ -912,7 +929,7 @@ test "a shutdown saves what was still waiting for the disk" with scenarios {
     expect since.exit_codes() == [0]
 
     scenarios.set_disk_fault(:ok)
-    come_back(["kim"])
+    restart(["kim"])
     expect send("kim", "RECAP 0\n") == whole_recap(r, ["TEACHER One", "TEACHER Two"])
   })
 }
@@ -987,7 +1004,7 @@ test "pings go on while the disk stalls, so nobody seems to have gone silent" wi
 
 test "hands are taken while the disk stalls, and what it held back cuts nobody off" with scenarios {
   with_record(() => {
-    n = ask_question(["ann", "bob", "cat"])
+    n = gather_and_ask(["ann", "bob", "cat"])
     _ = react("ann", n, 300)
     wait(3s)
     for name in ["kim", "ann", "bob", "cat"] { expect receive(name).last() == "FLOOR {n} ann" }
@@ -1022,13 +1039,6 @@ test "hands are taken while the disk stalls, and what it held back cuts nobody o
 
 const all_pupils: List<Str> = ["ann", "bob", "cat"]
 
-// Asks a question of the whole class, whose clocks all read 0 as it appears.
-fn show_question() -> Int {
-  n = ask_question(all_pupils)
-  for name in all_pupils { expect send(name, "SEEN {n} 0\n") == [] }
-  n
-}
-
 // Answers the pupil's next ping, with a clock that reads `clock`. No other line may be waiting.
 fn answer_ping(name: Str, clock: Int) {
   wait(250ms)
@@ -1058,7 +1068,8 @@ fn end_turn(n: Int) {
 test "when nobody raises a hand, the teacher can call on a pupil for an ordinary turn"
     with scenarios {
   with_server(() => {
-    n = show_question()
+    n = gather_and_ask(all_pupils)
+    send_seen(all_pupils, n)
     r = record_id()
     wait(2s)
     expect send("kim", "TELL Try 7 x 7 first\n") == ["ERR not_ranked"]
@@ -1079,7 +1090,8 @@ test "when nobody raises a hand, the teacher can call on a pupil for an ordinary
 test "a called pupil who says nothing has used up their hand, but no turn is counted"
     with scenarios {
   with_server(() => {
-    n = show_question()
+    n = gather_and_ask(all_pupils)
+    send_seen(all_pupils, n)
     call_on("bob", n)
     end_turn(n)
     expect turns_on_roll() == ["ann 0", "bob 0", "cat 0"]
@@ -1091,7 +1103,8 @@ test "a called pupil who says nothing has used up their hand, but no turn is cou
 
 test "a hand that goes up in a called turn gets the next one" with scenarios {
   with_server(() => {
-    n = show_question()
+    n = gather_and_ask(all_pupils)
+    send_seen(all_pupils, n)
     call_on("bob", n)
     expect send("ann", "HAND {n} 3500\n") == ["RAISED {n} ann 3500"]
     expect receive("kim") == ["RAISED {n} ann 3500"]
@@ -1107,7 +1120,8 @@ test "a hand that goes up in a called turn gets the next one" with scenarios {
 
 test "the teacher can call between turns, and the turn outlasts a dropped link" with scenarios {
   with_server(() => {
-    n = show_question()
+    n = gather_and_ask(all_pupils)
+    send_seen(all_pupils, n)
     _ = react("ann", n, 300)
     for name in ["bob", "cat"] { answer_ping(name, clock: 500) }
     expect send("ann", "SAY {n} 54\n") == ["FLOOR {n} ann", "ANSWER {n} ann 54"]
@@ -1120,23 +1134,13 @@ test "the teacher can call between turns, and the turn outlasts a dropped link" 
   })
 }
 
-// Cat leaves just before the question, so the class waits for her.
-fn ask_without_cat() -> Int {
-  close("cat")
-  expect receive("kim") == ["LEFT cat"]
-  n = ask("What is 7 x 8?")
-  for name in ["ann", "bob"] {
-    expect send(name, "SEEN {n} 0\n") == ["QUESTION {n} What is 7 x 8?"]
-  }
-
-  n
-}
-
 test "a call that's refused gives nobody the floor" with scenarios {
   with_server(() => {
-    for name in all_pupils + ["kim"] { _ = sign_in(name) }
+    gather(all_pupils)
     expect send("kim", "CALL ann\n") == ["ERR not_open"]
-    _ = ask_without_cat()
+    leave("cat")
+    n = ask(listeners: ["ann", "bob"])
+    send_seen(["ann", "bob"], n)
     for name in ["cat", "dan", "kim"] { expect send("kim", "CALL {name}\n") == ["ERR cannot_call"] }
     for line in ["CALL", "CALL ann bob"] {
       for name in ["kim", "ann"] { expect send(name, "{line}\n") == ["ERR bad_line"] }
@@ -1150,8 +1154,10 @@ test "a call that's refused gives nobody the floor" with scenarios {
 
 test "a call can't pass over a hand while the class waits for a slow home" with scenarios {
   with_server(() => {
-    for name in all_pupils + ["kim"] { _ = sign_in(name) }
-    n = ask_without_cat()
+    gather(all_pupils)
+    leave("cat")
+    n = ask(listeners: ["ann", "bob"])
+    send_seen(["ann", "bob"], n)
     _ = react("ann", n, 400)
     raised = Clock.monotonic()
     expect receive("kim") == ["RAISED {n} ann 400"]
@@ -1167,16 +1173,18 @@ test "a call can't pass over a hand while the class waits for a slow home" with 
 
 test "with --record, a called turn still counts after a kill" with scenarios {
   with_record(() => {
-    n = show_question()
+    n = gather_and_ask(all_pupils)
+    send_seen(all_pupils, n)
     call_on("bob", n)
     _ = send("bob", "SAY {n} 56\n")
     expect receive("ann") == ["ANSWER {n} bob 56"]
     kill()
-    come_back(all_pupils + ["kim"])
+    restart(all_pupils + ["kim"])
     expect turns_on_roll() == ["ann 0", "bob 1", "cat 0"]
 
     outwait_absentees()
-    next = ask_question(["ann", "bob"])
+    rejoin(["ann", "bob"])
+    next = ask(listeners: ["ann", "bob"])
     _ = react("bob", next, 300)
     expect react("ann", next, 330).last() == "FLOOR {next} ann"
   })
@@ -1184,7 +1192,8 @@ test "with --record, a called turn still counts after a kill" with scenarios {
 
 test "of a call and a hand that arrive together, the hand gets the floor" with scenarios {
   with_server(() => {
-    n = show_question()
+    n = gather_and_ask(all_pupils)
+    send_seen(all_pupils, n)
     wait(400ms)
     (names, requests) = (["kim", "ann", "bob"], ["CALL cat\n", "HAND {n} 400\n", "CALL bob\n"])
     heard = simulate(only: [], () => tasks.map_index(3, i => send(names[i], requests[i])))
@@ -1311,7 +1320,8 @@ test "no reply passes a call's, even one to a line that isn't a request" with sc
   )
 
   with_server(() => {
-    n = show_question()
+    n = gather_and_ask(all_pupils)
+    send_seen(all_pupils, n)
     expect send("kim", "CALL bob\n{line}\n") == []
     wait(3s)
     replies = receive("kim")
@@ -1321,7 +1331,8 @@ test "no reply passes a call's, even one to a line that isn't a request" with sc
 
 test "a waiting call outlasts the teacher's connection, and her new one waits too" with scenarios {
   with_server(() => {
-    n = show_question()
+    n = gather_and_ask(all_pupils)
+    send_seen(all_pupils, n)
     _ = send("kim", "CALL bob\nCLOSE\n")
     expect reconnect("kim") == ["WELCOME kim teacher", "QUESTION {n} What is 7 x 8?"]
     expect send("kim", "TELL Go on\n") == []
@@ -1332,7 +1343,8 @@ test "a waiting call outlasts the teacher's connection, and her new one waits to
 
 test "a waiting call doesn't hold up a shutdown" with scenarios {
   with_server(flags: ["--waiting-limit", "10m"], () => {
-    _ = show_question()
+    n = gather_and_ask(all_pupils)
+    send_seen(all_pupils, n)
     _ = send("kim", "CALL bob\n")
     (since, began) = (checkpoint(), Clock.monotonic())
     send_sigterm()
@@ -1400,10 +1412,7 @@ test "a restart forgets a waiting call, and the requests behind it" with scenari
     var (class, n) = class_waiting_for_cat()
     class.send("kim", "CALL bob\nTELL Go on")
     class.run_for(1000)
-    kill()
-    for name in all_pupils + ["kim"] { class.leave(name) }
-    start([])
-    class.join("kim")
+    class.restart(rejoining: ["kim"])
     class.run_for(3520)
     expect class.heard_with_questions("kim") == ["WELCOME kim teacher"]
 
@@ -1425,23 +1434,20 @@ test "a restart forgets a waiting call, and the requests behind it" with scenari
 
 // ## Restarts
 
-// The relay is killed and started again, and all but Bob are back at once.
-fn restart_without_bob() -> Class {
+// Bob is 1 s away, and quicker than Ann.
+fn class_with_far_bob() -> Class {
   var class = Class()
   class.device("bob").delay = 1000
   class.device("bob").reaction = 300
   class.device("ann").reaction = 900
   class.gather()
-  kill()
-  for name in all_pupils + ["kim"] { class.leave(name) }
-  start([])
-  for name in ["kim", "ann", "cat"] { class.join(name) }
   class
 }
 
 test "after a restart, a question waits for a far child who is still reconnecting" with scenarios {
   with_server(each<List<Str>>([], ["--record", "lessons/year-3"]), () => {
-    var class = restart_without_bob()
+    var class = class_with_far_bob()
+    class.restart(rejoining: ["kim", "ann", "cat"])
     class.run_for(1000)
     expect not class.heard("kim").any(line => line.starts_with("LEFT"))
     n = class.ask(200)
@@ -1461,7 +1467,8 @@ test "after a restart, a question waits for a far child who is still reconnectin
 
 test "70 s after a restart, a question doesn't wait for a child who hasn't joined" with scenarios {
   with_server(() => {
-    var class = restart_without_bob()
+    var class = class_with_far_bob()
+    class.restart(rejoining: ["kim", "ann", "cat"])
     class.run_for(70_000)
     n = class.ask(1100)
     expect class.heard("kim").last() == "FLOOR {n} ann"

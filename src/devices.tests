@@ -1,5 +1,5 @@
-// Plays the class's devices in a scene, over links that take time. Times are in milliseconds, and
-// the devices act every 10.
+// Helpers for a scene whose devices run by themselves, over links that take time. src/main.tests
+// says when to use them. Times are in milliseconds, and the devices act every 10.
 import net
 import server/scenarios
 

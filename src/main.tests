@@ -1,17 +1,28 @@
-// These tests run the real main on a simulated network and clock.
-import net
+// A scene runs the real main on a simulated network, disk and clock. This file starts the relay for
+// them, and src/scenes has a file of them for each subject.
+//
+// A scene plays the class in one of two ways, and doesn't mix them:
+// - To test what a line is answered with, write each line by hand, with src/scripted.tests. That
+//   also suits bad lines, full links and callers who act at once.
+// - If it matters how long a link takes, or that pings are answered, use the `Class` of
+//   src/devices.tests, whose devices run by themselves.
 import sim
 import tasks
 import server/scenarios {
   checkpoint, close, kill, move_clock, power_loss, send_sigterm, start, wait, write_bytes,
 }
 import ./devices { Class, token }
+import ./scripted {
+  Backlog, all_pupils, ask, exchange, expect_remarks, gather, gather_and_ask, give_ann_the_floor,
+  leave, lecture, make_remarks, ping_times, react, receive, reconnect, record_id, rejoin, restart,
+  send, send_seen, sign_in, sign_in_deaf, turns_on_roll, whole_recap,
+}
 
-fn class_setting(names: [Str]) -> Text {
+pub fn class_setting(names: [Str]) -> Text {
   "TOKENS={names.map(name => "{name}:{token(name)}").join(",")}"
 }
 
-fn with_server(flags: [Str] = [], scenario: fn()) {
+pub fn with_server(flags: [Str] = [], scenario: fn()) {
   tokens = class_setting(["kim", "ann", "bob", "cat"])
   var settings: List<Str> = [tokens, "--listen", "127.0.0.1:8090", "--teacher", "kim"]
   settings.extend(flags)
@@ -21,27 +32,10 @@ fn with_server(flags: [Str] = [], scenario: fn()) {
   })
 }
 
+pub fn with_record(scenario: fn()) { with_server(["--record", "lessons/year-3"], scenario) }
+
 // For a minute after a start, each question waits for the pupils who haven't joined.
-fn outwait_absentees() { wait(61s) }
-
-// Sends text on the named connection, which stays open, and returns the lines that soon arrive.
-// A save to the simulated disk takes about 15 ms.
-fn exchange(connection: Str, text: [u8]) -> List<Text> {
-  write_bytes(connection, text, 50ms).bytes().utf8_lossy().lines().map(line => copy line)
-}
-
-// The same, without the pings.
-fn send(connection: Str, text: [u8]) -> List<Text> {
-  exchange(connection, text).filter(line => not line.starts_with("PING "))
-}
-
-fn ping_times(lines: [Text]) -> List<Int> {
-  lines.filter_map(line => (try line.strip_prefix("PING ")).to_int())
-}
-
-fn receive(connection: Str) -> List<Text> { send(connection, "") }
-
-fn sign_in(name: Str) -> List<Text> { send(name, "HELLO {token(name)}\n") }
+pub fn outwait_absentees() { wait(61s) }
 
 test "a token says who is connecting" with scenarios {
   with_server(() => {
@@ -141,36 +135,6 @@ test "a line is measured as it's sent, without its ending, however it's split" w
   })
 }
 
-// Signs in the pupils and then Kim, so that she has no JOINED lines to read.
-fn gather(pupils: [Str]) {
-  for name in pupils { expect sign_in(name) == ["WELCOME {name} pupil"] }
-  expect sign_in("kim") == ["WELCOME kim teacher"]
-}
-
-// Kim asks a question, and the listeners read it. Returns its number.
-fn ask(text: Str = "What is 7 x 8?", listeners: [Str] = []) -> Int {
-  [line] = send("kim", "ASK {text}\n") else panic("not one reply")
-  number = line.split(' ').get(1)?.to_int() else panic("no number")
-  expect line == "QUESTION {number} {text}"
-  for name in listeners { expect receive(name) == [line] }
-  number
-}
-
-fn gather_and_ask(pupils: [Str]) -> Int {
-  gather(pupils)
-  ask(listeners: pupils)
-}
-
-// Each pupil's clock reads 0 as the question appears.
-fn send_seen(pupils: [Str], n: Int) {
-  for name in pupils { expect send(name, "SEEN {n} 0\n") == [] }
-}
-
-fn leave(name: Str) {
-  close(name)
-  expect receive("kim") == ["LEFT {name}"]
-}
-
 test "of hands that arrive together, only the quickest gets the floor" with scenarios {
   with_server(() => {
     pupils = ["ann", "bob", "cat"]
@@ -259,19 +223,6 @@ test "the margin is 50 ms unless it's set" with scenarios {
   expect_close_call([], lead, winner)
 }
 
-// Returns what the pupil is sent. The hand goes up in real time, as on an honest clock.
-fn react(name: Str, n: Int, ms: Int, seen: Int = 0) -> List<Text> {
-  wait(ms * 1ms)
-  send(name, "SEEN {n} {seen}\nHAND {n} {seen + ms}\n")
-}
-
-// The old connection has gone by the time that the new one signs in.
-fn reconnect(name: Str) -> List<Text> {
-  close(name)
-  wait(100ms)
-  sign_in(name)
-}
-
 test "149 ms is a false start, and 150 ms is a hand" with scenarios {
   with_server(() => {
     n = gather_and_ask(["ann", "bob"])
@@ -354,21 +305,6 @@ test "the relay won't start with a bad span of time" with scenarios {
   })
 }
 
-// The teacher says about this many kilobytes. A link that isn't read from is full after 64.
-fn lecture(kilobytes: Size, listeners: [Str]) {
-  for batch in List.filled(kilobytes, "TELL {"a".repeat(1000)}\n").chunks(32) {
-    _ = send("kim", batch.join(""))
-    for name in listeners { _ = receive(name) }
-  }
-}
-
-// Unlike a named connection, this one can be written to without being read from.
-fn sign_in_deaf(name: Str) -> net.Conn {
-  socket = net.connect("127.0.0.1", 8090) catch _ { panic("the relay is listening") }
-  expect Net.write(socket, "HELLO {token(name)}\n") is :sent
-  socket
-}
-
 test "a hand counts while its home's link is too full to take any more" with scenarios {
   with_server(() => {
     bob = sign_in_deaf("bob")
@@ -384,9 +320,6 @@ test "a hand counts while its home's link is too full to take any more" with sce
     expect receive("kim").last() == "FLOOR {n} bob"
   })
 }
-
-// In kilobytes. Anyone who falls further behind is disconnected.
-type Backlog = Int where 0 <= it <= 250
 
 test "all that a home sends counts at once, however far behind it is" (backlogs: [Backlog; 4])
     with scenarios {
@@ -424,20 +357,6 @@ test "a home that falls too far behind is told so, and disconnected" with scenar
   })
 }
 
-// Starts the relay again, after shutting it down if it's still running. These connections were
-// open, and only Kim signs in again.
-fn restart(connections: [Str] = ["kim", "ann", "bob"], settings: [Text] = []) {
-  for name in connections { close(name) }
-  start(settings)
-  expect sign_in("kim") == ["WELCOME kim teacher"]
-}
-
-// Signs the pupils in while Kim is there, and has her read that they joined.
-fn rejoin(pupils: [Str]) {
-  for name in pupils { expect sign_in(name) == ["WELCOME {name} pupil"] }
-  expect receive("kim") == pupils.map(name => "JOINED {name}")
-}
-
 test "a hand that's repeated after a restart doesn't count for a new question" with scenarios {
   with_server(() => {
     earlier = gather_and_ask(["bob"])
@@ -473,15 +392,6 @@ test "no two questions share a number, even across restarts" (runs: [QuestionCou
       restart(["kim"])
     }
   })
-}
-
-// Ann holds the floor, and Bob's hand is next. Returns the question's number.
-fn give_ann_the_floor() -> Int {
-  n = gather_and_ask(["ann", "bob"])
-  _ = react("ann", n, 300)
-  _ = react("bob", n, 700)
-  for name in ["kim", "ann"] { expect receive(name).last() == "FLOOR {n} ann" }
-  n
 }
 
 test "a tab or a mark that changes direction doesn't cut the speaker off" with scenarios {
@@ -532,7 +442,9 @@ test "a teacher who mistypes a request can try again" with scenarios {
 }
 
 type ControlByte = u8 where (it < 0x20 and it != '\t' and it != '\n') or it == 0x7f
+
 type StrayByte = u8 where it >= 0x80
+
 type LongSize = Int where 1024 < it <= 65_536
 
 // What can happen to a request as it's typed.
@@ -593,21 +505,6 @@ test "no slip costs anyone their connection, their hand or their turn" (slips: [
   })
 }
 
-// ## Catching up
-
-// Asks the teacher's connection, on which nothing may be waiting.
-fn record_id() -> Int {
-  [line, _] = send("kim", "RECAP 1000000\n") else panic("not an empty recap")
-  line.split(' ').get(1)?.to_int() else panic("no id")
-}
-
-// What a recap of the whole record looks like.
-fn whole_recap(id: Int, lines: [Text]) -> List<Text> {
-  var recap: List<Text> = ["RECORD {id} {lines.size}"]
-  for i, line in lines { recap.push("ENTRY {i + 1} {line}") }
-  recap + ["END"]
-}
-
 test "a recap has what the class heard, and goes only to whoever asked" with scenarios {
   with_server(() => {
     gather(["ann", "bob"])
@@ -651,21 +548,6 @@ test "a teacher whose link dropped gets the answer that she missed" with scenari
     expect sign_in("kim") == ["WELCOME kim teacher", "QUESTION {n} What is 7 x 8?", "FLOOR {n} ann"]
     expect send("kim", "RECAP 1\n") == ["RECORD {r} 2", "ENTRY 2 ANSWER {n} ann 7 8", "END"]
   })
-}
-
-// Each remark is its own number.
-fn make_remarks(first: Int, last: Int) {
-  for batch in List.filled_by(last - first + 1, i => first + i).chunks(1000) {
-    requests = batch.map(number => "TELL {number}\n").join("")
-    heard = requests.replace("TELL", "TEACHER")
-    reply = scenarios.write_bytes_until("kim", requests, 5s, each => each.bytes() == heard)
-    expect reply.bytes() == heard
-  }
-}
-
-fn expect_remarks(id: Int, total: Int, after: Int, first: Int, last: Int) {
-  entries = List.filled_by(last - first + 1, i => "ENTRY {first + i} TEACHER {first + i}\n")
-  expect send("kim", "RECAP {after}\n").join("\n") == "RECORD {id} {total}\n{entries.join("")}END"
 }
 
 test "a recap has 20 entries at most, of the latest 10,000" with scenarios {
@@ -746,18 +628,6 @@ test "someone else's flood of recaps costs nobody their turn or their hand" with
     expect send("ann", "SAY {n} 56\n") == ["ANSWER {n} ann 56"]
     expect send("kim", "NEXT\n").last() == "FLOOR {n} bob"
     expect receive("bob") == ["ANSWER {n} ann 56", "FREE {n}", "FLOOR {n} bob"]
-  })
-}
-
-// ## The record on disk
-
-fn with_record(scenario: fn()) { with_server(["--record", "lessons/year-3"], scenario) }
-
-// Each pupil's name and count of turns.
-fn turns_on_roll() -> List<Text> {
-  send("kim", "ROLL\n").filter_map(line => {
-    ["PUPIL", name, _, turns, ..] = line.words().list() else return none
-    "{name} {turns}"
   })
 }
 
@@ -935,6 +805,7 @@ test "a shutdown saves what was still waiting for the disk" with scenarios {
 }
 
 fn stall_disk() { scenarios.set_disk_fault(:stalled("lessons/year-3")) }
+
 fn free_disk() { scenarios.set_disk_fault(:ok) }
 
 test "a shutdown gives up on a disk that doesn't answer" with scenarios {
@@ -1034,10 +905,6 @@ test "hands are taken while the disk stalls, and what it held back cuts nobody o
       ]
   })
 }
-
-// ## Calling on a pupil
-
-const all_pupils: List<Str> = ["ann", "bob", "cat"]
 
 // Answers the pupil's next ping, with a clock that reads `clock`. No other line may be waiting.
 fn answer_ping(name: Str, clock: Int) {
@@ -1203,8 +1070,6 @@ test "of a call and a hand that arrive together, the hand gets the floor" with s
     expect receive("cat") == ["FLOOR {n} ann"]
   })
 }
-
-// ## Calls over slow links
 
 // Ann is 600 ms away.
 fn class_with_far_ann(reaction: Int?) -> Class {
@@ -1432,8 +1297,6 @@ test "a restart forgets a waiting call, and the requests behind it" with scenari
   })
 }
 
-// ## Restarts
-
 // Bob is 1 s away, and quicker than Ann.
 fn class_with_far_bob() -> Class {
   var class = Class()
@@ -1475,9 +1338,8 @@ test "70 s after a restart, a question doesn't wait for a child who hasn't joine
   })
 }
 
-// ## Silence
-
 type Pause = Int where 0 <= it <= 58  // In seconds.
+
 type Utterance = request | slip | part_of_a_line
 
 test "a pupil is dropped 60 to 65 s after their last line, whatever else their link carries" (
@@ -1569,8 +1431,6 @@ test "a line that never ends closes the connection, for its length or for silenc
   })
 }
 
-// ## Devices that sleep
-
 test "a device that sleeps on a slow link doesn't beat a quicker hand" with scenarios {
   (delay, stays_stopped) = (each(1200, 1400), each(false, true))
   with_server(() => {
@@ -1591,6 +1451,7 @@ test "a device that sleeps on a slow link doesn't beat a quicker hand" with scen
 
 // A device acts every 10 ms, so these are in hundredths of a second.
 type Delay = Int where 0 <= it <= 150
+
 type Moments = Int where 2 <= it <= 1200
 
 // It lasts for the round trip, the time between pings and `extra` more, so a pong has to show it.

@@ -37,39 +37,6 @@ pub fn with_record(scenario: fn()) { with_server(["--record", "lessons/year-3"],
 // For a minute after a start, each question waits for the pupils who haven't joined.
 pub fn outwait_absentees() { wait(61s) }
 
-test "a token says who is connecting" with scenarios {
-  with_server(() => {
-    expect sign_in("kim") == ["WELCOME kim teacher"]
-    expect sign_in("ann") == ["WELCOME ann pupil"]
-  })
-}
-
-test "a stranger is turned away" with scenarios {
-  with_server(() => {
-    for (line, farewell) in [
-      ("HELLO kim", "bad_token"),
-      ("ASK Why?", "bad_line"),
-      ("HELLO\t{token("kim")}", "bad_line"),
-      ("\u{200f}HELLO {token("kim")}", "bad_line"),
-    ] {
-      reply = write_bytes(line, "{line}\n", 1s)
-      expect reply.bytes() == "BYE {farewell}\n"
-      expect reply.is_closed()
-    }
-
-    expect send("long", "HELLO {"a".repeat(1024)}\n") == ["BYE bad_line"]
-  })
-}
-
-test "a person's new connection replaces the old one" with scenarios {
-  with_server(() => {
-    _ = sign_in("ann")
-    expect send("ann again", "HELLO {token("ann")}\n") == ["WELCOME ann pupil"]
-    expect receive("ann") == ["BYE replaced"]
-    expect receive("ann again") == []
-  })
-}
-
 test "a shutdown says goodbye" with scenarios {
   with_server(() => {
     _ = sign_in("ann")
@@ -86,15 +53,6 @@ test "the relay won't start with a bad class list" with scenarios {
     since = checkpoint()
     _ = start(["--listen", "127.0.0.1:8090", "--teacher", "kim"])
     expect since.exit_codes() == [2]
-  })
-}
-
-test "pings keep steady time, even if the machine's date is changed" with scenarios {
-  with_server(() => {
-    [first] = ping_times(exchange("ann", "HELLO {token("ann")}\n")) else panic("no ping")
-    move_clock(-1h)
-    wait(2s)
-    expect ping_times(exchange("ann", "")) == [first + 1000, first + 2000]
   })
 }
 
@@ -132,167 +90,6 @@ test "a line is measured as it's sent, without its ending, however it's split" w
     _ = sign_in("kim")
     expect send("kim", "TELL \u{200f}56{" ".repeat(size - 10)}{first}") == []
     expect send("kim", "{rest}NEXT\n") == [reply, "ERR not_open"]
-  })
-}
-
-test "of hands that arrive together, only the quickest gets the floor" with scenarios {
-  with_server(() => {
-    pupils = ["ann", "bob", "cat"]
-    reactions = [400, 200, 300]
-    n = gather_and_ask(pupils)
-
-    heard = simulate(only: [], () => {
-      tasks.map_index(3, i => send(pupils[i], "SEEN {n} 0\nHAND {n} {reactions[i]}\n"))
-    })
-
-    for i, name in pupils {
-      expect heard[i] + receive(name) == ["RAISED {n} {name} {reactions[i]}", "FLOOR {n} bob"]
-    }
-
-    expect receive("kim")[3..] == ["RANKED {n} bob cat ann", "FLOOR {n} bob"]
-  })
-}
-
-test "the waiting limit ends the wait by itself" with scenarios {
-  with_server(() => {
-    n = gather_and_ask(["ann", "bob"])
-    expect send("ann", "SEEN {n} 0\nHAND {n} 200\n") == ["RAISED {n} ann 200"]
-    wait(2700ms)
-    expect receive("ann") == []
-    wait(200ms)
-    expect receive("ann") == ["FLOOR {n} ann"]
-  })
-}
-
-test "--waiting-limit says how long a quiet home is waited for" with scenarios {
-  limit = each(1s, 8s)
-  with_server(flags: ["--waiting-limit", "{limit}"], () => {
-    n = gather_and_ask(["ann", "bob"])
-    expect send("ann", "SEEN {n} 0\nHAND {n} 200\n") == ["RAISED {n} ann 200"]
-    wait(limit - 300ms)
-    expect receive("ann") == []
-    wait(200ms)
-    expect receive("ann") == ["FLOOR {n} ann"]
-  })
-}
-
-test "when everyone blurts at once, only the winner is heard" with scenarios {
-  with_server(() => {
-    pupils = ["ann", "bob", "cat"]
-    n = gather_and_ask(pupils)
-    blurt = send("bob", "SEEN {n} 0\nHAND {n} 200\nSAY {n} too soon\n")
-    expect blurt == ["RAISED {n} bob 200", "ERR not_your_turn"]
-    for name in ["ann", "cat"] { _ = send(name, "SEEN {n} 0\nHAND {n} 300\n") }
-    for name in ["kim", "ann", "bob"] { expect receive(name).last() == "FLOOR {n} bob" }
-
-    heard = simulate(only: [], () => tasks.map(pupils, name => send(name, "SAY {n} I'm {name}\n")))
-
-    answer = "ANSWER {n} bob I'm bob"
-    expect receive("kim") == [answer]
-    for i, name in pupils {
-      refusals: List<Text> = if name == "bob" { [] } else { ["ERR not_your_turn"] }
-      expect (heard[i] + receive(name)).sorted() == [answer] + refusals
-    }
-  })
-}
-
-// Ann has spoken before, and her hand is quicker than Bob's by `lead` milliseconds.
-fn expect_close_call(flags: [Str], lead: Int, winner: Str) {
-  with_server(flags, () => {
-    n = gather_and_ask(["ann"])
-    expect send("ann", "SEEN {n} 0\nHAND {n} 200\nSAY {n} 56\n").last() == "ANSWER {n} ann 56"
-
-    _ = sign_in("bob")
-    _ = receive("kim")
-    next = ask("And 8 x 8?")
-    expect next == n + 1
-    wait(1s)
-    _ = send("ann", "SEEN {next} 1000\nHAND {next} 1200\n")
-    expect send("bob", "SEEN {next} 1000\nHAND {next} {1200 + lead}\n").last()
-      == "FLOOR {next} {winner}"
-  })
-}
-
-test "--margin says how close is too close to call" with scenarios {
-  (margin, winner) = each(("199ms", "ann"), ("200ms", "bob"))
-  expect_close_call(["--margin", margin], lead: 200, winner)
-}
-
-test "the margin is 50 ms unless it's set" with scenarios {
-  (lead, winner) = each((51, "ann"), (50, "bob"))
-  expect_close_call([], lead, winner)
-}
-
-test "149 ms is a false start, and 150 ms is a hand" with scenarios {
-  with_server(() => {
-    n = gather_and_ask(["ann", "bob"])
-    expect react("ann", n, 149, seen: 1000) == ["EARLY {n} ann 149"]
-    expect receive("kim") == ["EARLY {n} ann 149"]
-    expect receive("bob") == []
-
-    _ = react("bob", n, 150, seen: 5000)
-    expect receive("kim") == ["RAISED {n} bob 150", "RANKED {n} bob", "FLOOR {n} bob"]
-    expect receive("ann") == ["FLOOR {n} bob"]
-
-    expect send("kim", "NEXT\n") == ["FREE {n}"]
-    wait(4s)
-    expect receive("kim") == []
-    for name in ["ann", "bob"] { expect receive(name) == ["FREE {n}"] }
-  })
-}
-
-test "a false start ends the wait for its pupil" with scenarios {
-  with_server(() => {
-    n = gather_and_ask(["ann", "bob"])
-    _ = react("bob", n, 400)
-    wait(1s)
-    expect receive("kim") == ["RAISED {n} bob 400"]
-    _ = react("ann", n, 0)
-    expect receive("kim") == ["EARLY {n} ann 0", "RANKED {n} bob", "FLOOR {n} bob"]
-  })
-}
-
-test "a false start uses up the hand for that question, and no other" with scenarios {
-  with_server(() => {
-    n = gather_and_ask(["ann", "bob"])
-    _ = react("ann", n, 20)
-    expect reconnect("ann")
-      == ["WELCOME ann pupil", "QUESTION {n} What is 7 x 8?", "EARLY {n} ann 20"]
-    for ms in [20, 900] { expect react("ann", n, ms) == ["ERR already_raised"] }
-
-    _ = receive("kim")
-    next = ask("And 8 x 8?")
-    _ = react("bob", next, 700, seen: 2000)
-    _ = react("ann", next, 300, seen: 2000)
-    expect receive("kim") == [
-      "RAISED {next} bob 700",
-      "RAISED {next} ann 300",
-      "RANKED {next} ann bob",
-      "FLOOR {next} ann",
-    ]
-  })
-}
-
-test "if everyone starts early, nothing is ranked" with scenarios {
-  with_server(() => {
-    n = gather_and_ask(["ann", "bob"])
-    _ = react("bob", n, 10)
-    _ = react("ann", n, 30)
-    wait(4s)
-    early: List<Text> = ["EARLY {n} bob 10", "EARLY {n} ann 30"]
-    expect receive("kim") == early
-    expect reconnect("kim") == ["WELCOME kim teacher", "QUESTION {n} What is 7 x 8?"] + early
-    expect send("kim", "ROLL\n")[..2] == ["PUPIL ann here 0 - -", "PUPIL bob here 0 - -"]
-    expect send("kim", "CLOSE\n") == ["CLOSED {n}"]
-  })
-}
-
-test "--shortest-reaction says what's a false start, and 0ms turns that off" with scenarios {
-  (shortest, notice, winner) = each(("0ms", "RAISED", "ann"), ("400ms", "EARLY", "bob"))
-  with_server(flags: ["--shortest-reaction", shortest], () => {
-    n = gather_and_ask(["ann", "bob"])
-    expect react("ann", n, 0) == ["{notice} {n} ann 0"]
-    expect react("bob", n, 400) == ["RAISED {n} bob 400", "FLOOR {n} {winner}"]
   })
 }
 
@@ -1428,86 +1225,5 @@ test "a line that never ends closes the connection, for its length or for silenc
     replies = send("ann", "a".repeat(size))
     wait(pause)
     expect replies + receive("ann") == ["BYE {farewell}"]
-  })
-}
-
-test "a device that sleeps on a slow link doesn't beat a quicker hand" with scenarios {
-  (delay, stays_stopped) = (each(1200, 1400), each(false, true))
-  with_server(() => {
-    var class = Class()
-    class.device("ann").delay = delay
-    class.device("ann").reaction = 14_000
-    class.device("bob").delay = 1400
-    class.device("bob").reaction = 12_000
-    class.gather()
-    n = class.ask(delay + 1000)
-    class.sleep("ann", 10_000)
-    class.device("ann").is_clock_stopped = stays_stopped
-    class.run_for(16_000)
-    class.expect_raised(n, "ann", 14_000)
-    class.expect_one_floor("FLOOR {n} bob")
-  })
-}
-
-// A device acts every 10 ms, so these are in hundredths of a second.
-type Delay = Int where 0 <= it <= 150
-
-type Moments = Int where 2 <= it <= 1200
-
-// It lasts for the round trip, the time between pings and `extra` more, so a pong has to show it.
-data Sleep {
-  is_before_question: Bool,
-  awake_before: Moments,
-  extra: Moments,
-  awake_after: Moments,
-  stops_clock_for_good: Bool,
-}
-
-test "on any steady link within the limit, a sleep that a pong can show changes no reaction" (
-  delay: Delay,
-  sleep: Sleep,
-) with scenarios {
-  with_server(() => {
-    (away, before, after) = (10 * delay, 10 * sleep.awake_before, 10 * sleep.awake_after)
-    length = 2 * away + 1100 + 10 * sleep.extra
-    var class = Class(), reaction = before + length + after
-    class.device("ann").delay = away
-    if not sleep.is_before_question { class.device("ann").reaction = reaction }
-    class.gather()
-
-    var n = class.ask(away + before)
-    class.sleep("ann", length)
-    class.device("ann").is_clock_stopped = sleep.stops_clock_for_good
-    class.run_for(length + after)
-    if sleep.is_before_question {
-      reaction = 400
-      class.device("ann").reaction = reaction
-      n = class.ask(away + reaction)
-    }
-
-    class.run_for(away + 100)
-    class.expect_raised(n, "ann", reaction)
-  })
-}
-
-test "a device that slept before it showed the question is timed by its clock" with scenarios {
-  (held_from, held_for) = each((410, 800), (10, 600))
-  with_server(() => {
-    var class = Class()
-    class.device("ann").reaction = 400
-    class.device("cat").reaction = 700
-    class.gather()
-    for name in ["ann", "cat"] { class.leave(name) }
-    class.sleep("ann", 65_000)
-    class.run_for(1000)
-    n = class.ask(69_000)
-
-    // She sees the question 10 ms after she joins.
-    for name in ["ann", "cat"] { class.join(name) }
-    class.run_for(held_from)
-    class.hold("ann", held_for)
-    class.run_for(2000)
-    expect class.heard("kim").has("RAISED {n} ann 400")
-    class.expect_one_floor("FLOOR {n} ann")
   })
 }

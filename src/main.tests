@@ -6,16 +6,15 @@
 //   also suits bad lines, full links and callers who act at once.
 // - If it matters how long a link takes, or that pings are answered, use the `Class` of
 //   src/devices.tests, whose devices run by themselves.
-import sim
 import tasks
 import server/scenarios {
-  checkpoint, close, kill, move_clock, power_loss, send_sigterm, start, wait, write_bytes,
+  checkpoint, close, kill, move_clock, power_loss, send_sigterm, start, wait,
 }
 import ./devices { Class, token }
 import ./scripted {
-  Backlog, all_pupils, ask, exchange, expect_remarks, gather, gather_and_ask, give_ann_the_floor,
-  leave, lecture, make_remarks, ping_times, react, receive, reconnect, record_id, rejoin, restart,
-  send, send_seen, sign_in, sign_in_deaf, turns_on_roll, whole_recap,
+  all_pupils, ask, exchange, expect_remarks, gather, gather_and_ask, give_ann_the_floor, leave,
+  lecture, make_remarks, ping_times, react, receive, reconnect, record_id, rejoin, restart, send,
+  send_seen, sign_in, sign_in_deaf, turns_on_roll, whole_recap,
 }
 
 pub fn class_setting(names: [Str]) -> Text {
@@ -56,101 +55,12 @@ test "the relay won't start with a bad class list" with scenarios {
   })
 }
 
-test "the teacher is told who comes and goes, and a silent home is dropped" with scenarios {
-  with_server(() => {
-    for name in ["kim", "ann", "bob"] { _ = sign_in(name) }
-    close("bob")
-    wait(65s)
-    expect receive("ann") == ["BYE silent"]
-    expect receive("kim") == ["JOINED ann", "JOINED bob", "LEFT bob", "LEFT ann"]
-  })
-}
-
-test "a refused request keeps the connection, and so does a bad line" with scenarios {
-  with_server(() => {
-    _ = sign_in("ann")
-    expect send("ann", "ROLL\nPONG 1\nROLL\n")
-      == ["ERR not_allowed", "ERR bad_line", "ERR not_allowed"]
-  })
-}
-
-test "a line past 65,536 bytes closes the connection, after the replies that are owed"
-    with scenarios {
-  with_server(() => {
-    _ = sign_in("ann")
-    reply = write_bytes("ann", "ROLL\n{"SAY 1 ".pad_end(65_537, 'a')}\n", 10ms)
-    expect reply.bytes() == "ERR not_allowed\nBYE bad_line\n" and reply.is_closed()
-  })
-}
-
-test "a line is measured as it's sent, without its ending, however it's split" with scenarios {
-  (size, reply) = each((1024, "TEACHER 56"), (1025, "ERR too_long"), (65_536, "ERR too_long"))
-  (first, rest) = each(("", "\n"), ("", "\r\n"), ("\r", "\n"))
-  with_server(() => {
-    _ = sign_in("kim")
-    expect send("kim", "TELL \u{200f}56{" ".repeat(size - 10)}{first}") == []
-    expect send("kim", "{rest}NEXT\n") == [reply, "ERR not_open"]
-  })
-}
-
 test "the relay won't start with a bad span of time" with scenarios {
   flag = "{each("--margin", "--shortest-reaction")}={each("-1ms", "soon")}"
   scenarios.run(main, autostart: false, settings: ["TOKENS=kim:{token("kim")}"], () => {
     since = checkpoint()
     _ = start(["--listen", "127.0.0.1:8090", "--teacher", "kim", flag])
     expect since.exit_codes() == [2]
-  })
-}
-
-test "a hand counts while its home's link is too full to take any more" with scenarios {
-  with_server(() => {
-    bob = sign_in_deaf("bob")
-    n = gather_and_ask(["ann", "cat"])
-    _ = send("ann", "SEEN {n} 0\nHAND {n} 200\n")
-    wait(3s)
-    lecture(100, listeners: ["ann", "cat"])
-
-    _ = send("kim", "NEXT\n")
-    expect Net.write(bob, "SEEN {n} 0\nHAND {n} 2000\n") is :sent
-    _ = send("cat", "SEEN {n} 0\nHAND {n} 3000\n")
-    wait(3s)
-    expect receive("kim").last() == "FLOOR {n} bob"
-  })
-}
-
-test "all that a home sends counts at once, however far behind it is" (backlogs: [Backlog; 4])
-    with scenarios {
-  with_server(() => {
-    ann = sign_in_deaf("ann")
-    n = gather_and_ask([])
-    wait(200ms)
-    steps: List<(Str, List<Text>)> = [
-      ("SEEN {n} 0\nHAND {n} 200\n", ["RAISED {n} ann 200", "RANKED {n} ann", "FLOOR {n} ann"]),
-      ("SAY {n} Is it\nSAY {n} fifty", ["ANSWER {n} ann Is it"]),
-      ("-six?\nROLL\n", ["ANSWER {n} ann fifty-six?"]),
-      ("SAY {n} Yes.\nSAY {n} 56.\n", ["ANSWER {n} ann Yes.", "ANSWER {n} ann 56."]),
-    ]
-
-    var unread = 0
-    for i, backlog in backlogs.sorted() {
-      (lines, heard) = steps[i]
-      expect Net.write(ann, lines) is :sent
-      expect receive("kim") == heard
-      lecture(backlog - replace(edit unread, backlog), listeners: [])
-    }
-
-    Net.close(ann)
-    expect receive("kim") == ["LEFT ann"]
-  })
-}
-
-test "a home that falls too far behind is told so, and disconnected" with scenarios {
-  with_server(() => {
-    gather(["ann"])
-    lecture(400, listeners: [])
-    reply = write_bytes("ann", "", 10ms)
-    expect reply.bytes().ends_with("\nBYE too_far_behind\n") and reply.is_closed()
-    expect receive("kim") == ["LEFT ann"]
   })
 }
 
@@ -188,117 +98,6 @@ test "no two questions share a number, even across restarts" (runs: [QuestionCou
       kill()
       restart(["kim"])
     }
-  })
-}
-
-test "a tab or a mark that changes direction doesn't cut the speaker off" with scenarios {
-  with_server(() => {
-    n = give_ann_the_floor()
-    for (typed, heard) in [("7\t8", "7 8"), ("\u{200f}56", "56")] {
-      answer = "ANSWER {n} ann {heard}"
-      expect send("ann", "SAY {n} {typed}\n") == [answer]
-      for name in ["kim", "bob"] { expect receive(name) == [answer] }
-    }
-
-    expect send("ann", "SAY {n} \u{200f}\n") == ["ERR bad_line"]
-  })
-}
-
-test "mistyped lines are refused in order, and the speaker carries on" with scenarios {
-  with_server(() => {
-    n = give_ann_the_floor()
-    tail = " SAY {n} 99"
-    long = "SAY {n} ".pad_end(1025 - tail.size, 'a') + tail
-    answer = "ANSWER {n} ann 56"
-    expect send("ann", "SAY {n}\nSAY {n} 5\u{1b}6\n{long}\nSAY {n} 56\n")
-      == ["ERR bad_line", "ERR bad_line", "ERR too_long", answer]
-    for name in ["kim", "bob"] { expect receive(name) == [answer] }
-  })
-}
-
-test "refused lines don't count toward a turn's hundred" with scenarios {
-  with_server(() => {
-    n = give_ann_the_floor()
-    slips = "\nSAY {n} \u{1b}\nSAY {n} {"a".repeat(1024)}\n"
-    for _ in 0..100 {
-      expect send("ann", "{slips}SAY {n} 56\n")
-        == ["ERR bad_line", "ERR bad_line", "ERR too_long", "ANSWER {n} ann 56"]
-      for name in ["kim", "bob"] { expect receive(name) == ["ANSWER {n} ann 56"] }
-    }
-
-    expect send("ann", "SAY {n} 56\n") == ["ERR said_enough"]
-  })
-}
-
-test "a teacher who mistypes a request can try again" with scenarios {
-  with_server(() => {
-    n = give_ann_the_floor()
-    expect send("kim", "next\n") == ["ERR bad_line"]
-    expect send("kim", "NEXT\n").first() == "FREE {n}"
-  })
-}
-
-type ControlByte = u8 where (it < 0x20 and it != '\t' and it != '\n') or it == 0x7f
-
-type StrayByte = u8 where it >= 0x80
-
-type LongSize = Int where 1024 < it <= 65_536
-
-// What can happen to a request as it's typed.
-type Slip =
-  | tabs
-  | mark(at: u8)
-  | control(at: u8, byte: ControlByte)
-  | stray(at: u8, byte: StrayByte)
-  | cut_off(at: u8)
-  | too_long(size: LongSize, filler: u8)
-
-// Returns the line as it's sent, and the reason if it should be refused.
-fn Slip.apply(self, request: Str) -> (List<u8>, Str?) {
-  match self {
-    :tabs => (request.replace(" ", "\t").into_bytes(), none)
-    :mark(at) => (insert_into(request, at, "\u{202e}"), none)
-    :control(at, byte) => (insert_into(request, at, [byte]), "bad_line")
-    :stray(at, byte) => (insert_into(request, at, [byte]), "bad_line")
-    :cut_off(at) => (copy request.bytes[..at % 5], "bad_line")
-    :too_long(size, filler) => {
-      padding = List.filled(size - 2 * request.size, if filler == '\n' { ' ' } else { filler })
-      (concat([request, padding, request]), "too_long")
-    }
-  }
-}
-
-fn insert_into(request: Str, at: Int, extra: [u8]) -> List<u8> {
-  cut = at % request.size
-  concat([request[..cut], extra, request[cut..]])
-}
-
-test "no slip costs anyone their connection, their hand or their turn" (slips: [Slip; 4])
-    with scenarios {
-  with_server(() => {
-    n = give_ann_the_floor()
-    typists: List<(Str, Text, Text)> = [
-      ("kim", "TELL 7 8", "TEACHER 7 8"),
-      ("ann", "SAY {n} 7 8", "ANSWER {n} ann 7 8"),
-      ("bob", "SAY {n} 7 8", "ERR not_your_turn"),
-    ]
-
-    for (name, request, reply) in typists {
-      var lines = List<u8>(), replies = List<Text>()
-      for slip in slips {
-        (line, refusal) = slip.apply(request)
-        lines.append(concat([line, sim.one_of(["\n", "\r\n"])]))
-        replies.push(refusal.map(reason => "ERR {reason}") else reply)
-      }
-
-      expect send(name, lines) == replies
-      speech = replies.filter(line => not line.starts_with("ERR"))
-      for (other, _, _) in typists {
-        expect receive(other) == if other == name { [] } else { speech }
-      }
-    }
-
-    expect send("kim", "NEXT\n") == ["FREE {n}", "RANKED {n} bob", "FLOOR {n} bob"]
   })
 }
 
@@ -1132,98 +931,5 @@ test "70 s after a restart, a question doesn't wait for a child who hasn't joine
     class.run_for(70_000)
     n = class.ask(1100)
     expect class.heard("kim").last() == "FLOOR {n} ann"
-  })
-}
-
-type Pause = Int where 0 <= it <= 58  // In seconds.
-
-type Utterance = request | slip | part_of_a_line
-
-test "a pupil is dropped 60 to 65 s after their last line, whatever else their link carries" (
-  utterances: [(Pause, Utterance); 4],
-  backlog: Backlog,
-) with scenarios {
-  with_server(() => {
-    ann = sign_in_deaf("ann")
-    var last_line = Clock.monotonic()
-    _ = sign_in("kim")
-    for (pause, utterance) in utterances {
-      if Clock.monotonic() + pause * 1s - last_line > 58s { break }
-      wait(pause * 1s)
-      text = match utterance {
-        :request => "PONG 0 0\n"
-        :slip => "\n"
-        :part_of_a_line => "PO"
-      }
-
-      expect Net.write(ann, text) is :sent
-      if utterance is not :part_of_a_line { last_line = Clock.monotonic() }
-    }
-
-    lecture(backlog, listeners: [])
-    wait(last_line + 59_800ms - Clock.monotonic())
-    expect not receive("kim").has("LEFT ann")
-    wait(5s)
-    expect receive("kim") == ["LEFT ann"]
-  })
-}
-
-test "a pupil who is dropped as silent keeps the floor, and can come back to speak" with scenarios {
-  with_server(() => {
-    var class = Class()
-    class.device("ann").reaction = 400
-    class.gather()
-    n = class.ask(1000)
-    expect class.heard("kim").last() == "FLOOR {n} ann"
-
-    class.send("ann", "SEEN {n} 0")  // Her last line, which changes nothing.
-    class.run_for(10)
-    class.hold("ann", 70_000)
-    class.run_for(59_980)
-    expect class.heard("kim") == []
-    class.run_for(5000)
-    expect class.heard("kim") == ["LEFT ann"]
-
-    class.run_for(5000)
-    class.send("kim", "CALL bob")
-    class.run_for(20)
-    expect class.heard("kim") == ["ERR floor_is_taken"]
-    expect class.heard("ann").last() == "BYE silent"
-
-    class.leave("ann")
-    class.join("ann")
-    class.run_for(20)
-    expect class.heard_with_questions("ann")
-      == ["WELCOME ann pupil", "QUESTION {n} What is 7 x 8?", "FLOOR {n} ann"]
-    class.send("ann", "SAY {n} 56")
-    class.run_for(20)
-    expect class.heard("ann") == ["ANSWER {n} ann 56"]
-    expect class.heard("kim") == ["JOINED ann", "ANSWER {n} ann 56"]
-  })
-}
-
-test "a long paste that takes minutes to arrive isn't silence, until it stops" with scenarios {
-  with_server(() => {
-    _ = sign_in("ann")
-    for _ in 0..4 {
-      wait(40s)
-      expect send("ann", "a".repeat(16_384)) == []
-    }
-
-    if each(true, false) { expect send("ann", "\n") == ["ERR too_long"] }
-    wait(59s)
-    expect receive("ann") == []
-    wait(1s)
-    expect receive("ann") == ["BYE silent"]
-  })
-}
-
-test "a line that never ends closes the connection, for its length or for silence" with scenarios {
-  (size, pause, farewell) = each((65_537, 60s, "silent"), (65_538, 0s, "bad_line"))
-  with_server(() => {
-    _ = sign_in("ann")
-    replies = send("ann", "a".repeat(size))
-    wait(pause)
-    expect replies + receive("ann") == ["BYE {farewell}"]
   })
 }

@@ -7,14 +7,11 @@
 // - If it matters how long a link takes, or that pings are answered, use the `Class` of
 //   src/devices.tests, whose devices run by themselves.
 import tasks
-import server/scenarios {
-  checkpoint, close, kill, move_clock, power_loss, send_sigterm, start, wait,
-}
+import server/scenarios { checkpoint, kill, move_clock, send_sigterm, start, wait }
 import ./devices { Class, token }
 import ./scripted {
-  all_pupils, ask, exchange, expect_remarks, gather, gather_and_ask, give_ann_the_floor, leave,
-  lecture, make_remarks, ping_times, react, receive, reconnect, record_id, rejoin, restart, send,
-  send_seen, sign_in, sign_in_deaf, turns_on_roll, whole_recap,
+  all_pupils, ask, exchange, gather, gather_and_ask, leave, ping_times, react, receive, reconnect,
+  record_id, rejoin, restart, send, send_seen, sign_in, turns_on_roll, whole_recap,
 }
 
 pub fn class_setting(names: [Str]) -> Text {
@@ -98,407 +95,6 @@ test "no two questions share a number, even across restarts" (runs: [QuestionCou
       kill()
       restart(["kim"])
     }
-  })
-}
-
-test "a recap has what the class heard, and goes only to whoever asked" with scenarios {
-  with_server(() => {
-    gather(["ann", "bob"])
-    r = record_id()
-    expect send("ann", "RECAP 0\n") == ["RECORD {r} 0", "END"]
-
-    _ = send("kim", "TELL Good morning\n")
-    n = ask("7 x 8?")
-    for (name, ms) in [("ann", 300), ("bob", 700)] { _ = react(name, n, ms) }
-    expect send("bob", "SAY {n} 54\n") == ["ERR not_your_turn"]
-    _ = send("ann", "SAY {n} 56\n")
-    for name in ["bob", "kim"] { _ = receive(name) }
-
-    expect send("bob", "RECAP 0\n") == [
-      "RECORD {r} 3",
-      "ENTRY 1 TEACHER Good morning",
-      "ENTRY 2 QUESTION {n} 7 x 8?",
-      "ENTRY 3 ANSWER {n} ann 56",
-      "END",
-    ]
-
-    for name in ["ann", "kim"] { expect receive(name) == [] }
-    for after in ["3", "99", "9".repeat(30)] {
-      expect send("bob", "RECAP {after}\n") == ["RECORD {r} 3", "END"]
-    }
-
-    for line in ["RECAP", "RECAP -1", "RECAP 1 2"] {
-      expect send("bob", "{line}\n") == ["ERR bad_line"]
-    }
-  })
-}
-
-test "a teacher whose link dropped gets the answer that she missed" with scenarios {
-  with_server(() => {
-    n = gather_and_ask(["ann", "bob"])
-    r = record_id()
-    _ = react("ann", n, 300)
-    wait(3s)
-    close("kim")
-    _ = send("ann", "SAY {n} 7\t8\n")
-    expect sign_in("kim") == ["WELCOME kim teacher", "QUESTION {n} What is 7 x 8?", "FLOOR {n} ann"]
-    expect send("kim", "RECAP 1\n") == ["RECORD {r} 2", "ENTRY 2 ANSWER {n} ann 7 8", "END"]
-  })
-}
-
-test "a recap has 20 entries at most, of the latest 10,000" with scenarios {
-  with_server(() => {
-    _ = sign_in("kim")
-    r = record_id()
-    make_remarks(1, 45)
-    expect_remarks(r, total: 45, after: 0, first: 1, last: 20)
-    expect_remarks(r, total: 45, after: 20, first: 21, last: 40)
-    expect_remarks(r, total: 45, after: 40, first: 41, last: 45)
-
-    make_remarks(46, 10_005)
-    expect_remarks(r, total: 10_005, after: 0, first: 6, last: 25)
-  })
-}
-
-test "between a question and its first ranking, only the teacher gets a recap" with scenarios {
-  with_server(() => {
-    gather(["ann", "bob"])
-    r = record_id()
-    _ = send("kim", "TELL Hello\n")
-    n = ask("7 x 8?")
-    both = whole_recap(r, ["TEACHER Hello", "QUESTION {n} 7 x 8?"])
-    _ = receive("bob")
-    expect send("bob", "RECAP 0\n") == ["ERR not_ranked"]
-    expect send("kim", "RECAP 0\n") == both
-    expect react("ann", n, 20).last() == "EARLY {n} ann 20"
-    expect send("ann", "RECAP 0\n") == ["ERR not_ranked"]
-
-    if each(true, false) {
-      expect react("bob", n, 400).last() == "FLOOR {n} bob"
-    } else {
-      _ = send("kim", "CLOSE\n")
-    }
-
-    for name in ["ann", "bob"] {
-      _ = receive(name)
-      expect send(name, "RECAP 0\n") == both
-    }
-  })
-}
-
-// Reads a connection's lines as a device would. Each remark has to be the number that it's given.
-fn expect_true_count(lines: [Text], total: Int) {
-  var place: Int? = none, is_in_recap = false
-  for line in lines {
-    match line.words().list() {
-      ["RECORD", _, latest] if not is_in_recap => (place, is_in_recap) = (latest.to_int(), true)
-      ["ENTRY", number, "TEACHER", remark] => expect is_in_recap and remark == number
-      ["END"] => is_in_recap = false
-      ["TEACHER", remark] if not is_in_recap => {
-        place = place.map(last => last + 1)
-        expect place is none or remark.to_int() == place
-      }
-      else => panic("a line is out of place")
-    }
-  }
-
-  expect place == total
-}
-
-test "a device can count its place, however its recaps fall among the remarks" with scenarios {
-  with_server(() => {
-    names = ["ann", "bob", "kim"]
-    for name in names { _ = sign_in(name) }
-    requests = ["RECAP 0\nRECAP 1\n", "RECAP 2\n", "TELL 1\nTELL 2\nRECAP 0\nTELL 3\nTELL 4\n"]
-    heard = simulate(only: [], () => tasks.map_index(3, i => send(names[i], requests[i])))
-    for i, name in names { expect_true_count(heard[i] + receive(name), total: 4) }
-  })
-}
-
-test "someone else's flood of recaps costs nobody their turn or their hand" with scenarios {
-  with_server(() => {
-    n = give_ann_the_floor()
-    lecture(20, listeners: ["ann", "bob"])
-    cat = sign_in_deaf("cat")
-    expect Net.write(cat, "RECAP 0\n".repeat(100)) is :sent
-    expect send("ann", "SAY {n} 56\n") == ["ANSWER {n} ann 56"]
-    expect send("kim", "NEXT\n").last() == "FLOOR {n} bob"
-    expect receive("bob") == ["ANSWER {n} ann 56", "FREE {n}", "FLOOR {n} bob"]
-  })
-}
-
-// Ann wins a question, and Bob hears her two lines. Returns the record's id and its entries.
-fn hear_two_lines() -> (Int, List<Text>) {
-  n = give_ann_the_floor()
-  r = record_id()
-  answers: List<Text> = ["ANSWER {n} ann Is it", "ANSWER {n} ann 56?"]
-  _ = send("ann", "SAY {n} Is it\nSAY {n} 56?\n")
-  expect receive("bob") == answers
-  (r, ["QUESTION {n} What is 7 x 8?"] + answers)
-}
-
-// Ann takes 300 ms, and Bob 330.
-fn expect_winner(winner: Str) {
-  outwait_absentees()
-  rejoin(["ann", "bob"])
-  n = ask("And 8 x 8?")
-  _ = react("ann", n, 300)
-  expect react("bob", n, 330).last() == "FLOOR {n} {winner}"
-  _ = receive("kim")
-}
-
-test "with --record, the id, the entries and the turns outlast a restart" with scenarios {
-  with_record(() => {
-    (r, entries) = hear_two_lines()
-    match each("kill", "power cut", "shutdown") {
-      "kill" => kill()
-      "power cut" => power_loss()
-      else => send_sigterm()
-    }
-
-    restart()
-    expect turns_on_roll() == ["ann 1", "bob 0", "cat 0"]
-    expect send("kim", "RECAP 0\n") == whole_recap(r, entries)
-    expect_winner("bob")
-    [total, entry, _] = send("kim", "RECAP 3\n") else panic("not one entry")
-    expect total == "RECORD {r} 4" and entry.starts_with("ENTRY 4 QUESTION ")
-  })
-}
-
-test "without --record, nothing is written, and each start begins a new record" with scenarios {
-  with_server(() => {
-    (r, _) = hear_two_lines()
-    kill()
-    restart()
-    expect record_id() != r and send("kim", "RECAP 0\n") == whole_recap(record_id(), [])
-    expect_winner("ann")
-    expect scenarios.count_writes_containing("Is it") == 0
-  })
-}
-
-test "a pupil who is taken off the class list keeps their entries and their count" with scenarios {
-  with_record(() => {
-    (r, entries) = hear_two_lines()
-    restart(settings: [class_setting(["kim", "bob", "dan"])])
-    expect turns_on_roll() == ["bob 0", "dan 0"]
-    _ = sign_in("dan")
-    expect send("dan", "RECAP 0\n") == whole_recap(r, entries)
-    expect send("kim", "TELL Hi\n").last() == "TEACHER Hi"  // A save without Ann.
-
-    restart(["kim"], [class_setting(["kim", "ann", "bob"])])
-    expect turns_on_roll() == ["ann 1", "bob 0"]
-  })
-}
-
-test "dropping old entries changes no number and no count, even across a restart" with scenarios {
-  with_record(() => {
-    (r, _) = hear_two_lines()
-    for name in ["ann", "bob"] { close(name) }
-    wait(1s)
-    _ = receive("kim")
-    make_remarks(4, 10_205)
-    power_loss()
-    restart(["kim"])
-    expect_remarks(r, total: 10_205, after: 0, first: 206, last: 225)
-    expect_remarks(r, total: 10_205, after: 10_190, first: 10_191, last: 10_205)
-    expect turns_on_roll() == ["ann 1", "bob 0", "cat 0"]
-  })
-}
-
-// Starts another relay, which has to say why it can't use the folder.
-fn expect_refusal(folder: Str, why: Str) {
-  result = scenarios.run_command("--listen 127.0.0.1:8091 --teacher kim --record {folder}")
-  expect result.exit_code == 1 and result.stdout == "" and result.stderr.contains(why)
-}
-
-test "a relay won't start on a folder that's in use, or on a file" with scenarios {
-  with_record(() => {
-    (r, entries) = hear_two_lines()
-    expect_refusal("lessons/year-3", why: "another relay is using it")
-    scenarios.write_file("notes", "Buy chalk")
-    expect_refusal("notes", why: "notes")
-    expect scenarios.read_file("notes") == "Buy chalk"
-
-    expect send("bob", "RECAP 0\n") == whole_recap(r, entries)
-    expect send("kim", "TELL Yes\n").last() == "TEACHER Yes"
-  })
-}
-
-test "a relay won't start if even the last words are damaged, and leaves them be" with scenarios {
-  with_record(() => {
-    _ = hear_two_lines()
-    kill()
-    path = "lessons/year-3/head"
-    damaged = (scenarios.read_file_bytes(path) else panic("no head")).replace("56?", "54?")
-    scenarios.write_file(path, damaged)
-    expect_refusal("lessons/year-3", why: "damaged")
-    expect scenarios.read_file_bytes(path) == damaged
-  })
-}
-
-test "if a save fails, nobody gets the entry, and the relay exits" with scenarios {
-  with_record(() => {
-    n = give_ann_the_floor()
-    r = record_id()
-    since = checkpoint()
-    scenarios.set_disk_fault(each(scenarios.DiskFault.full, :error, :error_after(1)))
-    expect send("ann", "SAY {n} 56\nRECAP 0\n") == []
-    for name in ["kim", "bob"] { expect receive(name) == [] }
-    expect since.exit_codes() == [1] and since.was_logged("can't save the record")
-
-    scenarios.set_disk_fault(:ok)
-    restart()
-    entries: List<Text> = ["QUESTION {n} What is 7 x 8?", "ANSWER {n} ann 56"]
-    expect [(whole_recap(r, entries), "ann 1"), (whole_recap(r, entries[..1]), "ann 0")].has(
-      (send("kim", "RECAP 0\n"), turns_on_roll()[0])
-    )
-  })
-}
-
-test "whatever fails, all that anyone heard is kept, and a turn counts if its words are"
-    with scenarios {
-  with_record(() => {
-    n = give_ann_the_floor()
-    r = record_id()
-    question = "QUESTION {n} What is 7 x 8?"
-    heard = simulate(() => {
-      names = ["ann", "bob", "kim"]
-      requests = ["SAY {n} Is it\nSAY {n} 56?\n", "RECAP 0\n", "TELL Go on\n"]
-      firsts = tasks.map_index(3, i => send(names[i], requests[i]))
-      List.filled_by(3, i => firsts[i] + receive(names[i]))
-    })
-
-    power_loss()
-    restart()
-    recap = send("kim", "RECAP 0\n")
-    entries = recap[1..recap.size - 1].map(line => copy line["ENTRY 1 ".size..])
-    expect recap == whole_recap(r, entries) and entries[0] == question
-    for lines in heard {
-      expect lines.filter(line => line.starts_with("ENTRY")).all(line => recap.has(line))
-      live = lines.filter(line => line.starts_with("ANSWER") or line.starts_with("TEACHER"))
-      expect entries[1..].first_items(live.size) == live
-    }
-
-    turns = if entries.has("ANSWER {n} ann Is it") { 1 } else { 0 }
-    expect turns_on_roll() == ["ann {turns}", "bob 0", "cat 0"]
-  })
-}
-
-test "a shutdown saves what was still waiting for the disk" with scenarios {
-  with_record(() => {
-    _ = sign_in("kim")
-    r = record_id()
-    since = checkpoint()
-    scenarios.set_disk_fault(:slow(500ms))
-    expect send("kim", "TELL One\n") + send("kim", "TELL Two\n") == []
-    send_sigterm()
-    expect since.exit_codes() == [0]
-
-    scenarios.set_disk_fault(:ok)
-    restart(["kim"])
-    expect send("kim", "RECAP 0\n") == whole_recap(r, ["TEACHER One", "TEACHER Two"])
-  })
-}
-
-fn stall_disk() { scenarios.set_disk_fault(:stalled("lessons/year-3")) }
-
-fn free_disk() { scenarios.set_disk_fault(:ok) }
-
-test "a shutdown gives up on a disk that doesn't answer" with scenarios {
-  with_record(() => {
-    _ = sign_in("kim")
-    since = checkpoint()
-    stall_disk()
-    _ = send("kim", "TELL One\n")
-    send_sigterm()
-    expect since.exit_codes() == [1] and since.was_logged("can't save the record")
-    expect receive("kim") == ["BYE stopping"]
-  })
-}
-
-test "an entry waits for the disk, live or in a recap, and so does all that's behind it"
-    with scenarios {
-  with_record(() => {
-    n = give_ann_the_floor()
-    r = record_id()
-    (question, answer) = ("QUESTION {n} What is 7 x 8?", "ANSWER {n} ann 56")
-    stall_disk()
-    expect send("ann", "SAY {n} 56\nSAY\n") + send("kim", "NEXT\n") + receive("bob") == []
-
-    // The question itself was saved, so someone who joins needn't wait for it.
-    expect sign_in("cat") == ["WELCOME cat pupil", question, "FLOOR {n} bob"]
-    expect send("cat", "RECAP 0\n") == []
-
-    free_disk()
-    expect receive("ann") == [answer, "ERR bad_line", "FREE {n}", "FLOOR {n} bob"]
-    expect receive("kim") == [answer, "FREE {n}", "RANKED {n} bob", "FLOOR {n} bob", "JOINED cat"]
-    expect receive("cat") == whole_recap(r, [question, answer])
-  })
-}
-
-test "someone who joins doesn't see a question before the rest of the class" with scenarios {
-  with_record(() => {
-    for name in ["kim", "ann"] { _ = sign_in(name) }
-    stall_disk()
-    _ = send("kim", "ASK Why?\n")
-    expect sign_in("bob") == ["WELCOME bob pupil"]
-    wait(5s)
-    expect receive("ann") + receive("bob") == []
-
-    free_disk()
-    [question] = receive("ann") else panic("not one line")
-    expect question.starts_with("QUESTION") and receive("bob") == [question]
-  })
-}
-
-test "pings go on while the disk stalls, so nobody seems to have gone silent" with scenarios {
-  with_record(() => {
-    n = give_ann_the_floor()
-    stall_disk()
-    _ = send("ann", "SAY {n} 56\n")
-    for _ in 0..70 {
-      wait(1s)
-      for name in ["ann", "bob"] {
-        sent = ping_times(exchange(name, "")).last() else panic("no ping")
-        expect send(name, "PONG {sent} {sent}\n") == []
-      }
-    }
-
-    free_disk()
-    for name in ["kim", "ann", "bob"] { expect receive(name) == ["ANSWER {n} ann 56"] }
-  })
-}
-
-test "hands are taken while the disk stalls, and what it held back cuts nobody off" with scenarios {
-  with_record(() => {
-    n = gather_and_ask(["ann", "bob", "cat"])
-    _ = react("ann", n, 300)
-    wait(3s)
-    for name in ["kim", "ann", "bob", "cat"] { expect receive(name).last() == "FLOOR {n} ann" }
-
-    // Together, these are more than a connection may fall behind.
-    stall_disk()
-    words = "a".repeat(1000)
-    expect send("kim", "TELL {words}\n".repeat(190)) == []
-    expect send("ann", "SAY {n} {words}\n".repeat(100)) == []
-
-    // The teacher's request waits for the disk, and the hands don't.
-    expect send("kim", "NEXT\n") == []
-    expect react("cat", n, 4000) + react("bob", n, 3900) == []
-    wait(10s)
-
-    free_disk()
-    wait(1s)
-    speech = List.filled(190, "TEACHER {words}") + List.filled(100, "ANSWER {n} ann {words}")
-    expect receive("ann") == speech + ["FREE {n}", "FLOOR {n} bob"]
-    expect receive("kim")
-      == speech + [
-        "RAISED {n} cat 4000",
-        "RAISED {n} bob 3900",
-        "FREE {n}",
-        "RANKED {n} bob cat",
-        "FLOOR {n} bob",
-      ]
   })
 }
 

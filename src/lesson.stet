@@ -253,7 +253,7 @@ fn Lesson.join(edit self, name: Name, now: Moment) -> List<Delivery> {
   claim every delivery in result { not delivery.is_speech() and @agrees_on_floor(delivery) }
 
   var deliveries: List<Delivery> = [:to(name, :welcome(name, @role(name)))]
-  if @role(name) is :teacher { return deliveries + @catch_up(name) }
+  if @role(name) is :teacher { return deliveries + @repeat_question(name) }
 
   edit pupil = @pupils.get(name) else panic("only the class can sign in")
   if edit @question is some(question) {
@@ -266,11 +266,11 @@ fn Lesson.join(edit self, name: Name, now: Moment) -> List<Delivery> {
   // The ping goes ahead of the question, so that if the device has slept, its pong shows that
   // before its SEEN arrives. The question may have been sent already, down a link that had died.
   deliveries.push(@ping(name, now))
-  deliveries + @catch_up(name) + [:to(@teacher, :joined(name))]
+  deliveries + @repeat_question(name) + [:to(@teacher, :joined(name))]
 }
 
 // What someone who joins needs to know about the open question.
-fn Lesson.catch_up(self, name: Name) -> List<Delivery> {
+fn Lesson.repeat_question(self, name: Name) -> List<Delivery> {
   claim every delivery in result { not delivery.is_speech() and @agrees_on_floor(delivery) }
 
   Question { number, text, round, .. } = @question else return []
@@ -300,7 +300,7 @@ fn Lesson.handle(edit self, name: Name, request: Request, now: Moment) -> List<D
   match (@role(name), request) {
     (:teacher, :ask(text)) => @ask(text, now)
     (:teacher, :tell(text)) => @tell(text)
-    (:teacher, :call(pupil)) => @call_on(pupil, now)
+    (:teacher, :call(pupil)) => @begin_call(pupil, now)
     (:teacher, :next) => @end_turn()
     (:teacher, :close) => @close_question()
     (:teacher, :roll) => @call_roll()
@@ -340,7 +340,7 @@ fn Lesson.tell(self, text: Str) -> List<Delivery> {
 }
 
 // `settle_call` replies, either at once or when the wait is over.
-fn Lesson.call_on(edit self, name: Name, now: Moment) -> List<Delivery> {
+fn Lesson.begin_call(edit self, name: Name, now: Moment) -> List<Delivery> {
   claim if fails { identical(self, old self) }
 
   edit question = @question else fail Refusal.not_open
@@ -384,7 +384,7 @@ fn Lesson.settle_call(edit self, now: Moment) -> List<Delivery> {
 
   if not question.round.is_over(call.contest, now) { return [] }
   question.call = none
-  question.round.call_on(call, now)
+  question.round.grant_call(call, now)
   [
     :to(@teacher, :ranked(question.number, [call.name])),
     :to_everyone(:floor(question.number, call.name)),
@@ -443,7 +443,7 @@ fn Lesson.record_seen(edit self, name: Name, number: Int, stamp: Stamp) -> List<
 fn Lesson.raise_hand(edit self, name: Name, number: Int, stamp: Stamp) -> List<Delivery> {
   edit question = @question else fail Refusal.not_open
   if question.number != number { fail Refusal.not_open }
-  if question.round.has_raised(name) { fail Refusal.already_raised }
+  if question.round.has_used_hand(name) { fail Refusal.already_raised }
   seen = question.seen.get(name) else fail Refusal.not_seen
   if not question.round.thinking.has(name) { fail Refusal.joined_late }
 

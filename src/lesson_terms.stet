@@ -167,7 +167,7 @@ pub spec fn Lesson.new_pong(self, name: Text, event: Event, now: Moment) -> Stam
 pub spec fn Lesson.new_hand(self, name: Text, event: Event, now: Moment) -> Stamp? {
   :hand(number, home) = try @request_of(name, event) else return none
   question = try @question
-  may_raise = @kept_down(name) is not none and not question.round.has_raised(name)
+  may_raise = @kept_down(name) is not none and not question.round.has_used_hand(name)
   if @is_open(number) and @seen(name) is not none and may_raise {
     Stamp { home, arrived: now }
   } else {
@@ -219,7 +219,7 @@ pub spec fn Lesson.records_entrants(self, before: Lesson, event: Event, now: Mom
           and who != @teacher
           and before.question is some(question)
           and question.round.turns.is_empty()
-          and not question.round.has_raised(name)
+          and not question.round.has_used_hand(name)
       }
   }
 }

@@ -108,7 +108,7 @@ pub type Round {
   }
 
   // A turn only begins by being won, or by a call.
-  claim every method except [give_floor, call_on] { @turns == old @turns }
+  claim every method except [give_floor, grant_call] { @turns == old @turns }
 
   // The floor can't be taken from a pupil whose turn hasn't been ended.
   claim every method except [end_turn] {
@@ -122,7 +122,7 @@ pub fn Round.is_ranked(self) -> Bool { not @turns.is_empty() }
 pub fn Round.is_racing(self, name: Str) -> Bool { @floor is none and @thinking.has(name) }
 
 // A call uses up the pupil's hand, just as if they had raised it.
-pub fn Round.has_raised(self, name: Str) -> Bool {
+pub fn Round.has_used_hand(self, name: Str) -> Bool {
   claim result == (@was_called(name) or any hand: Hand { @has_hand(hand) and hand.name == name })
 
   @waiting.any(hand => hand.name == name)
@@ -142,7 +142,7 @@ pub spec fn Round.was_called(self, name: Str) -> Bool {
 
 // Lets a pupil compete, unless the floor has already been given without waiting for them.
 pub fn Round.enter(edit self, name: Name) {
-  if @is_ranked() or @thinking.has(name) or @has_raised(name) { return }
+  if @is_ranked() or @thinking.has(name) or @has_used_hand(name) { return }
   @thinking[name] = 0s
 }
 
@@ -243,7 +243,7 @@ pub fn Round.give_floor(edit self, now: Moment) -> Hand? {
 }
 
 // Gives the floor to a pupil whose hand is still down, and stops waiting for that hand.
-pub fn Round.call_on(edit self, call: Call, now: Moment) {
+pub fn Round.grant_call(edit self, call: Call, now: Moment) {
   proved require @floor is none and @waiting.is_empty() and @thinking.has(call.name)
   proved require @is_over(call.contest, now)
 

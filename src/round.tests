@@ -13,7 +13,7 @@ fn Round.receive(edit self, name: Name, reaction: Duration, arrived: Duration) {
 // Grants a call that was made at `time`, once its waiting limit has run out.
 fn Round.call_at(edit self, name: Name, time: Duration) {
   deadline = at(time + 3s)
-  @call_on(Call { name, contest: Contest { cutoff: time, deadline } }, deadline)
+  @grant_call(Call { name, contest: Contest { cutoff: time, deadline } }, deadline)
 }
 
 fn Round.winner_at(edit self, time: Duration) -> Name? { @give_floor(at(time))?.name }
@@ -90,7 +90,7 @@ test "a call counts as a ranking, and uses up the pupil's hand" {
   var round = round_of(["ann", "bob"])
   round.call_at("bob", 2s)
   expect round.floor == "bob" and round.is_ranked()
-  expect round.has_raised("bob") and not round.has_raised("ann")
+  expect round.has_used_hand("bob") and not round.has_used_hand("ann")
 
   round.end_turn()
   for name in ["bob", "cat"] { round.enter(name) }

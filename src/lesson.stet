@@ -43,13 +43,10 @@ data Question {
   sent_late: Map<Name, Moment> = Map(),  // When it was first sent to each home that was away.
   seen: Map<Name, Stamp> = Map(),        // When it first appeared at each home.
   round: Round,
-  call: Call? = none,  // One that's waiting for any hands that are on their way.
   lines_said: Map<Name, Size> = Map(),
 }
 
 fn Question.first_sent(self, name: Name) -> Moment { @sent_late.get(name) else @asked }
-
-fn Question.contest(self) -> Contest? { @round.contest() else @call?.contest }
 
 pub type Lesson {
   teacher: Name,
@@ -111,7 +108,7 @@ pub fn Lesson.may_recap(self, name: Name) -> Bool {
 }
 
 // The teacher's next request has to wait until her call has had its reply.
-pub fn Lesson.has_waiting_call(self) -> Bool { @question?.call is not none }
+pub fn Lesson.has_waiting_call(self) -> Bool { @question?.round.call is not none }
 
 fn Lesson.awaits_ranking(self) -> Bool {
   @question is some(question) and not question.round.is_ranked()
@@ -190,9 +187,7 @@ pub fn Lesson.apply(edit self, event: Event, now: Moment) -> List<Delivery> {
   claim @records_turns(old self, event)
 
   replies = @respond(event, now)
-  outcome = @settle_call(now)
-  prove @has_rightful_holder(old self)
-  replies + outcome + @advance(now)
+  replies + @advance(now)
 }
 
 fn Lesson.respond(edit self, event: Event, now: Moment) -> List<Delivery> {
@@ -339,62 +334,13 @@ fn Lesson.tell(self, text: Str) -> List<Delivery> {
   [:to_everyone(:remark(text))]
 }
 
-// `settle_call` replies, either at once or when the wait is over.
+// `advance` replies, either at once or when the wait is over.
 fn Lesson.begin_call(edit self, name: Name, now: Moment) -> List<Delivery> {
   claim if fails { identical(self, old self) }
 
   edit question = @question else fail Refusal.not_open
-  contest = Contest { cutoff: now - question.asked, deadline: now + @rules.waiting_limit }
-  question.call = Call { name, contest }
+  question.round.begin_call(name, elapsed: now - question.asked, now)
   []
-}
-
-// Refuses the waiting call as soon as there's a reason to, or grants it once no hand can beat it.
-fn Lesson.settle_call(edit self, now: Moment) -> List<Delivery> {
-  claim every delivery in result { not delivery.is_speech() and @agrees_on_floor(delivery) }
-  claim if (old self).holder() is not none { @holder() == (old self).holder() }
-  claim @announces_holder(old self, result) and @dates_turn(old self, now)
-  claim @has_same_records(old self) and @has_rightful_holder(old self)
-  claim if (old self).waiting_call() is some(call) {
-    @settles(call, old self, now, result)
-  } else {
-    identical(self, old self)
-  }
-
-  claim every name: Text {
-    if @is_newly_called(old self, name) {
-      (old self).waiting_call() is some(call)
-        and call.name == name
-        and (old self).may_call(name)
-        and (old self).is_due(call, now)
-        and @kept_down(name) is none
-    } else {
-      @was_called(name) == (old self).was_called(name)
-        and @kept_down(name) == (old self).kept_down(name)
-    }
-  }
-
-  edit question = @question else return []
-  call = question.call else return []
-  is_here = @pupils.get(call.name)?.is_here else false
-  if question.refusal_of(call, is_here) is some(refusal) {
-    question.call = none
-    return [:to(@teacher, :refused(refusal))]
-  }
-
-  if not question.round.is_over(call.contest, now) { return [] }
-  question.call = none
-  question.round.grant_call(call, now)
-  [
-    :to(@teacher, :ranked(question.number, [call.name])),
-    :to_everyone(:floor(question.number, call.name)),
-  ]
-}
-
-fn Question.refusal_of(self, call: Call, is_pupil_here: Bool) -> Refusal? {
-  if @round.floor is not none { return :floor_is_taken }
-  if not @round.waiting.is_empty() { return :hands_are_up }
-  if is_pupil_here and @round.thinking.has(call.name) { none } else { :cannot_call }
 }
 
 fn Lesson.end_turn(edit self) -> List<Delivery> {
@@ -492,15 +438,55 @@ fn Lesson.advance(edit self, now: Moment) -> List<Delivery> {
   claim if (old self).holder() is not none { @holder() == (old self).holder() }
   claim @announces_holder(old self, result) and not @is_floor_due(now)
   claim @dates_turn(old self, now)
-  claim @has_same_records(old self) and @has_same_race(old self) and @has_rightful_holder(old self)
-  claim if (old self).is_floor_due(now) {
-    @holder() is not none
+  claim @has_same_records(old self) and @has_rightful_holder(old self)
+  claim if (old self).is_floor_due(now) { @holder() is not none }
+  claim if (old self).waiting_call() is some(call) {
+    @settles(call, old self, now, result)
   } else {
-    identical(@question, old @question)
+    @waiting_call() is none
+      and ((old self).is_floor_due(now) or identical(@question, old @question))
   }
 
+  claim every name: Text {
+    if @is_newly_called(old self, name) {
+      (old self).waiting_call() is some(call)
+        and call.name == name
+        and (old self).may_call(name)
+        and (old self).is_due(call, now)
+        and @kept_down(name) is none
+    } else {
+      @was_called(name) == (old self).was_called(name)
+        and @kept_down(name) == (old self).kept_down(name)
+    }
+  }
+
+  refusals = @review_call()
   announcements = @give_floor(now)
-  announcements + @send_pings(now)
+  refusals + announcements + @send_pings(now)
+}
+
+// Refuses the waiting call as soon as there's a reason to.
+fn Lesson.review_call(edit self) -> List<Delivery> {
+  edit question = @question else return []
+  call = question.round.call else return []
+  is_here = @pupils.get(call.name)?.is_here else false
+  refusal = question.round.refusal_of_call(call.name, is_here) else return []
+  question.round.drop_call()
+  [:to(@teacher, :refused(refusal))]
+}
+
+fn Lesson.give_floor(edit self, now: Moment) -> List<Delivery> {
+  proved require if @waiting_call() is some(call) { @may_call(call.name) }
+
+  claim every delivery in result { @agrees_on_floor(delivery) }
+
+  edit question = @question else return []
+  turn = question.round.give_floor(now) else return []
+  next_in_line = ranking.rank(question.round.waiting, @rules.margin).map(hand => hand.name)
+  [
+    :to(@teacher, :ranked(question.number, [turn.holder()] + next_in_line)),
+    :to_everyone(:floor(question.number, turn.holder())),
+  ]
 }
 
 fn Lesson.send_pings(edit self, now: Moment) -> List<Delivery> {
@@ -531,20 +517,8 @@ pub fn Lesson.next_due(self) -> Moment? {
   }
 
   var times = @pupils.filter_map((name, _) => @next_ping(name))
-  if @question?.contest() is some(contest) { times.push(contest.deadline) }
+  if @question?.round.contest() is some(contest) { times.push(contest.deadline) }
   times.min()
-}
-
-fn Lesson.give_floor(edit self, now: Moment) -> List<Delivery> {
-  claim every delivery in result { @agrees_on_floor(delivery) }
-
-  edit question = @question else return []
-  winner = question.round.give_floor(now) else return []
-  hands = [winner] + ranking.rank(question.round.waiting, @rules.margin)
-  [
-    :to(@teacher, :ranked(question.number, hands.map(hand => hand.name))),
-    :to_everyone(:floor(question.number, winner.name)),
-  ]
 }
 
 fn Lesson.next_ping(self, name: Name) -> Moment? {
@@ -560,7 +534,7 @@ fn Lesson.next_ping(self, name: Name) -> Moment? {
 // after their last chance to win. Its pong then ends the wait as early as the link allows.
 fn Lesson.aim_ping(self, name: Name) -> Moment? {
   question = try @question
-  cutoff = (try question.contest()).cutoff
+  cutoff = (try question.round.contest()).cutoff
   if (try question.round.thinking.get(name)) > cutoff { return none }
 
   // Without a SEEN and an estimate, suppose that the ping will take as long as the question does.

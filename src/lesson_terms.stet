@@ -104,7 +104,7 @@ pub spec fn Lesson.is_newly_called(self, before: Lesson, name: Text) -> Bool {
   @was_called(name) and not before.was_called(name)
 }
 
-pub spec fn Lesson.waiting_call(self) -> Call? { (try @question).call }
+pub spec fn Lesson.waiting_call(self) -> Call? { (try @question).round.call }
 
 pub spec fn Lesson.time_since_seen(self, name: Text, stamp: Stamp) -> Duration? {
   (try @pupils.get(name)).link.elapsed(try @seen(name), stamp)
@@ -128,13 +128,6 @@ spec fn Lesson.has_same_records(self, before: Lesson) -> Bool {
     and (every name: Text { @seen(name) == before.seen(name) })
     and (every name: Text { @lines_said(name) == before.lines_said(name) })
     and (every hand: Hand { @has_hand(hand) == before.has_hand(hand) })
-}
-
-// Nobody has entered or left the race, or been called on.
-spec fn Lesson.has_same_race(self, before: Lesson) -> Bool {
-  @waiting_call() == before.waiting_call()
-    and (every name: Text { @kept_down(name) == before.kept_down(name) })
-    and (every name: Text { @was_called(name) == before.was_called(name) })
 }
 
 // ## What an event means
@@ -322,7 +315,7 @@ pub spec fn Lesson.call_to_settle(self, event: Event, now: Moment) -> Call? {
   } else if @ends_question(event) {
     none
   } else {
-    question.call
+    question.round.call
   }
 }
 

@@ -4,7 +4,7 @@
 // on evidence: every pupil has either raised a hand, or is known to have kept it down for too long
 // to win. Each turn is decided in this way, so second place is as fair as first. While no hand is
 // waiting, the teacher may call on a pupil instead, and her call needs the same evidence.
-import ./protocol { Name }
+import ./protocol { Name, Refusal }
 import ./ranking { Hand, is_clearly_quicker, is_unbeaten }
 
 pub type Span = Duration where it >= 0s
@@ -28,7 +28,7 @@ pub type Origin = won(hand: Hand, deadline: Moment) | called(Call)
 
 pub data Turn { origin: Origin, began: Moment }
 
-fn Turn.holder(self) -> Name {
+pub fn Turn.holder(self) -> Name {
   match @origin {
     :won(hand, _) => hand.name
     :called(call) => call.name
@@ -41,6 +41,7 @@ pub type Round {
   // The pupils who may still raise a hand, and how long each is known to have kept it down.
   pub readonly thinking: Map<Text, Duration> = Map(),
   pub readonly waiting: List<Hand> = [],
+  pub readonly call: Call? = none,  // Like those hands, it's waiting for any that are on their way.
   pub readonly false_starts: List<Hand> = [],  // In the order of their arrival.
   pub readonly turns: List<Turn> = [],
   pub readonly floor: Name? = none,
@@ -108,7 +109,7 @@ pub type Round {
   }
 
   // A turn only begins by being won, or by a call.
-  claim every method except [give_floor, grant_call] { @turns == old @turns }
+  claim every method except [give_floor] { @turns == old @turns }
 
   // The floor can't be taken from a pupil whose turn hasn't been ended.
   claim every method except [end_turn] {
@@ -174,9 +175,24 @@ pub fn Round.raise(edit self, hand: Hand) -> Duration {
   reaction
 }
 
-// This is none unless a hand is waiting for a free floor.
+// Begins the wait for a call that's made `elapsed` after the question was asked.
+pub fn Round.begin_call(edit self, name: Name, elapsed: Duration, now: Moment) {
+  @call = Call { name, contest: Contest { cutoff: elapsed, deadline: now + @rules.waiting_limit } }
+}
+
+pub fn Round.drop_call(edit self) { @call = none }
+
+// Why this pupil can't be called on just now, if there's a reason.
+pub fn Round.refusal_of_call(self, name: Name, is_here: Bool) -> Refusal? {
+  if @floor is not none { return :floor_is_taken }
+  if not @waiting.is_empty() { return :hands_are_up }
+  if is_here and @thinking.has(name) { none } else { :cannot_call }
+}
+
+// This is none unless a hand or a call is waiting for a free floor.
 pub fn Round.contest(self) -> Contest? {
   if @floor is not none { return none }
+  if @waiting.is_empty() { return @call?.contest }
   Contest {
     cutoff: try ranking.cutoff(@waiting, @rules.margin),
     deadline: (try @waiting.min_by(hand => hand.arrived)).arrived + @rules.waiting_limit,
@@ -184,7 +200,7 @@ pub fn Round.contest(self) -> Contest? {
 }
 
 // Whether time is up, or no hand that's yet to come could win.
-pub fn Round.is_over(self, contest: Contest, now: Moment) -> Bool {
+fn Round.is_over(self, contest: Contest, now: Moment) -> Bool {
   now >= contest.deadline or @thinking.all((_, kept_down) => kept_down > contest.cutoff)
 }
 
@@ -204,52 +220,57 @@ pub spec fn Round.is_floor_due(self, now: Moment) -> Bool {
     and (@has_waited_the_limit(now) or @nobody_else_could_win())
 }
 
-// Gives the floor to the first hand if it's time to, and returns that hand.
-pub fn Round.give_floor(edit self, now: Moment) -> Hand? {
-  // **Waiting.** The class waits exactly until nobody else could win, or the limit is reached.
-  claim (result is not none) == (old self).is_floor_due(now)
+// Gives the floor to the first hand or to the call, if it's time to, and returns the new turn.
+pub fn Round.give_floor(edit self, now: Moment) -> Turn? {
+  // A call that had a reason to be refused has been dropped.
+  proved require if @call is some(call) {
+    @floor is none and @waiting.is_empty() and @thinking.has(call.name)
+  }
 
-  claim if result is none { identical(self, old self) }
-  claim if result is some(winner) {
-    @floor == winner.name and is_permutation(@waiting + [winner], old @waiting)
+  // **Waiting.** The class waits exactly until nobody else could win, or the limit is reached.
+  claim (result?.origin is some(:won(_, _))) == (old self).is_floor_due(now)
+  claim (result?.origin is some(:called(_)))
+    == (old @call is some(call) and (old self).is_over(call.contest, now))
+
+  claim if result is some(turn) {
+    @turns == old @turns + [turn]
+      and turn.began == now
+      and @floor == turn.holder()
+      and @call is none
+  } else {
+    identical(self, old self)
   }
 
   claim every hand: Hand { @has_hand(hand) == (old self).has_hand(hand) }
 
   // The winner is the pupil who has spoken least, of those whom nobody clearly beat.
-  claim if result is some(winner) {
+  claim if result?.origin is some(:won(winner, _)) {
     is_unbeaten(winner, old @waiting, @rules.margin) and every hand in old @waiting {
       if is_unbeaten(hand, old @waiting, @rules.margin) { winner.turns_spoken <= hand.turns_spoken }
     }
   }
 
-  // The turn's deadline allows the whole waiting limit, from the arrival of one of its hands.
-  claim if result is some(winner) {
-    @turns.last() is some(turn)
-      and @turns == old @turns + [turn]
-      and turn.origin is :won(first, deadline)
-      and first == winner
-      and turn.began == now
+  // Only that hand stops waiting. The turn's deadline allows the whole waiting limit, from the
+  // arrival of one of its hands.
+  claim if result?.origin is some(:won(winner, deadline)) {
+    is_permutation(@waiting + [winner], old @waiting)
       and any hand in old @waiting { deadline == hand.arrived + @rules.waiting_limit }
   }
 
   contest = try @contest()
   if not @is_over(contest, now) { return none }
 
-  winner = @waiting.remove(try ranking.find_first(@waiting, @rules.margin))
-  @turns.push(Turn { origin: :won(winner, contest.deadline), began: now })
-  @floor = winner.name
-  winner
-}
+  origin: Origin = if @call.take() is some(call) {
+    _ = @thinking.swap_remove(call.name)  // Nobody waits for that pupil's hand any more.
+    :called(call)
+  } else {
+    :won(@waiting.remove(try ranking.find_first(@waiting, @rules.margin)), contest.deadline)
+  }
 
-// Gives the floor to a pupil whose hand is still down, and stops waiting for that hand.
-pub fn Round.grant_call(edit self, call: Call, now: Moment) {
-  proved require @floor is none and @waiting.is_empty() and @thinking.has(call.name)
-  proved require @is_over(call.contest, now)
-
-  _ = @thinking.swap_remove(call.name)
-  @turns.push(Turn { origin: :called(call), began: now })
-  @floor = call.name
+  turn = Turn { origin, began: now }
+  @turns.push(turn)
+  @floor = turn.holder()
+  turn
 }
 
 pub fn Round.end_turn(edit self) { @floor = none }

@@ -12,11 +12,11 @@ fn Round.receive(edit self, name: Name, reaction: Duration, arrived: Duration) {
 
 // Grants a call that was made at `time`, once its waiting limit has run out.
 fn Round.call_at(edit self, name: Name, time: Duration) {
-  deadline = at(time + 3s)
-  @grant_call(Call { name, contest: Contest { cutoff: time, deadline } }, deadline)
+  @begin_call(name, elapsed: time, at(time))
+  expect @winner_at(time + 3s) == name
 }
 
-fn Round.winner_at(edit self, time: Duration) -> Name? { @give_floor(at(time))?.name }
+fn Round.winner_at(edit self, time: Duration) -> Name? { @give_floor(at(time))?.holder() }
 
 test "a quicker hand wins at the last moment of the waiting limit" {
   var round = round_of(["ann", "bob"])

@@ -36,10 +36,18 @@ test "the estimate follows a link that slows down" {
   expect link.time_to_send(at(25s)) == at(19_300ms)
 }
 
+test "when pongs for old pings expire, the estimate makes do with earlier samples" {
+  var link = Link()
+  link.ping(100s, 10ms, 10ms, 0s)
+  for _ in 0..8 { link.ping(0s, 101s, 10ms, 0s) }
+  link.ping(102s, 900ms, 100ms, 0s)
+  expect link.estimate() == Estimate { delay: 500ms, clock_error: 0s }
+}
+
 test "the estimate follows a drifting clock, which hasn't jumped" {
   var link = Link()
   for second in 0..=3600 { link.ping(second * 1s, 1ms, 1ms, second * 500us) }
-  expect link.jumped_at is none
+  expect link.conduct is not :jumped
   expect link.estimate() is some(estimate) and (estimate.clock_error - 1800ms).abs() < 2ms
 }
 
@@ -48,7 +56,7 @@ test "a clock that drifted while its home was away is still believed" {
   var link = Link()
   link.ping(0s, 10ms, 10ms, 0s)
   link.ping(1h, 10ms, 10ms, drift)
-  expect link.jumped_at is none
+  expect link.conduct is not :jumped
   expect link.estimate() == Estimate { delay: 10ms, clock_error: drift }
   expect link.time(stamp(1h + 1s, 10ms, drift), stamp(1h + 1300ms, 2s, drift)) == 300ms
 }
@@ -77,8 +85,9 @@ test "a jump is noticed if it's a little larger than the round trip" {
   jump = each(50ms, -50ms)
   var link = Link()
   for second in 0..8 { link.ping(second * 1s, 10ms, 10ms, 0s) }
+  expect link.conduct is not :jumped
   link.ping(8s, 10ms, 10ms, jump)
-  expect link.jumped_at == at(8020ms)
+  expect link.conduct is :jumped
 }
 
 test "a stopped clock doesn't make for an instant reaction" {
@@ -126,7 +135,7 @@ test "a jump of more than the round trip is noticed, even if it's hidden in a st
     link.ping(sent, down, up, jump)
   }
 
-  expect link.jumped_at is not none
+  expect link.conduct is :jumped
 }
 
 test "a clock that loses time after a SEEN is noticed, even if no ping had been answered" {
@@ -142,7 +151,7 @@ test "few samples are kept, whichever pings a home says that it's answering" (pi
   for _ in 0..20 {
     for second in pings {
       link.record_round_trip(at(Int(second) * 1s), stamp(5m, 0s, 0s))
-      expect link.samples.size <= 15
+      expect link.history.merged.size + link.history.recent.size <= 15
     }
   }
 }

@@ -123,21 +123,20 @@ pub fn recap(session: Session, after: Int) {
   })
 }
 
-// Waits until the session's next request may be handled. A pupil never waits, so no hand does.
+// Holds the teacher back while she's too far ahead of the disk.
 pub fn wait_for_disk(session: Session) {
-  _ = outboxes.changed(session.name).wait_until(forever, () => shared_state.read(Shared, relay => {
-    relay.lesson.role(session.name) is :pupil
-      or relay.record.unsaved_count() < max_unsaved
-      or not relay.outboxes.is_current(session)
-  }))
+  wait_while(session, relay => relay.record.unsaved_count() >= max_unsaved)
 }
 
 // Holds the teacher back while a call of hers is waiting, so that her replies keep their order.
 pub fn wait_for_call(session: Session) {
+  wait_while(session, relay => relay.lesson.has_waiting_call())
+}
+
+// The wait also ends with the session.
+fn wait_while(session: Session, is_held: nonblocking fn(Relay) -> Bool) {
   _ = outboxes.changed(session.name).wait_until(forever, () => shared_state.read(Shared, relay => {
-    relay.lesson.role(session.name) is :pupil
-      or not relay.lesson.has_waiting_call()
-      or not relay.outboxes.is_current(session)
+    not is_held(relay) or not relay.outboxes.is_current(session)
   }))
 }
 

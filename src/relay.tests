@@ -1,7 +1,7 @@
 // These tests call the relay as the connections' tasks do, in orders that a scene can't force.
 import ./round { Rules }
 
-const usual_rules = Rules { margin: 50ms, waiting_limit: 3s, shortest_reaction: 150ms }
+pub const usual_rules = Rules { margin: 50ms, waiting_limit: 3s, shortest_reaction: 150ms }
 
 with Shared = new(Lesson("kim", ["kim", "ann"], usual_rules, Clock.now()), Record(7))
 
@@ -70,15 +70,14 @@ test "recaps count toward how far a connection may fall behind, and none is cut 
   expect not take_output(kim).is_last
 }
 
-test "only the teacher waits for the disk, and only while it's 200 entries behind" {
+test "the teacher waits for the disk only while it's 200 entries behind" {
   with Shared =
       new(Lesson("kim", ["kim", "ann"], usual_rules, Clock.now()), Record.resume(7, 0, [])) {
-    (kim, ann) = (join("kim"), join("ann"))
+    kim = join("kim")
     for _ in 0..199 { handle(kim, :tell("Hello")) }
     expect tasks.within(1s, () => wait_for_disk(kim)) is :whole(_)
     handle(kim, :tell("Hello"))
     expect tasks.within(1s, () => wait_for_disk(kim)) is :cut_short(_)
-    expect tasks.within(1s, () => wait_for_disk(ann)) is :whole(_)
 
     // The wait also ends if her connection is replaced.
     is_replaced = each(true, false)

@@ -5,7 +5,7 @@ import server/auth_throttle
 import server/config
 import server/listener
 import ./outboxes { Session }
-import ./protocol { Farewell, Notice, max_line_size, max_refused_line_size }
+import ./protocol { Farewell, Notice, Role, max_line_size, max_refused_line_size }
 import ./relay
 
 pub const options: listener.Options = listener.Options {
@@ -74,19 +74,9 @@ fn read_requests(edit connection: listener.Connection, session: Session) -> Fare
 
   claim outboxes.Outboxes.hang_up never called and outboxes.Outboxes.close never called
 
-  is_pupil = relay.role(session.name) is :pupil
+  role = relay.role(session.name)
   while relay.is_current(session) {
-    // This comes before the read, since even a bad line or a goodbye mustn't pass the call's reply.
-    relay.wait_for_call(session)
-    connection.mark_idle()
-    next = {
-      if is_pupil { wait_for_line(edit connection, session) }
-      connection.read_line_or(
-        max_refused_line_size,
-        outboxes.changed(session.name),
-        () => not relay.is_current(session),
-      )
-    } catch reason {
+    line = next_line(edit connection, session, role) catch reason {
       match reason {
         :closed => return none
         :too_long => return :bad_line
@@ -94,21 +84,35 @@ fn read_requests(edit connection: listener.Connection, session: Session) -> Fare
       }
     }
 
-    line = try next
-    if line.size > max_line_size {
-      relay.refuse(session, :too_long)
-      continue
-    }
-
-    relay.wait_for_disk(session)
-    match protocol.parse_request(line) {
-      some(:recap(after)) => relay.recap(session, after)
-      some(request) => relay.handle(session, request)
-      none => relay.refuse(session, :bad_line)
-    }
+    act_on(try line, session, role)
   }
 
   none
+}
+
+// Returns none if the session ends first.
+fn next_line(edit connection: listener.Connection, session: Session, role: Role) -> List<u8>? {
+  // This comes before the read, since even a bad line or a goodbye mustn't pass the call's reply.
+  if role is :teacher { relay.wait_for_call(session) }
+  connection.mark_idle()
+  if role is :pupil { wait_for_line(edit connection, session) }
+  connection.read_line_or(
+    max_refused_line_size,
+    outboxes.changed(session.name),
+    () => not relay.is_current(session),
+  )
+}
+
+fn act_on(line: [u8], session: Session, role: Role) {
+  if line.size > max_line_size { return relay.refuse(session, :too_long) }
+
+  // A pupil never waits for the disk, so no hand does.
+  if role is :teacher { relay.wait_for_disk(session) }
+  match protocol.parse_request(line) {
+    some(:recap(after)) => relay.recap(session, after)
+    some(request) => relay.handle(session, request)
+    none => relay.refuse(session, :bad_line)
+  }
 }
 
 // Waits until a line can be read at once, or fails if the home goes silent.

@@ -54,24 +54,24 @@ fn main() {
   options = cli.read<Options>("fair-hands")
   tokens = config.tokens_from_env("TOKENS")
   names = class_list(options.teacher, tokens)
-  folder = options.record?.path() else return serve(
-    options,
-    tokens,
-    new_lesson(options, names, Map()),
-    Record(record.new_id()),
-    none,
-  )
+  Storage { record, turns, archive, lock: _lock } = open_storage(options.record?.path())
+  serve(options, tokens, new_lesson(options, names, turns), record, archive)
+}
 
-  _lock = archive.lock(folder) catch e { fail unusable("{e}") }
+// What a lesson starts from. With no folder, there's no archive and no lock.
+type Storage {
+  record: Record,
+  turns: Map<Text, Int> = Map(),
+  archive: Archive? = none,
+  lock: io.Lock? = none,  // Other relays are kept out until this is dropped.
+}
+
+fn open_storage(path: Path?) -> Storage {
+  folder = path else return Storage { record: Record(record.new_id()) }
+  lock = archive.lock(folder) catch e { fail unusable("{e}") }
   (opened, contents) = archive.open(folder) catch e { fail unusable("{e}") }
   Contents { id, skipped, lines, turns } = take contents
-  serve(
-    options,
-    tokens,
-    new_lesson(options, names, turns),
-    Record.resume(id, skipped, lines),
-    opened,
-  )
+  Storage { record: Record.resume(id, skipped, lines), turns, archive: opened, lock }
 }
 
 fn unusable(reason: LogLine) -> error.Error {

@@ -5,7 +5,7 @@ import ./protocol { Name, Notice, Refusal, Request }
 
 // All times are in milliseconds, on the relay's clock unless they're in a request.
 pub const margin = 50
-pub const waiting_limit = 3000
+const waiting_limit = 3000
 pub const shortest_reaction = 150
 
 // A stamp: what the home's clock read, when it really was, and when it reached the relay.

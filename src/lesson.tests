@@ -1,5 +1,6 @@
 // These tests speak the protocol's lines. Times are in milliseconds, and each line that comes back
 // begins with who gets it.
+import ./round { usual_rules }
 
 fn shown(deliveries: [Delivery]) -> List<Text> {
   deliveries.map(delivery => match delivery {
@@ -10,8 +11,8 @@ fn shown(deliveries: [Delivery]) -> List<Text> {
 
 // The relay started an hour ago, so those who are absent aren't waited for.
 fn lesson_with(present: [Name]) -> Lesson {
-  rules = Rules { margin: 50ms, waiting_limit: 3s, shortest_reaction: 150ms }
-  var lesson = Lesson("kim", ["kim", "cat", "bob", "ann"], rules, started: Moment.epoch() - 1h)
+  started = Moment.epoch() - 1h
+  var lesson = Lesson("kim", ["kim", "cat", "bob", "ann"], usual_rules, started)
   for name in present { _ = lesson.apply(:joined(name), Moment.epoch()) }
   lesson
 }
@@ -31,6 +32,47 @@ fn Lesson.hear(edit self, ms: Int, name: Name, line: Str) -> List<Text> {
   }
 
   shown(deliveries).filter(each => not each.contains("PING"))
+}
+
+fn Lesson.connect(edit self, ms: Int, name: Name) -> List<Text> {
+  shown(@apply(:joined(name), Moment.from_ms(ms)))
+}
+
+// Makes a call that no pong settles, and returns what's sent when its waiting limit runs out.
+fn Lesson.call_and_wait(edit self, ms: Int, name: Name) -> List<Text> {
+  expect @hear(ms, "kim", "CALL {name}") == []
+  @tick(ms + 3000).filter(each => not each.contains("PING"))
+}
+
+// Question 1 was asked at 0. Ann's link takes 10 ms each way, and her clock is right. Bob's takes
+// 400 ms, and his clock is 90 seconds ahead.
+fn lesson_with_question() -> Lesson {
+  var lesson = lesson_with(["ann", "bob"])
+  _ = lesson.hear(0, "kim", "ASK What is 7 x 8?")
+  for line in ["PONG 0 10", "SEEN 1 10"] { _ = lesson.hear(20, "ann", line) }
+  for line in ["PONG 0 90400", "SEEN 1 90400"] { _ = lesson.hear(800, "bob", line) }
+  lesson
+}
+
+// Ann took 900 ms, and her hand is waiting for Bob's.
+fn lesson_with_anns_hand() -> Lesson {
+  var lesson = lesson_with_question()
+  _ = lesson.hear(920, "ann", "HAND 1 910")
+  lesson
+}
+
+// Bob stayed quiet, so Ann got the floor at the waiting limit, which was 3920.
+fn lesson_won_by_ann() -> Lesson {
+  var lesson = lesson_with_anns_hand()
+  _ = lesson.tick(3920)
+  lesson
+}
+
+// Bob took 600 ms, and got the floor at 1400. Ann's hand is next.
+fn lesson_won_by_bob() -> Lesson {
+  var lesson = lesson_with_anns_hand()
+  _ = lesson.hear(1400, "bob", "HAND 1 91000")
+  lesson
 }
 
 test "each home is pinged every second while it's connected" {
@@ -56,16 +98,6 @@ test "the roll shows each home's delay and clock error, to the teacher alone" {
   ]
 }
 
-// Question 1 was asked at 0. Ann's link takes 10 ms each way, and her clock is right. Bob's takes
-// 400 ms, and his clock is 90 seconds ahead.
-fn lesson_with_question() -> Lesson {
-  var lesson = lesson_with(["ann", "bob"])
-  _ = lesson.hear(0, "kim", "ASK What is 7 x 8?")
-  for line in ["PONG 0 10", "SEEN 1 10"] { _ = lesson.hear(20, "ann", line) }
-  for line in ["PONG 0 90400", "SEEN 1 90400"] { _ = lesson.hear(800, "bob", line) }
-  lesson
-}
-
 test "the quicker hand wins over the slower link, and the other is next" {
   var lesson = lesson_with_question()
   expect lesson.hear(920, "ann", "HAND 1 910") == ["ann: RAISED 1 ann 900", "kim: RAISED 1 ann 900"]
@@ -80,23 +112,20 @@ test "the quicker hand wins over the slower link, and the other is next" {
 }
 
 test "a pong shows that a hand is still down" {
-  var lesson = lesson_with_question()
-  _ = lesson.hear(920, "ann", "HAND 1 910")
+  var lesson = lesson_with_anns_hand()
   _ = lesson.tick(1000)
   expect lesson.hear(1800, "bob", "PONG 1000 91400") == ["kim: RANKED 1 ann", "all: FLOOR 1 ann"]
 }
 
 test "a home that goes quiet is waited for until the limit" {
-  var lesson = lesson_with_question()
-  _ = lesson.hear(920, "ann", "HAND 1 910")
+  var lesson = lesson_with_anns_hand()
   expect lesson.tick(3919) == ["ann: PING 3919", "bob: PING 3919"]
   expect lesson.next_due() == Moment.from_ms(3920)
   expect lesson.tick(3920) == ["kim: RANKED 1 ann", "all: FLOOR 1 ann"]
 }
 
 test "lines about the last question don't count for this one" {
-  var lesson = lesson_with_question()
-  _ = lesson.hear(920, "ann", "HAND 1 910")
+  var lesson = lesson_with_anns_hand()
   expect lesson.hear(1000, "kim", "ASK And 8 x 8?") == ["all: QUESTION 2 And 8 x 8?"]
   expect lesson.hear(1400, "bob", "HAND 1 91000") fails :not_open
   expect lesson.hear(1400, "bob", "SEEN 1 91000") == []
@@ -121,8 +150,7 @@ test "a pupil can't run the lesson, and the teacher can't compete" {
 }
 
 test "nobody is heard before the ranking, and then only the winner and the teacher" {
-  var lesson = lesson_with_question()
-  _ = lesson.hear(920, "ann", "HAND 1 910")
+  var lesson = lesson_with_anns_hand()
   expect lesson.hear(930, "ann", "SAY 1 56") fails :not_your_turn
   expect lesson.hear(930, "kim", "TELL It's 56.") fails :not_ranked
 
@@ -142,9 +170,7 @@ test "nobody is heard before the ranking, and then only the winner and the teach
 
 test "a turn counts against a close call only if the child spoke in it" {
   has_spoken = each(true, false)
-  var lesson = lesson_with_question()
-  _ = lesson.hear(920, "ann", "HAND 1 910")
-  _ = lesson.tick(3920)
+  var lesson = lesson_won_by_ann()
   if has_spoken { _ = lesson.hear(4000, "ann", "SAY 1 56") }
 
   // Ann takes 900 ms, and Bob 950.
@@ -157,9 +183,7 @@ test "a turn counts against a close call only if the child spoke in it" {
 }
 
 test "the teacher's ranking settles close calls for later turns too" {
-  var lesson = lesson_with_question()
-  _ = lesson.hear(920, "ann", "HAND 1 910")
-  _ = lesson.tick(3920)
+  var lesson = lesson_won_by_ann()
   _ = lesson.hear(4000, "ann", "SAY 1 56")
 
   // Cat takes 200 ms, Ann 900 and Bob 950.
@@ -173,9 +197,7 @@ test "the teacher's ranking settles close calls for later turns too" {
 }
 
 test "a turn has a hundred lines, and counts once" {
-  var lesson = lesson_with_question()
-  _ = lesson.hear(920, "ann", "HAND 1 910")
-  _ = lesson.tick(3920)
+  var lesson = lesson_won_by_ann()
   for _ in 0..100 { _ = lesson.hear(4000, "ann", "SAY 1 56") }
   expect lesson.hear(4000, "ann", "SAY 1 56") fails :said_enough
   expect lesson.hear(4000, "kim", "ROLL")[0] == "kim: PUPIL ann here 1 10 0"
@@ -210,10 +232,6 @@ test "a ping that gets home too soon is sent again" {
   expect lesson.tick(1090) == ["bob: PING 1090"]
 }
 
-fn Lesson.connect(edit self, ms: Int, name: Name) -> List<Text> {
-  shown(@apply(:joined(name), Moment.from_ms(ms)))
-}
-
 test "a hand that was lost with its link still wins if it's sent again in time" {
   var lesson = lesson_with_question()
   _ = lesson.apply(:left("bob"), Moment.from_ms(900))
@@ -231,9 +249,7 @@ test "a hand that was lost with its link still wins if it's sent again in time" 
 }
 
 test "someone who comes back is told where the question stands, and keeps their turn" {
-  var lesson = lesson_with_question()
-  _ = lesson.hear(920, "ann", "HAND 1 910")
-  _ = lesson.hear(1400, "bob", "HAND 1 91000")
+  var lesson = lesson_won_by_bob()
   for name in ["kim", "ann", "bob"] { _ = lesson.apply(:left(name), Moment.from_ms(1500)) }
 
   expect lesson.connect(1600, "kim")[2..] == ["kim: RAISED 1 ann 900", "kim: FLOOR 1 bob"]
@@ -243,9 +259,7 @@ test "someone who comes back is told where the question stands, and keeps their 
 }
 
 test "a pupil who comes back keeps their count of turns" {
-  var lesson = lesson_with_question()
-  _ = lesson.hear(920, "ann", "HAND 1 910")
-  _ = lesson.tick(3920)
+  var lesson = lesson_won_by_ann()
   _ = lesson.hear(4000, "ann", "SAY 1 56")
 
   // A connection that's replaced never leaves.
@@ -271,9 +285,7 @@ test "a pupil whose link drops after the ranking is still waited for in the next
 }
 
 test "new questions stop waiting for a pupil a minute after they left, even one who spoke" {
-  var lesson = lesson_with_question()
-  _ = lesson.hear(920, "ann", "HAND 1 910")
-  _ = lesson.hear(1400, "bob", "HAND 1 91000")
+  var lesson = lesson_won_by_bob()
   if each(true, false) { _ = lesson.hear(2200, "bob", "SAY 1 56") }
   _ = lesson.apply(:left("bob"), Moment.from_ms(3000))
 
@@ -340,18 +352,15 @@ test "a SEEN that's repeated from an earlier connection doesn't look like a paus
 }
 
 test "a latecomer competes if the hands haven't been ranked" {
-  var lesson = lesson_with_question()
-  _ = lesson.hear(920, "ann", "HAND 1 910")
+  var lesson = lesson_with_anns_hand()
   _ = lesson.connect(1300, "cat")
   _ = lesson.hear(1400, "bob", "HAND 1 91000")
   _ = lesson.hear(1500, "cat", "SEEN 1 0")
   expect lesson.hear(1900, "cat", "HAND 1 400").last() == "all: FLOOR 1 cat"
 }
 
-test "a latecomer only listens once they have" {
-  var lesson = lesson_with_question()
-  _ = lesson.hear(920, "ann", "HAND 1 910")
-  _ = lesson.hear(1400, "bob", "HAND 1 91000")
+test "a latecomer only listens if the hands have been ranked" {
+  var lesson = lesson_won_by_bob()
   _ = lesson.connect(1400, "cat")
   _ = lesson.hear(1500, "cat", "SEEN 1 0")
   expect lesson.hear(1900, "cat", "HAND 1 400") fails :joined_late
@@ -438,19 +447,12 @@ test "a refused call gets the first reason that applies" {
   expect lesson.hear(0, "ann", "CALL dan") fails :not_allowed
   expect lesson.hear(0, "kim", "CALL dan") fails :not_open
 
-  lesson = lesson_with_question()
-  _ = lesson.hear(920, "ann", "HAND 1 910")
+  lesson = lesson_with_anns_hand()
   expect lesson.hear(920, "kim", "CALL dan") fails :hands_are_up
   _ = lesson.hear(1400, "bob", "HAND 1 91000")
   expect lesson.hear(1400, "kim", "CALL dan") fails :floor_is_taken
   for _ in 0..2 { _ = lesson.hear(1500, "kim", "NEXT") }
   expect lesson.hear(1500, "kim", "CALL dan") fails :cannot_call
-}
-
-// Makes a call that no pong settles, and returns what's sent when its waiting limit runs out.
-fn Lesson.call_and_wait(edit self, ms: Int, name: Name) -> List<Text> {
-  expect @hear(ms, "kim", "CALL {name}") == []
-  @tick(ms + 3000).filter(each => not each.contains("PING"))
 }
 
 test "a false start neither holds up a call, nor gets the floor by one" {

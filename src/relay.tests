@@ -1,7 +1,5 @@
 // These tests call the relay as the connections' tasks do, in orders that a scene can't force.
-import ./round { Rules }
-
-pub const usual_rules = Rules { margin: 50ms, waiting_limit: 3s, shortest_reaction: 150ms }
+import ./round { Rules, usual_rules }
 
 with Shared = new(Lesson("kim", ["kim", "ann"], usual_rules, Clock.now()), Record(7))
 
@@ -39,7 +37,7 @@ type Backlog = Int where 0 <= it <= 300
 // An event is handled within the memory limit of the connection that it came from.
 test "no event needs much memory, however far behind the others are" (backlog: Backlog) {
   others: List<Name> = List.filled_by(20, i => Name("pupil{i}"))
-  rules = Rules { margin: 50ms, waiting_limit: 0s, shortest_reaction: 0s }
+  rules = Rules { ..usual_rules, waiting_limit: 0s, shortest_reaction: 0s }
   with Shared = new(Lesson("kim", others + ["ann"], rules, Clock.now()), Record(7)) {
     for name in others { _ = join(name) }
     lecturer = join("kim")

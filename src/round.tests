@@ -1,7 +1,10 @@
+// The relay's defaults, for any test that doesn't run main.
+pub const usual_rules = Rules { margin: 50ms, waiting_limit: 3s, shortest_reaction: 150ms }
+
 fn at(time: Duration) -> Moment { Moment.epoch() + time }
 
 fn round_of(names: [Name]) -> Round {
-  var round = Round(Rules { margin: 50ms, waiting_limit: 3s, shortest_reaction: 150ms })
+  var round = Round(usual_rules)
   for name in names { round.enter(name) }
   round
 }

@@ -1,6 +1,7 @@
 import ./lesson { Lesson }
 import ./record { Record }
-import ./relay { Shared, usual_rules }
+import ./relay { Shared }
+import ./round { usual_rules }
 
 test "only the teacher's lines wait for a disk that's 200 entries behind" {
   lesson = Lesson("kim", ["kim", "ann"], usual_rules, Clock.now())

@@ -1,9 +1,9 @@
 // Plays lessons over made-up links, while the judge watches.
 import sim { Sim }
-import ./judge { Judge, margin, shortest_reaction, waiting_limit }
+import ./judge { Judge, margin, shortest_reaction }
 import ./lesson { Event, Lesson }
 import ./protocol { Name, Notice, Request }
-import ./round { Rules }
+import ./round { usual_rules }
 
 // All times are in milliseconds, on the relay's clock unless they're in a request.
 const question_length = 60_000
@@ -87,15 +87,9 @@ fn School.new(pupil_count: Size, max_stall: Int, troubles: [Trouble] = []) -> Sc
     (name, Home { down: random_wire(max_stall), up: random_wire(max_stall), clock_error })
   })
 
-  rules = Rules {
-    margin: margin * 1ms,
-    waiting_limit: waiting_limit * 1ms,
-    shortest_reaction: shortest_reaction * 1ms,
-  }
-
   // The first question is asked at 0.
   started = -sim.one_of([0, 60_000, 60_001, 600_000])
-  lesson = Lesson("kim", names, rules, Moment.from_ms(started))
+  lesson = Lesson("kim", names, usual_rules, Moment.from_ms(started))
   var school = School { lesson, homes, troubles, judge: Judge(names, started) }
   for name in names {
     if school.has_trouble(:drift) { school.home(name).drift = Sim.below(1001) - 500 }

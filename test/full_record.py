@@ -1,86 +1,65 @@
 #!/usr/bin/env python3
 """Runs the built relay on a real disk, with a full record of the longest lines, and kills it."""
+import asyncio
+import contextlib
 import os
 import resource
-import socket
-import subprocess
+import signal
+from asyncio.subprocess import PIPE
 
-PORT = int(os.environ["PORT"])
+from harness import PORT, Device, launch, running_relay
+
+FLAGS = ["--record", "class"]
 TOTAL = 10_205
 
 
-def token(name):
-    return f"{name}-0123456789abcdef"
+@contextlib.asynccontextmanager
+async def lesson():
+    """A relay, and the teacher's device. Leaving the block kills the relay."""
+    async with running_relay([], *FLAGS, stop_with=signal.SIGKILL, stderr=PIPE) as relay:
+        teacher = Device("kim")
+        await teacher.connect()
+        yield relay, teacher
 
 
-def launch(port=PORT):
-    return subprocess.Popen(
-        [os.environ["PROGRAM"], *f"--listen 127.0.0.1:{port} --teacher kim --record class".split()],
-        env={**os.environ, "TOKENS": f"kim:{token('kim')}"},
-        stdout=subprocess.PIPE,
-        stderr=subprocess.PIPE,
-        text=True,
-    )
-
-
-def expect_exit(relay, why):
+async def expect_exit(relay, why):
     try:
-        output, log = relay.communicate(timeout=20)
+        output, log = await asyncio.wait_for(relay.communicate(), 20)
     finally:
-        relay.kill()
-    assert (relay.returncode, output) == (1, "") and why in log, (relay.returncode, output, log)
+        if relay.returncode is None:
+            relay.kill()
+    outcome = (relay.returncode, output, log)
+    assert (relay.returncode, output) == (1, b"") and why in log.decode(), outcome
 
 
-class Lesson:
-    """A relay, and the teacher's connection to it. Leaving the block kills the relay."""
-
-    def __enter__(self):
-        self.relay = launch()
-        assert self.relay.stdout.readline().startswith("listening")
-        self.link = socket.create_connection(("127.0.0.1", PORT), timeout=20)
-        self.lines = self.link.makefile()
-        self.send(f"HELLO {token('kim')}")
-        assert self.next() == "WELCOME kim teacher"
-        return self
-
-    def __exit__(self, *_):
-        self.relay.kill()
-        self.relay.wait()
-
-    def send(self, *lines):
-        self.link.sendall("".join(f"{line}\n" for line in lines).encode())
-
-    def next(self):
-        return self.lines.readline().rstrip("\n")
-
-    def recap(self, after):
-        self.send(f"RECAP {after}")
-        return list(iter(self.next_in_recap, "END"))
-
-    def next_in_recap(self):
-        assert (line := self.next()), "the connection has closed"
-        return line
+async def recap(teacher, after):
+    teacher.send(f"RECAP {after}")
+    lines = []
+    while (line := await teacher.next_line()) != "END":
+        assert line, "the connection has closed"
+        lines.append(line)
+    return lines
 
 
 def remark(number):
     return f"{number} ".ljust(1024 - len("TELL "), "t")
 
 
-def fill_record():
-    with Lesson() as lesson:
-        record_id = lesson.recap(0)[0].split()[1]
+async def fill_record():
+    async with lesson() as (_, teacher):
+        record_id = (await recap(teacher, 0))[0].split()[1]
         for first in range(1, TOTAL + 1, 100):
             numbers = range(first, min(first + 100, TOTAL + 1))
-            lesson.send(*(f"TELL {remark(number)}" for number in numbers))
+            teacher.send("\n".join(f"TELL {remark(number)}" for number in numbers))
             for number in numbers:
-                assert lesson.next() == f"TEACHER {remark(number)}"
+                assert await teacher.next_line() == f"TEACHER {remark(number)}"
         return record_id
 
 
-def check_record(lesson, record_id):
+async def check_record(teacher, record_id):
     entries, place = [], 0
     while place < TOTAL:
-        heading, *page = lesson.recap(place)
+        heading, *page = await recap(teacher, place)
         assert heading == f"RECORD {record_id} {TOTAL}" and len(page) == 20
         entries += page
         place = int(page[-1].split()[1])
@@ -88,24 +67,24 @@ def check_record(lesson, record_id):
     assert entries == [f"ENTRY {number} TEACHER {remark(number)}" for number in kept]
 
 
-def main():
-    record_id = fill_record()
-    with Lesson() as lesson:
-        expect_exit(launch(PORT + 1), "another relay")
-        check_record(lesson, record_id)
+async def main():
+    record_id = await fill_record()
+    async with lesson() as (relay, teacher):
+        await expect_exit(await launch([], *FLAGS, port=PORT + 1, stderr=PIPE), "another relay")
+        await check_record(teacher, record_id)
 
         # Only Linux can lower another process's limit, which cuts its next save short.
         if hasattr(resource, "prlimit"):
-            resource.prlimit(lesson.relay.pid, resource.RLIMIT_FSIZE, (100, 100))
-            lesson.send("TELL Nobody hears this")
-            expect_exit(lesson.relay, "can't save")
-            assert lesson.next() == ""
+            resource.prlimit(relay.pid, resource.RLIMIT_FSIZE, (100, 100))
+            teacher.send("TELL Nobody hears this")
+            await expect_exit(relay, "can't save")
+            assert await teacher.next_line() is None
 
-    with Lesson() as lesson:
-        check_record(lesson, record_id)
+    async with lesson() as (_, teacher):
+        await check_record(teacher, record_id)
 
     os.truncate("class/head", os.path.getsize("class/head") - 1)
-    expect_exit(launch(), "damaged")
+    await expect_exit(await launch([], *FLAGS, stderr=PIPE), "damaged")
 
 
-main()
+asyncio.run(main())

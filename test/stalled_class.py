@@ -1,78 +1,57 @@
 #!/usr/bin/env python3
 """Runs the built relay with 200 pupils, of whom 199 can't keep up with the longest answer."""
-import os
+import asyncio
 import socket
-import subprocess
-import time
 
-PORT = int(os.environ["PORT"])
+from harness import Device, running_relay
+
 STALLED = [f"pupil{i}" for i in range(199)]
 
 
-def token(name):
-    return f"{name}-0123456789abcdef"
+async def connect_and_stall(device):
+    # Otherwise the system would hold megabytes for a link on the loopback address.
+    device.socket.setsockopt(socket.SOL_SOCKET, socket.SO_RCVBUF, 2048)
+    device.socket.setsockopt(socket.IPPROTO_TCP, socket.TCP_MAXSEG, 1400)
+    device.has_hung = True
+    await device.connect()
+    device.writer.transport.pause_reading()
 
 
-class Device:
-    def __init__(self, name):
-        link = socket.socket()
-        link.settimeout(20)
-        if name in STALLED:
-            # Otherwise the system would hold megabytes for a link on the loopback address.
-            link.setsockopt(socket.SOL_SOCKET, socket.SO_RCVBUF, 2048)
-            link.setsockopt(socket.IPPROTO_TCP, socket.TCP_MAXSEG, 1400)
-        link.connect(("127.0.0.1", PORT))
-        self.link, self.lines = link, link.makefile()
-        self.send(f"HELLO {token(name)}")
-        self.next("WELCOME")
+async def teach():
+    teacher, ann, *stalled = [Device(name) for name in ["kim", "ann"] + STALLED]
+    for device in [teacher, ann]:
+        await device.connect()
+    for device in stalled:
+        await connect_and_stall(device)
 
-    def send(self, line):
-        self.link.sendall(f"{line}\n".encode())
-
-    def next(self, start):
-        while not (line := self.lines.readline()).startswith(start):
-            assert line and not line.startswith(("ERR", "BYE", "LEFT")), f"got {line!r}"
-        return line.rstrip("\n")
-
-
-def teach():
-    teacher, ann, *_stalled = [Device(name) for name in ["kim", "ann"] + STALLED]
     teacher.send("ASK Why?")
-    number = ann.next("QUESTION").split()[1]
-    time.sleep(0.2)
-    ann.send(f"SEEN {number} 0\nHAND {number} 200")
-    ann.next("FLOOR")
+    number = (await ann.next("QUESTION")).split()[1]
+    await asyncio.sleep(0.2)
+    ann.send(f"HAND {number} {ann.clock()}")
+    await ann.next("FLOOR")
 
     answer = "a" * (1024 - len(f"SAY {number} "))
     for _ in range(100):
         ann.send(f"SAY {number} {answer}")
         for device in [teacher, ann]:
-            assert device.next("ANSWER") == f"ANSWER {number} ann {answer}"
+            assert await device.next("ANSWER") == f"ANSWER {number} ann {answer}"
 
     # This leaves each stalled home just short of being disconnected.
     remark = "t" * (1024 - len("TELL "))
     for _ in range(140):
         teacher.send(f"TELL {remark}")
         for device in [teacher, ann]:
-            assert device.next("TEACHER") == f"TEACHER {remark}"
+            assert await device.next("TEACHER") == f"TEACHER {remark}"
+
+    for device in stalled:
+        assert device.shown.empty(), "a stalled home went on reading"
+        device.writer.close()
 
 
-def main(*more_flags):
-    tokens = ",".join(f"{name}:{token(name)}" for name in ["kim", "ann"] + STALLED)
-    flags = f"--listen 127.0.0.1:{PORT} --teacher kim --waiting-limit 100ms".split()
-    relay = subprocess.Popen(
-        [os.environ["PROGRAM"], *flags, *more_flags],
-        env={**os.environ, "TOKENS": tokens},
-        stdout=subprocess.PIPE,
-    )
-    try:
-        assert relay.stdout.readline().startswith(b"listening")
-        teach()
-    finally:
-        relay.terminate()
-        code = relay.wait()
-    assert code == 0
+async def main(*flags):
+    async with running_relay(["ann"] + STALLED, "--waiting-limit", "100ms", *flags):
+        await teach()
 
 
-main()
-main("--record", "class")
+asyncio.run(main())
+asyncio.run(main("--record", "class"))

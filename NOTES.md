@@ -41,7 +41,7 @@
 
 ### Clocks
 - Devices are trusted. A backdated hand looks just like an honest one whose link stalled, so its stamp is believed, back as far as that home's last pong.
-- If a home's clock is seen to jump or stop, a question that it had already seen is timed by when its `SEEN` and `HAND` arrive. If the clock lost time since a pong without running backward, so is any question that it sees in the next 10 s, unless the home had been away for a minute or more. A stall on its link can then make the reaction longer or shorter by as much as the stall. Until a home has answered a ping, its round trip is counted from when the question was asked.
+- If a home's clock is seen to jump or stop, a question that it had already seen is timed by when its `SEEN` and `HAND` arrive. If the clock lost time since a pong without running backward, so is any question that it sees in the next 10 s, unless the home had been away for a minute or more. A stall on its link can then make the reaction longer or shorter by as much as the stall. PROTOCOL.md says which jumps may go unnoticed. Until a home has answered a ping, its round trip is counted from when the question was asked.
 - A clock may drift by a millisecond in each second, even while its home is away, without being taken to have jumped.
 
 ### Lines

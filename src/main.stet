@@ -2,7 +2,7 @@
 //   [--shortest-reaction 150ms] [--record FOLDER]
 //
 // A classroom relay that gives the floor to the child who reacted first. TOKENS lists the class, as
-// NAME:TOKEN pairs with commas between them. README.md describes the protocol.
+// NAME:TOKEN pairs with commas between them. PROTOCOL.md describes the protocol.
 
 import cli
 import error

@@ -224,7 +224,7 @@ fn School.drop_link(edit self, name: Name, outage: Int) {
   @plan(outage, :dial(name))
 }
 
-// The device repeats its last SEEN and HAND, as README.md says that it should.
+// The device repeats its last SEEN and HAND, as PROTOCOL.md says that it should.
 fn School.dial(edit self, name: Name) {
   edit home = @homes.get(name) else panic("no such home")
   home.connection = :dialing

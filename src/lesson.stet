@@ -190,20 +190,18 @@ pub fn Lesson.apply(edit self, event: Event, now: Moment) -> List<Delivery> {
   replies + @advance(now)
 }
 
+// Acts on the event itself. `apply` is too large to prove in one piece, so this and `advance`
+// repeat those of its claims that the prover can't work out from their code, or only by a long
+// search. A new claim belongs on `apply`, and needs a copy here only if its proof fails or is slow.
 fn Lesson.respond(edit self, event: Event, now: Moment) -> List<Delivery> {
   claim every delivery in result { (old self).may_be_heard(delivery) }
-  claim every delivery in result { @agrees_on_floor(delivery) }
   claim @holder() == (old self).holder() or (@holder() is none and (old self).moves_on(event))
-  claim @records_late_sendings(old self, event, now)
-  claim @records_sightings(old self, event, now)
   claim @records_hands_down(old self, event, now)
   claim @records_hands(old self, event, now)
   claim @keeps_clocks_steady(old self, event, now)
-  claim @ranks_true_reactions(old self, event, now)
   claim @records_presence(old self, event, now)
   claim @records_entrants(old self, event, now)
   claim @records_turns(old self, event)
-  claim (old self).passes_on_answer(event, result)
   claim @waiting_call() == (old self).call_to_settle(event, now)
   claim every name: Text {
     @was_called(name) == ((old self).was_called(name) and not (old self).ends_question(event))
@@ -245,8 +243,6 @@ pub fn forgets_blurts(
 // ## Coming and going
 
 fn Lesson.join(edit self, name: Name, now: Moment) -> List<Delivery> {
-  claim every delivery in result { not delivery.is_speech() and @agrees_on_floor(delivery) }
-
   var deliveries: List<Delivery> = [:to(name, :welcome(name, @role(name)))]
   if @role(name) is :teacher { return deliveries + @repeat_question(name) }
 
@@ -314,8 +310,7 @@ fn Lesson.ask(edit self, text: Str, now: Moment) -> List<Delivery> {
 }
 
 fn Lesson.new_round(self, now: Moment) -> Round {
-  claim result.rules == @rules and result.floor is none
-  claim result.waiting.is_empty() and result.false_starts.is_empty() and result.turns.is_empty()
+  // Without this, `respond`'s proof needs a long search.
   claim every name: Text {
     result.thinking.get(name) == if @was_here_lately(name, now) { some(0s) } else { none }
   }
@@ -432,7 +427,7 @@ fn Lesson.say(edit self, name: Name, number: Int, text: Str) -> List<Delivery> {
 
 // ## The passing of time
 
-// Does whatever is due.
+// Does whatever is due. Its claims are steps toward `apply`'s, as `respond`'s are.
 fn Lesson.advance(edit self, now: Moment) -> List<Delivery> {
   claim every delivery in result { not delivery.is_speech() and @agrees_on_floor(delivery) }
   claim if (old self).holder() is not none { @holder() == (old self).holder() }
@@ -478,8 +473,6 @@ fn Lesson.review_call(edit self) -> List<Delivery> {
 fn Lesson.give_floor(edit self, now: Moment) -> List<Delivery> {
   proved require if @waiting_call() is some(call) { @may_call(call.name) }
 
-  claim every delivery in result { @agrees_on_floor(delivery) }
-
   edit question = @question else return []
   turn = question.round.give_floor(now) else return []
   next_in_line = ranking.rank(question.round.waiting, @rules.margin).map(hand => hand.name)
@@ -492,7 +485,6 @@ fn Lesson.give_floor(edit self, now: Moment) -> List<Delivery> {
 fn Lesson.send_pings(edit self, now: Moment) -> List<Delivery> {
   claim every delivery in result { delivery is :to(_, :ping(_)) }
   claim identical(self, Lesson { ..old self, pupils: @pupils })
-  claim @has_same_pupils(old self)
 
   var pings = List<Delivery>()
   for name in @pupils.keys() {
